@@ -1,0 +1,74 @@
+// The chart of tents against beats, and what two of its rows say about each other.
+
+// The sender blinks the same message all night, so the last beat is followed by the first.
+pub const beats = 8
+
+pub type Beat = Int where 0 <= it < beats
+pub type Blink = dark | lit
+
+// What a camper does with the blinks that they see. One who swaps is a mischief maker.
+pub type Habit = copies | swaps
+
+// One tent's blinks, with none for each that isn't known.
+pub type Row = [Blink?; beats]
+
+pub const blank_row: Row = [none; beats]
+
+pub fn beat_after(beat: Beat) -> Beat { (beat + 1) % beats }
+pub fn beat_before(beat: Beat) -> Beat { (beat + beats - 1) % beats }
+
+// Repeating is its own inverse, so this also tells what a camper saw from what they showed.
+pub table repeated(habit: Habit, seen: Blink) -> Blink {
+  :copies | _     => seen
+  :swaps  | :lit  => :dark
+  :swaps  | :dark => :lit
+}
+
+// Whether the watcher fails to repeat, one beat later, what the target shows on this beat.
+pub fn clashes_at(watcher: Row, target: Row, habit: Habit, beat: Beat) -> Bool {
+  seen = target[beat] else return false
+  shown = watcher[beat_after(beat)] else return false
+  shown != repeated(habit, seen)
+}
+
+// The first of the target's beats that rules out this habit.
+pub fn find_clash(watcher: Row, target: Row, habit: Habit) -> Beat? {
+  claim if result is some(beat) { clashes_at(watcher, target, habit, beat) }
+  claim if result is none {
+    every beat in 0..beats { not clashes_at(watcher, target, habit, beat) }
+  }
+
+  for beat in 0..beats {
+    if clashes_at(watcher, target, habit, beat) { return beat }
+  }
+
+  none
+}
+
+// Fills in the blanks of a watcher's row from the row that it watches.
+pub fn carried_forward(watcher: Row, target: Row, habit: Habit) -> Row {
+  var row = copy watcher
+  for beat in 0..beats {
+    if row[beat] is none and target[beat_before(beat)] is some(seen) {
+      row[beat] = repeated(habit, seen)
+    }
+  }
+
+  row
+}
+
+// Fills in the blanks of a watched row from its watcher's.
+pub fn carried_back(watcher: Row, target: Row, habit: Habit) -> Row {
+  var row = copy target
+  for beat in 0..beats {
+    if row[beat] is none and watcher[beat_after(beat)] is some(shown) {
+      row[beat] = repeated(habit, shown)
+    }
+  }
+
+  row
+}
+
+pub fn count_known(chart: [Row]) -> Int { chart.sum(row => row.count(blink => blink is not none)) }
+
+pub fn is_full(chart: [Row]) -> Bool { chart.all(row => row.all(blink => blink is not none)) }

@@ -1,0 +1,44 @@
+// The rules of the game: what counts as a whole account of a night in a camp.
+import ./camp { Camp, Tent, sender }
+import ./chart { Blink, Habit, Row, beat_after, beats, repeated }
+
+pub data Watch { target: Tent, habit: Habit }
+
+// `hops` is how many arrows lie between this camper and the sender.
+pub data Camper { watch: Watch?, hops: Size, blinks: [Blink; beats] }
+
+// There's a camper for each tent.
+pub data Night { campers: List<Camper> }
+
+// The sender watches nobody. Everyone else repeats, a beat late, one tent that's in view and is one
+// hop nearer to the sender. So every chain of watchers ends there.
+pub fn Night.is_lawful_at(self, camp: Camp, tent: Tent) -> Bool {
+  camper = @campers.get(tent) else return false
+  watch = camper.watch else return tent == sender and camper.hops == 0
+  watched = @campers.get(watch.target) else return false
+  tent != sender
+    and camp.can_see(tent, watch.target)
+    and camper.hops - 1 == watched.hops
+    and every beat in 0..beats {
+      camper.blinks[beat_after(beat)] == repeated(watch.habit, watched.blinks[beat])
+    }
+}
+
+pub fn Night.is_lawful(self, camp: Camp) -> Bool {
+  @campers.size == camp.tents.size and every tent in 0..@campers.size { @is_lawful_at(camp, tent) }
+}
+
+pub fn Camper.matches(self, row: Row) -> Bool {
+  every beat in 0..beats { row[beat] is none or row[beat] == @blinks[beat] }
+}
+
+pub fn Night.matches(self, chart: [Row]) -> Bool {
+  chart.size == @campers.size and every tent, row in chart { @campers[tent].matches(row) }
+}
+
+// Whether this night keeps the rules, and has every blink that the chart shows.
+pub fn Night.explains(self, camp: Camp, chart: [Row]) -> Bool {
+  @is_lawful(camp) and @matches(chart)
+}
+
+pub fn Night.count_mischief(self) -> Int { @campers.count(camper => camper.watch?.habit == :swaps) }

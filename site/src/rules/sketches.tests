@@ -1,0 +1,44 @@
+// Short ways for tests to write charts and camps.
+import ./camp { Camp }
+import ./chart { Blink, Row, blank_row }
+import ./geometry { Circle, Point }
+import ./night { Camper, Night, Watch }
+
+// Reads a row in which "*" is lit, "o" is dark and "." is unknown.
+pub fn row(sketch: Str) -> Row {
+  var blinks = copy blank_row
+  for beat, mark in sketch.bytes {
+    if mark == '*' { blinks[beat] = :lit }
+    if mark == 'o' { blinks[beat] = :dark }
+  }
+
+  blinks
+}
+
+fn camper(watch: Watch?, hops: Size, sketch: Str) -> Camper {
+  var blinks = [Blink.dark; 8]
+  for beat, blink in row(sketch) { blinks[beat] = blink else panic("a blink is missing") }
+
+  Camper { watch, hops, blinks }
+}
+
+// Four tents round a tree, which hides each from the one opposite.
+//   0 1
+//   3 2
+pub fn square_camp() -> Camp {
+  corners = [(100, 100), (500, 100), (500, 500), (100, 500)]
+  tree = Circle { center: Point { x: 300, y: 300 }, radius: 30 }
+  Camp(corners.map(((x, y)) => Point { x, y }), [tree])
+}
+
+// The message goes round the square from 0 to 3, and tent 2 swaps it.
+pub fn square_night() -> Night {
+  Night {
+    campers: [
+      camper(none, 0, "**o*oooo"),
+      camper(Watch { target: 0, habit: :copies }, 1, "o**o*ooo"),
+      camper(Watch { target: 1, habit: :swaps }, 2, "**oo*o**"),
+      camper(Watch { target: 2, habit: :copies }, 3, "***oo*o*"),
+    ],
+  }
+}
