@@ -42,3 +42,11 @@ pub fn Night.explains(self, camp: Camp, chart: [Row]) -> Bool {
 }
 
 pub fn Night.count_mischief(self) -> Int { @campers.count(camper => camper.watch?.habit == :swaps) }
+
+// Whether two nights have the same arrows, mischief makers and blinks.
+pub fn Night.is_same_as(self, other: Night) -> Bool {
+  @campers.size == other.campers.size and every tent, camper in @campers {
+    camper.watch == other.campers[tent].watch
+      and every beat in 0..beats { camper.blinks[beat] == other.campers[tent].blinks[beat] }
+  }
+}
