@@ -72,3 +72,28 @@ pub fn carried_back(watcher: Row, target: Row, habit: Habit) -> Row {
 pub fn count_known(chart: [Row]) -> Int { chart.sum(row => row.count(blink => blink is not none)) }
 
 pub fn is_full(chart: [Row]) -> Bool { chart.all(row => row.all(blink => blink is not none)) }
+
+// Two of a target's beats which show that it isn't being watched. The watcher follows one with the
+// same blink, so doesn't swap, and the other with the opposite blink, so doesn't copy.
+pub data Evidence { same: Beat, opposite: Beat }
+
+pub fn Evidence.rules_out(self, watcher: Row, target: Row) -> Bool {
+  clashes_at(watcher, target, :swaps, @same) and clashes_at(watcher, target, :copies, @opposite)
+}
+
+pub fn find_evidence(watcher: Row, target: Row) -> Evidence? {
+  claim if result is some(evidence) { evidence.rules_out(watcher, target) }
+  claim if result is none {
+    every evidence: Evidence { not evidence.rules_out(watcher, target) }
+  }
+
+  Evidence {
+    same: try find_clash(watcher, target, :swaps),
+    opposite: try find_clash(watcher, target, :copies),
+  }
+}
+
+// Whether a row has every blink that an earlier version of it had.
+pub fn keeps(row: Row, earlier: Row) -> Bool {
+  every beat in 0..beats { earlier[beat] is none or row[beat] == earlier[beat] }
+}

@@ -6,7 +6,7 @@
 //
 // Each function claims that it never rules out a night that explains the chart.
 import ./camp { Camp, Tent, sender }
-import ./chart { Habit, Row, carried_back, carried_forward, count_known, find_clash }
+import ./chart { Habit, Row, carried_back, carried_forward, count_known, find_clash, keeps }
 import ./night { Night, Watch }
 
 part deduction_proofs
@@ -106,7 +106,7 @@ pub fn open_choices(camp: Camp, chart: [Row]) -> Choices {
 
 // Step 3.
 pub fn carry(edit chart: List<Row>, tent: Tent, watch: Watch) {
-  claim chart.size == old chart.size
+  claim chart.size == old chart.size and every at, row in chart { keeps(row, (old chart)[at]) }
   claim every camp: Camp {
     every night: Night {
       if night.explains(camp, old chart) and night.campers[tent].watch == watch {

@@ -1,8 +1,10 @@
 // Short ways for tests to write charts and camps.
+import ./board { Board }
 import ./camp { Camp }
 import ./chart { Blink, Row, blank_row }
 import ./geometry { Circle, Point }
 import ./night { Camper, Night, Watch }
+import ./puzzle { Puzzle }
 
 // Reads a row in which "*" is lit, "o" is dark and "." is unknown.
 pub fn row(sketch: Str) -> Row {
@@ -41,4 +43,10 @@ pub fn square_night() -> Night {
       camper(Watch { target: 2, habit: :copies }, 3, "***oo*o*"),
     ],
   }
+}
+
+// The clues rule out that 3 watches 0, so the message has to go the long way round.
+pub fn square_board() -> Board {
+  clues = [row("**o*oooo"), row(".*"), row("..o"), row("...oo")]
+  Board(Puzzle.of(square_camp(), square_night(), clues) else panic("the clues are unfair"))
 }

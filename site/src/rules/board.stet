@@ -1,0 +1,136 @@
+// A puzzle and what the player has written on it.
+import ./arrows { chain, ends_within, fewer_arrows_end_sooner, has_no_loop }
+import ./camp { Tent, sender }
+import ./chart {
+  Beat, Blink, Evidence, Habit, Row, beats, count_known, find_clash, find_evidence, keeps,
+}
+import ./deduction { carry }
+import ./night { Watch }
+import ./puzzle { Puzzle }
+
+// Each list has an entry for each tent. The chart has the clues too.
+pub data Notes { arrows: List<Tent?>, habits: List<Habit>, chart: List<Row> }
+
+// No arrow passes through a tree or goes round in a loop, and no clue is written over.
+fn Notes.are_allowed(self, puzzle: Puzzle) -> Bool {
+  size = puzzle.camp.tents.size
+  @arrows.size == size
+    and @habits.size == size
+    and @chart.size == size
+    and has_no_loop(@arrows)
+    and every tent in 0..size {
+      keeps(@chart[tent], puzzle.clues[tent])
+        and (tent != sender or (@arrows[tent] is none and @habits[tent] == :copies))
+        and (if @arrows[tent] is some(target) { puzzle.camp.can_see(tent, target) } else { true })
+    }
+}
+
+pub type Board { pub readonly puzzle: Puzzle, pub readonly notes: Notes }
+  claim @notes.are_allowed(@puzzle)
+
+// Why an arrow was rejected. A loop lists its tents from the target round to the watcher.
+pub type Rejection = is_sender | out_of_sight | ruled_out(Evidence) | makes_loop(List<Tent>)
+
+pub fn Board.new(puzzle: Puzzle) -> Board {
+  size = puzzle.clues.size
+  notes = Notes {
+    arrows: List.filled(size, none),
+    habits: List.filled(size, Habit.copies),
+    chart: puzzle.clues,
+  }
+
+  Board { puzzle, notes }
+}
+
+// Saved notes may have been made by another version of the page, or by hand.
+pub fn Board.restore(puzzle: Puzzle, notes: Notes) -> Board? {
+  if notes.are_allowed(puzzle) { Board { puzzle, notes } } else { none }
+}
+
+pub fn Board.watch_of(self, tent: Tent) -> Watch? {
+  Watch { target: try @notes.arrows[tent], habit: @notes.habits[tent] }
+}
+
+pub fn Board.is_clue(self, tent: Tent, beat: Beat) -> Bool { @puzzle.clues[tent][beat] is not none }
+
+// Clues are preferred to the player's own blinks, which may be wrong.
+pub fn Board.evidence_against(self, watcher: Tent, target: Tent) -> Evidence? {
+  (clues, chart) = (@puzzle.clues, @notes.chart)
+  if find_evidence(clues[watcher], clues[target]) is some(evidence) { return evidence }
+  find_evidence(chart[watcher], chart[target])
+}
+
+// The target's first beat that this tent's arrow and habit don't account for.
+pub fn Board.clash_of(self, tent: Tent) -> Beat? {
+  watch = try @watch_of(tent)
+  find_clash(@notes.chart[tent], @notes.chart[watch.target], watch.habit)
+}
+
+// An arrow is judged by what the player can see, and never by the answer. So a wrong one stays if
+// nothing rules it out yet, and trying every arrow in turn gives nothing away.
+pub fn Board.draw_arrow(edit self, watcher: Tent, target: Tent) -> Rejection? {
+  require @puzzle.camp.has(watcher)
+  spec chart = old @notes.chart
+  spec is_right = (old @puzzle).answer.campers[watcher].watch?.target == target
+  claim if result is none { @notes.arrows[watcher] == target } else { identical(self, old self) }
+  claim if result is :ruled_out(evidence) { evidence.rules_out(chart[watcher], chart[target]) }
+  claim if result is none {
+    every evidence: Evidence { not evidence.rules_out(chart[watcher], chart[target]) }
+  }
+
+  // While the player's blinks are right, only a loop can stand in the way of a right arrow.
+  claim if is_right and @puzzle.answer.matches(chart) { result is none or result is :makes_loop(_) }
+
+  prove @puzzle.answer.is_lawful_at(@puzzle.camp, watcher)
+  if watcher == sender { return :is_sender }
+  if not @puzzle.camp.can_see(watcher, target) { return :out_of_sight }
+  if @evidence_against(watcher, target) is some(evidence) { return :ruled_out(evidence) }
+
+  var arrows = copy @notes.arrows
+  arrows[watcher] = target
+  if not has_no_loop(arrows) { return :makes_loop(chain(@notes.arrows, target, watcher)) }
+  @notes.arrows = arrows
+  none
+}
+
+pub fn Board.erase_arrow(edit self, watcher: Tent) {
+  spec before = @notes.arrows
+  @notes.arrows[watcher] = none
+  prove every tent in 0..before.size { ends_within(@notes.arrows, tent, before.size) } by {
+    fewer_arrows_end_sooner(before, @notes.arrows, tent, before.size)
+  }
+}
+
+pub fn Board.set_habit(edit self, tent: Tent, habit: Habit) {
+  if tent != sender { @notes.habits[tent] = habit }
+}
+
+pub fn Board.set_blink(edit self, tent: Tent, beat: Beat, blink: Blink?) {
+  if not @is_clue(tent, beat) { @notes.chart[tent][beat] = blink }
+}
+
+// Fills in every blank that follows from the player's arrows, apart from those that clash.
+pub fn Board.carry_blinks(edit self) {
+  loop {
+    known = count_known(@notes.chart)
+    for tent in 0..@notes.chart.size {
+      watch = @watch_of(tent) else continue
+      if @clash_of(tent) is none { carry(edit @notes.chart, tent, watch) }
+    }
+
+    if count_known(@notes.chart) == known { return }
+  }
+}
+
+pub fn Board.can_carry(self) -> Bool {
+  var carried = copy self
+  carried.carry_blinks()
+  carried.notes != @notes
+}
+
+pub fn Board.is_solved(self) -> Bool {
+  every tent, camper in @puzzle.answer.campers {
+    @watch_of(tent) == camper.watch
+      and every beat in 0..beats { @notes.chart[tent][beat] == camper.blinks[beat] }
+  }
+}

@@ -1,0 +1,77 @@
+import ./level { Level }
+import ./puzzle { generate }
+import ./sketches { row, square_board }
+
+test "each kind of bad arrow is rejected with its reason" {
+  var board = square_board()
+  expect board.draw_arrow(0, 1) == :is_sender
+  expect board.draw_arrow(2, 0) == :out_of_sight
+  expect board.draw_arrow(3, 0) == :ruled_out(Evidence { same: 2, opposite: 3 })
+  expect board.draw_arrow(3, 2) is none and board.draw_arrow(2, 1) is none
+  expect board.draw_arrow(1, 2) == :makes_loop([2, 1])
+  expect board.notes.arrows == [none, none, some(1), some(2)]
+}
+
+test "a wrong arrow stays until something rules it out, and can be replaced or erased" {
+  var board = square_board()
+  expect board.draw_arrow(1, 2) is none
+  expect board.draw_arrow(1, 0) is none and board.notes.arrows[1] == 0
+  board.erase_arrow(1)
+  expect board == square_board()
+}
+
+test "the player's own blinks count as evidence, but clues come first" {
+  var board = square_board()
+  board.set_blink(1, 2, :dark)
+  expect board.draw_arrow(1, 0) == :ruled_out(Evidence { same: 0, opposite: 1 })
+  board.set_blink(3, 1, :lit)
+  expect board.draw_arrow(3, 0) == :ruled_out(Evidence { same: 2, opposite: 3 })
+}
+
+test "blinks aren't carried along an arrow that clashes" {
+  var board = square_board()
+  _ = board.draw_arrow(2, 1)
+  _ = board.draw_arrow(1, 0)
+  expect board.clash_of(2) == 1 and board.clash_of(1) is none
+  board.carry_blinks()
+  expect board.notes.chart[1..3] == [row("o**o*ooo"), row("..o")] and not board.can_carry()
+  board.set_habit(2, :swaps)
+  board.carry_blinks()
+  expect board.notes.chart[2] == row("**oo*o**")
+}
+
+test "a board is solved by the right arrows in any order, and by nothing less" (
+  level: Level,
+  seed: u16,
+  turn: u8,
+) {
+  var board = Board(generate(level, seed))
+  for step in 0..level.tents {
+    tent = (step + turn) % level.tents
+    watch = board.puzzle.answer.campers[tent].watch else continue
+    expect board.draw_arrow(tent, watch.target) is none
+    board.set_habit(tent, watch.habit)
+  }
+
+  expect not board.is_solved()
+  board.carry_blinks()
+  expect board.is_solved()
+  board.set_habit(1, if board.notes.habits[1] == :swaps { :copies } else { :swaps })
+  expect not board.is_solved()
+}
+
+test "saved notes are refused if they break a rule or are for another camp" {
+  board = square_board()
+  (puzzle, notes) = (board.puzzle, board.notes)
+  expect Board.restore(puzzle, notes) == board
+  for arrows in [
+    [none, some(2), some(1), none],
+    [none, some(3), none, none],
+    [none, some(9), none, none],
+  ] {
+    expect Board.restore(puzzle, Notes { ..notes, arrows }) is none
+  }
+
+  expect Board.restore(puzzle, Notes { ..notes, chart: List.filled(4, row("")) }) is none
+  expect Board.restore(generate(:cub, 1), notes) is none
+}
