@@ -1,0 +1,15 @@
+.page {
+  max-width: 78rem;
+  margin: 0 auto;
+  padding: 0.9rem 1.25rem 1.25rem;
+  background: none;
+}
+
+h1 { margin: 0 0 0.9rem; font-size: 1.6rem }
+
+main {
+  display: grid;
+  grid-template-columns: minmax(0, 1fr) 31rem;
+  gap: 1rem;
+  align-items: start;
+}

@@ -1,0 +1,54 @@
+// The map: a drawing of the camp, with a button over each tent.
+import ../game
+import ../names { name_of }
+import ../rules/camp { Tent, sender }
+import ../rules/geometry { Point }
+import ../rules/pitching { field_height, field_width }
+import ./scenery { Glow, Meadow, TentShape, Tree }
+
+pub view CampMap() {
+  live blinks = game.board.notes.chart.map(row => row[0])
+
+  <div class="map">
+    <svg viewBox="0 0 {field_width} {field_height}" role="img" aria-label="A map of the camp">
+      <Meadow/>
+      <Views/>
+      for i, tree in game.camp.trees key i { <Tree tree={tree}/> }
+      for tent, at in game.camp.tents key tent { <Glow at={at} is_lit={@blinks[tent] == :lit}/> }
+      for tent, at in game.camp.tents key tent {
+        <TentShape tent={tent} at={at} blink={@blinks[tent]}/>
+      }
+    </svg>
+    for tent, at in game.camp.tents key tent { <TentButton tent={tent} at={at}/> }
+  </div>
+}
+
+// A dotted line joins each pair of tents that can see each other.
+view Views() {
+  for tent, from in game.camp.tents key tent {
+    for other in game.camp.views[tent] if other > tent {
+      to = game.camp.tents[other]
+      <line
+        class="view"
+        class.chosen={game.selected == tent or game.selected == other}
+        x1={from.x}
+        y1={from.y}
+        x2={to.x}
+        y2={to.y}
+      />
+    }
+  }
+}
+
+view TentButton(tent: Tent, at: Point) {
+  <button
+    class="plain tent-button"
+    style.left="{F64(at.x) * 100.0 / F64(field_width)}%"
+    style.top="{F64(at.y) * 100.0 / F64(field_height)}%"
+    aria-label="{name_of(tent)}'s tent"
+    aria-pressed={game.selected == tent}
+    on.click={game.select(tent)}
+  >
+    <span class="name-tag" class.sender={tent == sender}>{name_of(tent)}</span>
+  </button>
+}
