@@ -1,4 +1,5 @@
 .page {
+  --name-width: 3.4rem;
   max-width: 78rem;
   margin: 0 auto;
   padding: 0.9rem 1.25rem 1.25rem;
@@ -13,3 +14,5 @@ main {
   gap: 1rem;
   align-items: start;
 }
+
+.outdoors, .notebook { display: grid; gap: 0.75rem; grid-template-columns: minmax(0, 1fr) }

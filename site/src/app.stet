@@ -1,3 +1,5 @@
+import widgets/tooltips
+import ./views/blink_chart { BlinkChart }
 import ./views/camp_map { CampMap }
 
 view Page() {
@@ -5,6 +7,8 @@ view Page() {
     <header><h1>"Who Watches Which Tent"</h1></header>
     <main>
       <div class="outdoors"><CampMap/></div>
+      <div class="notebook"><BlinkChart/></div>
     </main>
+    <tooltips.Tooltips/>
   </div>
 }

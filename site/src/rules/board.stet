@@ -31,7 +31,7 @@ pub type Board { pub readonly puzzle: Puzzle, pub readonly notes: Notes }
 // Why an arrow was rejected. A loop lists its tents from the target round to the watcher.
 pub type Rejection = is_sender | out_of_sight | ruled_out(Evidence) | makes_loop(List<Tent>)
 
-pub fn Board.new(puzzle: Puzzle) -> Board {
+pub fn Board.new(take puzzle: Puzzle) -> Board {
   size = puzzle.clues.size
   notes = Notes {
     arrows: List.filled(size, none),

@@ -1,0 +1,27 @@
+// What the page tests share. Most of them play the first Cub camp, whose map and answer are these.
+//
+//   Cleo             Finn     Dev and Finn watch Ada.
+//    | \           /  |       Ben watches Dev, and Edie watches Finn.
+//    |  Dev --- Ada   |       Cleo watches Ben, and swaps.
+//    | /           \  |
+//   Ben              Edie
+import test_tabs { BrowserTab, css }
+
+pub const first_clues: List<Text> = [
+  "*ooo*o*o", "*.......", "....*..o", "..o.....", "..*.o...", "......o.",
+]
+
+table mark_for(blink: Str) -> Str {
+  "lit"  => "*"
+  "dark" => "o"
+  else   => "."
+}
+
+// Reads the chart from the screen, with "*" for lit, "o" for dark and "." for blank.
+pub fn chart_on(tab: BrowserTab) -> List<Text> {
+  List.filled_by(tab.count(css("tbody tr")), tent => {
+    blinks =
+      List.filled_by(8, beat => tab.attribute(css("#square-{tent}-{beat} .bulb"), "data-blink"))
+    blinks.map(blink => Text(mark_for(blink else ""))).join("")
+  })
+}

@@ -1,0 +1,19 @@
+.panel { padding-block: 0.5rem 0.6rem }
+
+table { display: table; width: 100%; table-layout: fixed; border-collapse: collapse }
+tr, th, td { height: auto; border: 0; background: none }
+th, td { padding: 1.5px; vertical-align: middle }
+thead th { color: var(--faint); font-size: 0.8rem; text-align: center }
+
+.name { width: var(--name-width); padding-left: 0.4rem; text-align: left }
+.name button { width: 100%; color: var(--ink); font-weight: 600; text-align: left }
+.name .sender { color: var(--flashlight) }
+
+tr.chosen { background: #8fd8ff1f }
+tr.chosen .name button { color: var(--chosen) }
+
+.square { display: block; width: 100%; padding: 0; border-radius: 7px; opacity: 1; cursor: pointer; touch-action: manipulation }
+.square[aria-disabled="true"] { cursor: default }
+.square:not([aria-disabled="true"]):hover { background: #8fd8ff33 }
+
+.tools { --gap: 0.25rem; margin-top: 0.5rem }

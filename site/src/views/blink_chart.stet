@@ -1,0 +1,110 @@
+// The chart of tents against beats, where the player fills in blinks.
+import icons { Icon }
+import ../game
+import ../names { name_of }
+import ../rules/camp { Tent, sender }
+import ../rules/chart { Beat, beats }
+import ./bulb { Bulb }
+
+// The chart is one stop for the Tab key, and the arrow keys move within it.
+var cursor: (Tent, Beat) = (1, 0)
+
+pub view BlinkChart() {
+  <section class="panel" aria-label="Chart">
+    <table>
+      <thead>
+        <tr>
+          <th scope="col" class="name">"Beat"</th>
+          for beat in 0..beats { <th scope="col">"{beat + 1}"</th> }
+        </tr>
+      </thead>
+      <tbody>
+        for tent in 0..game.camp.tents.size { <ChartRow tent={tent}/> }
+      </tbody>
+    </table>
+    <Tools/>
+  </section>
+}
+
+view ChartRow(tent: Tent) {
+  <tr class.chosen={game.selected == tent}>
+    <th scope="row" class="name">
+      <button
+        class="plain"
+        class.sender={tent == sender}
+        tabindex="-1"
+        on.click={game.select(tent)}
+      >
+        {name_of(tent)}
+      </button>
+    </th>
+    for beat in 0..beats { <td><Square tent={tent} beat={beat}/></td> }
+  </tr>
+}
+
+view Square(tent: Tent, beat: Beat) {
+  live blink = game.board.notes.chart[tent][beat]
+  live is_clue = game.board.is_clue(tent, beat)
+
+  <button
+    class="plain square"
+    id="square-{tent}-{beat}"
+    aria-label="{name_of(tent)}, beat {beat + 1}: {@blink?.name else "blank"}"
+    aria-disabled={@is_clue}
+    tabindex={if @cursor == (tent, beat) { 0 } else { -1 }}
+    on.focus={@cursor = (tent, beat)}
+    on.click={game.cycle_blink(tent, beat)}
+    on.keydown={press_in_square(event, tent, beat)}
+  >
+    <Bulb blink={@blink} is_clue={@is_clue}/>
+  </button>
+}
+
+fn press_in_square(event: KeyEvent, tent: Tent, beat: Beat) {
+  if event.ctrl or event.meta or event.alt { return }
+  match event.key {
+    "ArrowUp" => focus_square(tent - 1, beat)
+    "ArrowDown" => focus_square(tent + 1, beat)
+    "ArrowLeft" => focus_square(tent, beat - 1)
+    "ArrowRight" => focus_square(tent, beat + 1)
+    "Backspace" | "Delete" => game.set_blink(tent, beat, none)
+    else => return
+  }
+
+  event.prevent_default()
+}
+
+fn focus_square(tent: Int, beat: Int) {
+  Window.focus("square-{tent.floor_mod(game.camp.tents.size)}-{beat.floor_mod(beats)}")
+}
+
+view Tools() {
+  <div class="row tools">
+    <button
+      class="ghost icon end"
+      aria-label="Undo"
+      data-tip="Undo"
+      disabled={not game.history.can_undo()}
+      on.click={game.undo_move()}
+    >
+      <Icon name={icons.undo_2}/>
+    </button>
+    <button
+      class="ghost icon"
+      aria-label="Redo"
+      data-tip="Redo"
+      disabled={not game.history.can_redo()}
+      on.click={game.redo_move()}
+    >
+      <Icon name={icons.redo_2}/>
+    </button>
+    <button
+      class="ghost icon"
+      aria-label="Start over"
+      data-tip="Start over"
+      on.click={game.start_over()}
+    >
+      <Icon name={icons.eraser}/>
+    </button>
+  </div>
+}
