@@ -15,6 +15,7 @@
   --faint: #a3aecd;
   --flashlight: #ffcf5c;
   --chosen: #8fd8ff;
+  --same: #7fe6b4;
   --mischief: #d9a6ff;
   --trouble: #ff8d7e;
 }

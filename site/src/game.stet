@@ -1,6 +1,7 @@
 // The game that's being played, and the moves that change it.
 import extra/undo
-import ./rules/board { Board }
+import ./remarks { Remark }
+import ./rules/board { Board, Rejection }
 import ./rules/camp { Tent }
 import ./rules/chart { Beat, Blink }
 import ./rules/puzzle { generate }
@@ -9,9 +10,17 @@ pub var board = Board(generate(:cub, 1))
 pub var history = undo.History<Board>.new(max_steps: 300)
 pub var selected: Tent? = none
 
-pub live camp = @board.puzzle.camp
+// The answer to the player's latest action, which lasts until their next.
+var reply: Remark? = none
 
-pub fn select(tent: Tent?) { @selected = tent }
+pub live camp = @board.puzzle.camp
+pub live remark = @reply else remarks.on_board()
+
+pub fn select(tent: Tent?) {
+  if tent == @selected { return }
+  @selected = tent
+  @reply = none
+}
 
 // Every move goes through here, and is one step to undo unless it changes nothing.
 fn make_move(move: fn(edit Board)) {
@@ -19,6 +28,16 @@ fn make_move(move: fn(edit Board)) {
   move(edit next)
   if next == @board { return }
   @history.record(replace(edit @board, next))
+  after_change()
+}
+
+fn after_change() { @reply = none }
+
+pub fn draw_arrow(watcher: Tent, target: Tent) {
+  @selected = watcher
+  var rejection: Rejection? = none
+  make_move((edit board) => rejection = board.draw_arrow(watcher, target))
+  @reply = rejection.map(reason => remarks.on_rejection(@board, watcher, target, reason))
 }
 
 pub fn set_blink(tent: Tent, beat: Beat, blink: Blink?) {
@@ -35,5 +54,10 @@ pub fn cycle_blink(tent: Tent, beat: Beat) {
 
 pub fn start_over() { make_move((edit board) => board = Board(board.puzzle)) }
 
-pub fn undo_move() { @history.undo(edit @board) }
-pub fn redo_move() { @history.redo(edit @board) }
+pub fn undo_move() {
+  if @history.undo(edit @board) { after_change() }
+}
+
+pub fn redo_move() {
+  if @history.redo(edit @board) { after_change() }
+}

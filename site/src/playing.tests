@@ -25,3 +25,25 @@ pub fn chart_on(tab: BrowserTab) -> List<Text> {
     blinks.map(blink => Text(mark_for(blink else ""))).join("")
   })
 }
+
+pub fn drag_arrow(tab: BrowserTab, watcher: Str, target: Str) {
+  tab.drag("{watcher}'s tent", "{target}'s tent")
+}
+
+// The counselor's title, and then each of her lines.
+pub fn remark_on(tab: BrowserTab) -> List<Text> { tab.texts(css(".words > *")) }
+
+// The squares of the chart that have this mark, as "Ada, beat 4: dark".
+pub fn marked(tab: BrowserTab, mark: Str) -> List<Text> {
+  var squares = List<Text>()
+  for tent in 0..tab.count(css("tbody tr")) {
+    for beat in 0..8 {
+      square = "#square-{tent}-{beat}"
+      if tab.attribute(css("{square} .bulb"), "data-mark") == mark {
+        squares.push(tab.name_of(css(square)))
+      }
+    }
+  }
+
+  squares
+}

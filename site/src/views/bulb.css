@@ -28,3 +28,23 @@
 }
 
 [data-blink="dark"]::before { scale: 1; border: 1.5px solid #8d9ac4; background: #04060d }
+
+/* The blinks that the counselor is talking about get a ring and a sign. */
+[data-mark] { position: relative; box-shadow: inset 0 0 0 2.5px var(--mark) }
+[data-mark="same"] { --mark: var(--same); --sign: "=" }
+[data-mark="opposite"] { --mark: var(--mischief); --sign: "≠" }
+
+[data-mark]::after {
+  content: var(--sign);
+  position: absolute;
+  top: 0;
+  right: 0;
+  width: 0.8rem;
+  border-radius: 0 6px;
+  background: var(--mark);
+  color: #0b1020;
+  font-size: 0.7rem;
+  font-weight: 700;
+  line-height: 0.8rem;
+  text-align: center;
+}

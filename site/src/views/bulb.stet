@@ -1,6 +1,12 @@
+import ../remarks { Likeness }
 import ../rules/chart { Blink }
 
 // One square of a chart. A clue sits on a tile, and the player's own blinks don't.
-pub view Bulb(blink: Blink?, is_clue: Bool = false) {
-  <span class="bulb" class.clue={is_clue} data-blink={blink?.name else "blank"}></span>
+pub view Bulb(blink: Blink?, is_clue: Bool = false, mark: Likeness? = none) {
+  <span
+    class="bulb"
+    class.clue={is_clue}
+    data-blink={blink?.name else "blank"}
+    data-mark={mark?.name}
+  ></span>
 }

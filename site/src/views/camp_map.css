@@ -21,7 +21,8 @@ svg { display: block; width: 100% }
   translate: -50% -50%;
   border-radius: 50%;
   background: none;
-  cursor: pointer;
+  cursor: grab;
+  touch-action: none;
 }
 
 .tent-button:hover { box-shadow: 0 0 0 2px #8fd8ff55 }

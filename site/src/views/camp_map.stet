@@ -4,20 +4,35 @@ import ../names { name_of }
 import ../rules/camp { Tent, sender }
 import ../rules/geometry { Point }
 import ../rules/pitching { field_height, field_width }
+import ./arrow { Arrow }
+import ./dragging
 import ./scenery { Glow, Meadow, TentShape, Tree }
 
 pub view CampMap() {
   live blinks = game.board.notes.chart.map(row => row[0])
 
-  <div class="map">
-    <svg viewBox="0 0 {field_width} {field_height}" role="img" aria-label="A map of the camp">
+  <div
+    class="map"
+    on.pointermove={dragging.follow(event)}
+    on.pointerup={dragging.drop(event)}
+    on.pointercancel={dragging.cancel()}
+  >
+    <svg
+      viewBox="0 0 {field_width} {field_height}"
+      role="img"
+      aria-label="A map of the camp"
+      on.click={game.select(none)}
+    >
       <Meadow/>
       <Views/>
-      for i, tree in game.camp.trees key i { <Tree tree={tree}/> }
+      for i, tree in game.camp.trees key i {
+        <Tree tree={tree} is_in_the_way={game.remark.trees.has(tree)}/>
+      }
       for tent, at in game.camp.tents key tent { <Glow at={at} is_lit={@blinks[tent] == :lit}/> }
       for tent, at in game.camp.tents key tent {
         <TentShape tent={tent} at={at} blink={@blinks[tent]}/>
       }
+      <Arrows/>
     </svg>
     for tent, at in game.camp.tents key tent { <TentButton tent={tent} at={at}/> }
   </div>
@@ -40,6 +55,26 @@ view Views() {
   }
 }
 
+view Arrows() {
+  live tents = game.camp.tents
+
+  for watcher, from in @tents key watcher {
+    watch = game.board.watch_of(watcher) else continue
+    <Arrow id="arrow-{watcher}" from={from} to={@tents[watch.target]} kind={:copies}/>
+  }
+  if game.remark.rejected is some((watcher, target)) {
+    <Arrow from={@tents[watcher]} to={@tents[target]} kind={:rejected}/>
+  }
+  if dragging.drag is some(drag) {
+    <Arrow
+      from={@tents[drag.watcher]}
+      to={drag.tip}
+      kind={:held}
+      ends_at_tent={drag.target is not none}
+    />
+  }
+}
+
 view TentButton(tent: Tent, at: Point) {
   <button
     class="plain tent-button"
@@ -48,6 +83,9 @@ view TentButton(tent: Tent, at: Point) {
     aria-label="{name_of(tent)}'s tent"
     aria-pressed={game.selected == tent}
     on.click={game.select(tent)}
+    on.pointerdown={dragging.start(event, tent)}
+    // Having this handler makes the button keep the pointer, even outside the map.
+    on.pointermove={}
   >
     <span class="name-tag" class.sender={tent == sender}>{name_of(tent)}</span>
   </button>

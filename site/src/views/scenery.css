@@ -7,6 +7,7 @@
 .shade-0 { --leaves: #1c5247 }
 .shade-1 { --leaves: #1a4749 }
 .shade-2 { --leaves: #245a45 }
+.in-the-way .crown { fill: #7a3f45; stroke: var(--trouble); stroke-width: 1 }
 
 .glow { opacity: 0; transition: opacity 0.25s }
 .glow.lit { opacity: 1 }

@@ -24,9 +24,10 @@ pub view Meadow() {
 }
 
 // The crown is drawn with a radius of 10, and scaled to just the circle that blocks views.
-pub view Tree(tree: Circle) {
+pub view Tree(tree: Circle, is_in_the_way: Bool) {
   <g
     class="tree shade-{(tree.center.x + tree.center.y) % 3}"
+    class.in-the-way={is_in_the_way}
     transform="translate({tree.center.x} {tree.center.y}) scale({F64(tree.radius) / 10.0})"
   >
     <ellipse class="shadow" cx="1.5" cy="11.5" rx="7" ry="2"/>

@@ -1,0 +1,9 @@
+.arrow { color: var(--same); filter: drop-shadow(0 0 2px #050b14); animation: appear 0.25s }
+line { stroke: currentColor; stroke-width: 4.5; stroke-linecap: round }
+.head { fill: currentColor; stroke: currentColor; stroke-width: 2; stroke-linejoin: round }
+
+[data-kind="held"] { color: var(--chosen) }
+[data-kind="rejected"] { color: var(--trouble) }
+[data-kind="rejected"] line { stroke-width: 3; stroke-dasharray: 9 9 }
+
+@keyframes appear { from { opacity: 0 } }

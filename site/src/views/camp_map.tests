@@ -1,0 +1,79 @@
+import test_tabs { css, open_blank_tab, open_tab }
+import ../playing { drag_arrow, marked, remark_on }
+
+with test_tabs
+
+test "dragging draws an arrow from the watcher to the watched, and a second drag moves it" {
+  tab = open_tab("/")
+  drag_arrow(tab, "Dev", "Ada")
+
+  // Dev is at (278, 298), Ada at (533, 309) and Cleo at (85, 116).
+  expect tab.attribute(css("#arrow-3"), "transform") == "translate(278 298) rotate(2.5)"
+  expect tab.attribute(css("#arrow-3 .head"), "d") == "M211 0l-19-9l4 9l-4 9z"
+  drag_arrow(tab, "Dev", "Cleo")
+  expect tab.attribute(css("#arrow-3"), "transform") == "translate(278 298) rotate(-136.7)"
+  expect tab.count(css(".arrow")) == 1
+}
+
+test "a rejected arrow comes with the beats that rule it out" {
+  tab = open_tab("/")
+  drag_arrow(tab, "Edie", "Ada")
+  expect remark_on(tab) == [
+    "Edie can't be watching Ada",
+    "Ada is dark on beat 4, then Edie is dark on beat 5: the same.",
+    "Ada is dark on beat 2, then Edie is lit on beat 3: the opposite.",
+    "Nobody both copies and swaps.",
+  ]
+  expect marked(tab, "same") == ["Ada, beat 4: dark", "Edie, beat 5: dark"]
+  expect marked(tab, "opposite") == ["Ada, beat 2: dark", "Edie, beat 3: lit"]
+  expect tab.count(css("[data-kind=rejected]")) == 1 and tab.is_disabled("Undo")
+  tab.click("Ben's tent")
+  expect tab.count(css(".arrow")) == 0 and marked(tab, "same") == []
+}
+
+test "evidence says when it rests on the player's own blink, even round the end of the chart" {
+  tab = open_tab("/")
+  tab.click("Dev, beat 1: blank")
+  drag_arrow(tab, "Dev", "Ada")
+  expect remark_on(tab)[2]
+    == "Ada is dark on beat 8, then Dev is lit on beat 1 (your blink): the opposite."
+}
+
+test "an arrow through a tree, round a loop or from the sender is rejected too" {
+  tab = open_tab("/")
+  drag_arrow(tab, "Ben", "Ada")
+  expect remark_on(tab)[1] == "{tab.count(css(".in-the-way"))} trees are in the way."
+  drag_arrow(tab, "Ada", "Dev")
+  expect remark_on(tab)[1].starts_with("Ada sends the message, and watches nobody.")
+  drag_arrow(tab, "Cleo", "Ben")
+  drag_arrow(tab, "Ben", "Dev")
+  drag_arrow(tab, "Dev", "Cleo")
+  expect remark_on(tab)[1] == "Your arrows already run Cleo → Ben → Dev."
+  expect tab.count(css("#arrow-3")) == 0
+}
+
+test "a drag that ends on the grass, or off the map, draws nothing" {
+  tab = open_tab("/")
+  for (target, x, y) in [(css(".map"), 350.0, 30.0), (css("h1"), 5.0, 5.0)] {
+    tab.point_at("Dev's tent", 40, 40)
+    tab.pointer_down()
+    tab.point_at(target, x, y)
+    expect tab.count(css("[data-kind=held]")) == 1
+    tab.pointer_up()
+    expect tab.count(css(".arrow")) == 0
+  }
+}
+
+test "a finger draws an arrow, unless the browser takes the touch away" {
+  tab = open_blank_tab()
+  tab.add_touch_screen()
+  tab.visit("/")
+  tab.finger_down("Dev's tent", 30, 30)
+  tab.finger_move("Ada's tent", 30, 30)
+  tab.cancel_touch()
+  expect tab.count(css(".arrow")) == 0
+  tab.finger_down("Dev's tent", 30, 30)
+  tab.finger_move("Ada's tent", 30, 30)
+  tab.finger_up()
+  expect tab.count(css("#arrow-3")) == 1
+}

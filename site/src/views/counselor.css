@@ -1,0 +1,6 @@
+.counselor { display: flex; flex-wrap: wrap; gap: 0.5rem 1rem; align-items: start; min-height: 7.5rem }
+.words { flex: 1 1 18rem }
+p { margin: 0.2rem 0 0; color: #cdd5ec }
+
+.counselor[data-tone="trouble"] { border-color: #8a4a4c; background: #261a2c }
+[data-tone="trouble"] h2 { color: var(--trouble) }
