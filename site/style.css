@@ -7,6 +7,8 @@
   color-scheme: dark;
   --background: #0b1020;
   --font-heading: "Iowan Old Style", "Palatino Linotype", Palatino, Georgia, serif;
+  --secondary: #263154;
+  --secondary-foreground: #e9edf9;
   --radius: 10px;
 
   --panel: #141b31;

@@ -1,5 +1,6 @@
 .page {
-  --name-width: 3.4rem;
+  --name-width: 4rem;
+  --arrow-width: 5rem;
   max-width: 78rem;
   margin: 0 auto;
   padding: 0.9rem 1.25rem 1.25rem;

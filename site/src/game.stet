@@ -3,7 +3,7 @@ import extra/undo
 import ./remarks { Remark }
 import ./rules/board { Board, Rejection }
 import ./rules/camp { Tent }
-import ./rules/chart { Beat, Blink }
+import ./rules/chart { Beat, Blink, Habit }
 import ./rules/puzzle { generate }
 
 pub var board = Board(generate(:cub, 1))
@@ -14,7 +14,7 @@ pub var selected: Tent? = none
 var reply: Remark? = none
 
 pub live camp = @board.puzzle.camp
-pub live remark = @reply else remarks.on_board()
+pub live remark = @reply else remarks.on_board(@board, @selected)
 
 pub fn select(tent: Tent?) {
   if tent == @selected { return }
@@ -39,6 +39,14 @@ pub fn draw_arrow(watcher: Tent, target: Tent) {
   make_move((edit board) => rejection = board.draw_arrow(watcher, target))
   @reply = rejection.map(reason => remarks.on_rejection(@board, watcher, target, reason))
 }
+
+pub fn erase_arrow(watcher: Tent) { make_move((edit board) => board.erase_arrow(watcher)) }
+
+pub fn set_habit(tent: Tent, habit: Habit) {
+  make_move((edit board) => board.set_habit(tent, habit))
+}
+
+pub fn carry_blinks() { make_move((edit board) => board.carry_blinks()) }
 
 pub fn set_blink(tent: Tent, beat: Beat, blink: Blink?) {
   make_move((edit board) => board.set_blink(tent, beat, blink))

@@ -47,3 +47,10 @@ pub fn marked(tab: BrowserTab, mark: Str) -> List<Text> {
 
   squares
 }
+
+pub fn watch(tab: BrowserTab, watcher: Str, target: Str) {
+  tab.click("{watcher}'s tent")
+  tab.click("Watch {target}")
+}
+
+pub fn tally_on(tab: BrowserTab) -> List<Text> { tab.texts(css(".tally dd")) }

@@ -2,7 +2,7 @@
 import ./names { name_of }
 import ./rules/board { Board, Rejection }
 import ./rules/camp { Tent, sender }
-import ./rules/chart { Beat, Evidence, beat_after }
+import ./rules/chart { Beat, Evidence, Habit, beat_after }
 import ./rules/geometry { Circle }
 
 pub type Tone = calm | trouble
@@ -13,6 +13,9 @@ pub type Likeness = same | opposite
 // A target's blink on this beat, together with the watcher's on the next.
 pub data Pair { watcher: Tent, target: Tent, beat: Beat, likeness: Likeness }
 
+// A move that the counselor offers to make.
+pub type Offer = set_habit(Tent, Habit)
+
 pub data Remark {
   tone: Tone = :calm,
   title: Text,
@@ -20,6 +23,7 @@ pub data Remark {
   pairs: List<Pair> = [],
   trees: List<Circle> = [],
   rejected: (Tent, Tent)? = none,
+  offer: Offer? = none,
 }
 
 // How to mark a square of the chart, if the remark is about it.
@@ -86,13 +90,56 @@ pub fn on_rejection(board: Board, watcher: Tent, target: Tent, rejection: Reject
   remark
 }
 
-// What's said when there's no news.
-pub fn on_board() -> Remark {
+// What's said when there's no news: a clash if there is one, or else how the game stands.
+pub fn on_board(board: Board, selected: Tent?) -> Remark {
+  clashing = List
+    .filled_by(board.notes.arrows.size, tent => tent)
+    .filter(tent => board.clash_of(tent) is not none)
+  if clashing.min_by(tent => tent != selected) is some(tent) { return on_clash(board, tent) }
+  if board.notes.arrows.all(arrow => arrow is none) { on_start() } else { on_progress(board) }
+}
+
+fn on_start() -> Remark {
   Remark {
     title: "{name_of(sender)} is blinking a message",
     lines: [
       "Everyone else watches one tent, and repeats it one beat later. Mischief makers swap light for dark.",
       "Drag from a tent to the one that you think it watches.",
     ],
+  }
+}
+
+fn on_progress(board: Board) -> Remark {
+  advice = if board.can_carry() {
+    "Your arrows tell you more blinks. Fill them in on the chart, or press Carry blinks."
+  } else {
+    "Look for a tent that has only one neighbor left that it could be watching."
+  }
+
+  Remark { title: "Nothing clashes so far", lines: [advice] }
+}
+
+// An arrow that was fine when it was drawn may be ruled out later, or may need the other habit.
+fn on_clash(board: Board, watcher: Tent) -> Remark {
+  watch = board.watch_of(watcher) else panic("only an arrow can clash")
+  if board.evidence_against(watcher, watch.target) is some(evidence) {
+    var remark = on_rejection(board, watcher, watch.target, :ruled_out(evidence))
+    remark.lines[2] += " Change the arrow, or your blinks."
+    return Remark { ..remark, rejected: none }
+  }
+
+  beat = board.clash_of(watcher) else panic("this arrow doesn't clash")
+  (likeness, verdict) = match watch.habit {
+    :copies => (Likeness.opposite, "is a mischief maker")
+    :swaps => (Likeness.same, "isn't a mischief maker")
+  }
+
+  pair = Pair { watcher, target: watch.target, beat, likeness }
+  Remark {
+    tone: :trouble,
+    title: "If that arrow is right, {name_of(watcher)} {verdict}",
+    lines: [describe(board, pair)],
+    pairs: [pair],
+    offer: :set_habit(watcher, if watch.habit == :copies { :swaps } else { :copies }),
   }
 }

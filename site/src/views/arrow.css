@@ -2,8 +2,9 @@
 line { stroke: currentColor; stroke-width: 4.5; stroke-linecap: round }
 .head { fill: currentColor; stroke: currentColor; stroke-width: 2; stroke-linejoin: round }
 
+[data-kind="swaps"] { color: var(--mischief) }
 [data-kind="held"] { color: var(--chosen) }
-[data-kind="rejected"] { color: var(--trouble) }
+[data-kind="clashing"], [data-kind="rejected"] { color: var(--trouble) }
 [data-kind="rejected"] line { stroke-width: 3; stroke-dasharray: 9 9 }
 
 @keyframes appear { from { opacity: 0 } }

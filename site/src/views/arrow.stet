@@ -1,7 +1,7 @@
 import math { pi }
 import ../rules/geometry { Point }
 
-pub type Kind = copies | held | rejected
+pub type Kind = copies | swaps | clashing | held | rejected
 
 // An arrow starts and ends this far from the middle of a tent.
 const tent_gap = 44.0

@@ -6,7 +6,7 @@ th, td { padding: 1.5px; vertical-align: middle }
 thead th { color: var(--faint); font-size: 0.8rem; text-align: center }
 
 .name { width: var(--name-width); padding-left: 0.4rem; text-align: left }
-.name button { width: 100%; color: var(--ink); font-weight: 600; text-align: left }
+.name button { display: flex; gap: 0.2em; align-items: center; width: 100%; color: var(--ink); font-weight: 600; text-align: left }
 .name .sender { color: var(--flashlight) }
 
 tr.chosen { background: #8fd8ff1f }
@@ -17,3 +17,12 @@ tr.chosen .name button { color: var(--chosen) }
 .square:not([aria-disabled="true"]):hover { background: #8fd8ff33 }
 
 .tools { --gap: 0.25rem; margin-top: 0.5rem }
+
+.watches { width: var(--arrow-width); padding-left: 0.5rem; text-align: left }
+td.watches { color: var(--same) }
+td.clashing { color: var(--trouble); text-decoration: underline wavy }
+
+.tally { display: flex; flex-wrap: wrap; gap: 0 1rem; justify-content: space-between; margin: 0 0 0.3rem; padding: 0.1rem 0.4rem 0.4rem; border-bottom: 1px solid var(--edge); font-size: 0.82rem }
+.tally div { display: flex; gap: 0.4em }
+dt { color: var(--faint); font-size: inherit }
+dd { margin: 0; font-weight: 600; font-variant-numeric: tabular-nums }

@@ -3,19 +3,22 @@ import icons { Icon }
 import ../game
 import ../names { name_of }
 import ../rules/camp { Tent, sender }
-import ../rules/chart { Beat, beats }
+import ../rules/chart { Beat, beats, count_known }
 import ./bulb { Bulb }
+import ./mask { Mask }
 
 // The chart is one stop for the Tab key, and the arrow keys move within it.
 var cursor: (Tent, Beat) = (1, 0)
 
 pub view BlinkChart() {
   <section class="panel" aria-label="Chart">
+    <Tally/>
     <table>
       <thead>
         <tr>
           <th scope="col" class="name">"Beat"</th>
           for beat in 0..beats { <th scope="col">"{beat + 1}"</th> }
+          <th scope="col" class="watches">"Watches"</th>
         </tr>
       </thead>
       <tbody>
@@ -36,10 +39,25 @@ view ChartRow(tent: Tent) {
         on.click={game.select(tent)}
       >
         {name_of(tent)}
+        if game.board.notes.habits[tent] == :swaps { <Mask/> }
       </button>
     </th>
     for beat in 0..beats { <td><Square tent={tent} beat={beat}/></td> }
+    <td class="watches" class.clashing={game.board.clash_of(tent) is not none}>
+      <Watched tent={tent}/>
+    </td>
   </tr>
+}
+
+view Watched(tent: Tent) {
+  <span class="watched">
+    match game.board.notes.arrows[tent] {
+      some(target) => "{name_of(target)}"
+      none => <span class="muted">
+        if tent == sender { "sender" } else { "?" }
+      </span>
+    }
+  </span>
 }
 
 view Square(tent: Tent, beat: Beat) {
@@ -78,8 +96,32 @@ fn focus_square(tent: Int, beat: Int) {
   Window.focus("square-{tent.floor_mod(game.camp.tents.size)}-{beat.floor_mod(beats)}")
 }
 
+view Tally() {
+  live notes = game.board.notes
+  live arrows = @notes.arrows.count(arrow => arrow is not none)
+  live marked = @notes.habits.count(habit => habit == :swaps)
+
+  <dl class="tally">
+    <div><dt>"Arrows"</dt><dd>"{@arrows} of {@notes.arrows.size - 1}"</dd></div>
+    <div>
+      <dt>"Mischief makers"</dt><dd>"{@marked} of {game.board.puzzle.answer.count_mischief()}"</dd>
+    </div>
+    <div>
+      <dt>"Blinks"</dt><dd>"{count_known(@notes.chart)} of {@notes.chart.size * beats}"</dd>
+    </div>
+  </dl>
+}
+
 view Tools() {
   <div class="row tools">
+    <button
+      class="primary"
+      data-tip="Fill in every blink that follows from your arrows"
+      disabled={not game.board.can_carry()}
+      on.click={game.carry_blinks()}
+    >
+      <Icon name={icons.flashlight}/>"Carry blinks"
+    </button>
     <button
       class="ghost icon end"
       aria-label="Undo"

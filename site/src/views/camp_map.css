@@ -29,6 +29,9 @@ svg { display: block; width: 100% }
 .tent-button[aria-pressed="true"] { box-shadow: 0 0 0 2px var(--chosen) }
 
 .name-tag {
+  display: flex;
+  gap: 0.25em;
+  align-items: center;
   position: absolute;
   top: 74%;
   left: 50%;
@@ -44,4 +47,4 @@ svg { display: block; width: 100% }
 }
 
 .name-tag.sender { color: var(--flashlight) }
-[aria-pressed="true"] .name-tag { background: var(--chosen); color: #0b1020 }
+[aria-pressed="true"] .name-tag { --mischief: #5b1d8f; background: var(--chosen); color: #0b1020 }

@@ -4,8 +4,9 @@ import ../names { name_of }
 import ../rules/camp { Tent, sender }
 import ../rules/geometry { Point }
 import ../rules/pitching { field_height, field_width }
-import ./arrow { Arrow }
+import ./arrow { Arrow, Kind }
 import ./dragging
+import ./mask { Mask }
 import ./scenery { Glow, Meadow, TentShape, Tree }
 
 pub view CampMap() {
@@ -60,7 +61,14 @@ view Arrows() {
 
   for watcher, from in @tents key watcher {
     watch = game.board.watch_of(watcher) else continue
-    <Arrow id="arrow-{watcher}" from={from} to={@tents[watch.target]} kind={:copies}/>
+    kind = if game.board.clash_of(watcher) is not none {
+      Kind.clashing
+    } else if watch.habit == :swaps {
+      Kind.swaps
+    } else {
+      Kind.copies
+    }
+    <Arrow id="arrow-{watcher}" from={from} to={@tents[watch.target]} kind={kind}/>
   }
   if game.remark.rejected is some((watcher, target)) {
     <Arrow from={@tents[watcher]} to={@tents[target]} kind={:rejected}/>
@@ -87,6 +95,9 @@ view TentButton(tent: Tent, at: Point) {
     // Having this handler makes the button keep the pointer, even outside the map.
     on.pointermove={}
   >
-    <span class="name-tag" class.sender={tent == sender}>{name_of(tent)}</span>
+    <span class="name-tag" class.sender={tent == sender}>
+      {name_of(tent)}
+      if game.board.notes.habits[tent] == :swaps { <Mask/> }
+    </span>
   </button>
 }

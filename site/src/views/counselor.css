@@ -4,3 +4,5 @@ p { margin: 0.2rem 0 0; color: #cdd5ec }
 
 .counselor[data-tone="trouble"] { border-color: #8a4a4c; background: #261a2c }
 [data-tone="trouble"] h2 { color: var(--trouble) }
+
+.buttons { display: flex; flex-direction: column; gap: 0.4rem }

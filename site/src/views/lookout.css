@@ -1,0 +1,26 @@
+.panel { display: grid; gap: 3px; --row-height: 1.75rem }
+
+.prompt { display: flex; gap: 0.7rem; align-items: center; margin: 0.5rem 0; color: var(--faint) }
+.prompt :global(svg) { flex: none; font-size: 1.4rem; color: var(--chosen) }
+
+header { display: flex; flex-wrap: wrap; gap: 0.3rem 1rem; justify-content: space-between; align-items: center; margin-bottom: 0.3rem }
+label { color: var(--mischief) }
+input { --primary: var(--mischief) }
+
+/* The columns are the chart's, so the selected tent's row lines up with its row there. */
+.strip {
+  display: grid;
+  grid-template-columns: calc(var(--name-width) - 1.5px) repeat(8, minmax(0, 1fr)) calc(var(--arrow-width) - 1.5px);
+  gap: 3px;
+  align-items: center;
+}
+
+.name { padding-left: 0.4rem; font-size: 0.875rem; font-weight: 600 }
+.own .name { color: var(--chosen) }
+.caption { margin: 0; padding-left: 0.4rem; color: var(--faint); font-size: 0.78rem }
+
+.blip { position: relative }
+.blip small { position: absolute; bottom: 1px; left: 3px; color: #b4bedb; font-size: 0.58rem; line-height: 1 }
+
+button { height: var(--row-height); min-height: 0; margin-left: 3px; padding: 0 }
+button[aria-pressed="true"] { border-color: var(--same); background: var(--same); color: #0b1020 }

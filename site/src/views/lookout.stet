@@ -1,0 +1,79 @@
+// What the selected tent can see. Its neighbors' rows are slid one beat to the right, so that a
+// blink sits in the same column as the one that would repeat it.
+import icons { Icon }
+import ../game
+import ../names { name_of }
+import ../rules/camp { Tent, sender }
+import ../rules/chart { Beat, beat_before, beats }
+import ./bulb { Bulb }
+
+pub view Lookout() {
+  <section class="panel" aria-label="Lookout">
+    match game.selected {
+      none => <Prompt>"Pick a tent to line its blinks up with the tents that it can see."</Prompt>
+      some(tent) if tent == sender => <Prompt>
+        "{name_of(sender)} sends the message, and watches nobody. Pick another tent."
+      </Prompt>
+      some(tent) => <Comparison key={tent} watcher={tent}/>
+    }
+  </section>
+}
+
+view Prompt(children: view()) {
+  <p class="prompt"><Icon name={icons.binoculars}/>children()</p>
+}
+
+view Comparison(watcher: Tent) {
+  live is_mischief = game.board.notes.habits[watcher] == :swaps
+
+  <header>
+    <h2>"Who is {name_of(watcher)} watching?"</h2>
+    <label>
+      <input
+        type="checkbox"
+        role="switch"
+        checked={@is_mischief}
+        on.change={game.set_habit(watcher, if checked { :swaps } else { :copies })}
+      />
+      "Mischief maker"
+    </label>
+  </header>
+  <div class="strip own">
+    <span class="name">{name_of(watcher)}</span>
+    for beat in 0..beats { <Blip tent={watcher} beat={beat}/> }
+  </div>
+  <p class="caption">"In view, one beat earlier:"</p>
+  for target in game.camp.views[watcher] { <Neighbor watcher={watcher} target={target}/> }
+}
+
+view Neighbor(watcher: Tent, target: Tent) {
+  live is_watched = game.board.notes.arrows[watcher] == target
+
+  <div class="strip" id="strip-{target}">
+    <span class="name">{name_of(target)}</span>
+    for beat in 0..beats { <Blip tent={target} beat={beat_before(beat)}/> }
+    <button
+      class="small"
+      aria-label="Watch {name_of(target)}"
+      aria-pressed={@is_watched}
+      on.click={
+        if @is_watched { game.erase_arrow(watcher) } else { game.draw_arrow(watcher, target) }
+      }
+    >
+      if @is_watched { "Watching" } else { "Watch" }
+    </button>
+  </div>
+}
+
+view Blip(tent: Tent, beat: Beat) {
+  live blink = game.board.notes.chart[tent][beat]
+
+  <span class="blip" role="img" aria-label="Beat {beat + 1}: {@blink?.name else "blank"}">
+    <Bulb
+      blink={@blink}
+      is_clue={game.board.is_clue(tent, beat)}
+      mark={game.remark.likeness_at(tent, beat)}
+    />
+    <small>"{beat + 1}"</small>
+  </span>
+}

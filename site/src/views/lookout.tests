@@ -1,0 +1,69 @@
+import test_tabs { BrowserTab, css, open_tab }
+import ../playing { chart_on, first_clues, marked, remark_on, tally_on, watch }
+
+with test_tabs
+
+fn blip(tab: BrowserTab, strip: Str, column: Int) -> Text {
+  tab.name_of(css("{strip} .blip:nth-of-type({column + 1})"))
+}
+
+test "the lookout lists the tents in view, each slid along by a beat" {
+  tab = open_tab("/")
+  tab.click("Edie's tent")
+  expect tab.texts(css(".strip .name")) == ["Edie", "Ada", "Finn"]
+  expect [blip(tab, ".own", 3), blip(tab, "#strip-0", 3)] == ["Beat 3: lit", "Beat 2: dark"]
+  expect [blip(tab, ".own", 1), blip(tab, "#strip-0", 1)] == ["Beat 1: blank", "Beat 8: dark"]
+  tab.click("Ada's tent")
+  expect tab.count(css(".strip")) == 0
+}
+
+test "Watch draws an arrow, and pressing it again erases that" {
+  tab = open_tab("/")
+  watch(tab, "Edie", "Finn")
+  expect tab.texts(css(".watched")) == ["sender", "?", "?", "?", "Finn", "?"]
+  expect tally_on(tab) == ["1 of 5", "0 of 1", "15 of 48"]
+  tab.click("Watch Finn")
+  expect tab.count(css(".arrow")) == 0 and tally_on(tab)[0] == "0 of 5"
+}
+
+test "blinks are carried along an arrow both ways, as one step" {
+  tab = open_tab("/")
+  expect tab.is_disabled("Carry blinks")
+  watch(tab, "Edie", "Finn")
+  tab.click("Carry blinks")
+  expect chart_on(tab)[4..] == ["..*.o..o", ".*.o..o."]
+  expect tally_on(tab)[2] == "18 of 48" and tab.is_disabled("Carry blinks")
+  tab.click("Undo")
+  expect chart_on(tab) == first_clues
+}
+
+test "an arrow that only fits a mischief maker says so, and the mark can be made and taken off" {
+  tab = open_tab("/")
+  watch(tab, "Cleo", "Ben")
+  tab.click("Ben, beat 4: blank")
+  tab.click("Ben, beat 4: lit")
+  expect remark_on(tab) == [
+    "If that arrow is right, Cleo is a mischief maker",
+    "Ben is dark on beat 4 (your blink), then Cleo is lit on beat 5: the opposite.",
+  ]
+  expect tab.attribute(css("#arrow-2"), "data-kind") == "clashing"
+    and tab.is_disabled("Carry blinks")
+  tab.click("Mark Cleo")
+  expect tab.attribute(css("#arrow-2"), "data-kind") == "swaps" and tab.is_checked("Mischief maker")
+  expect tally_on(tab)[1] == "1 of 1" and tab.count(css(".mask")) == 2
+  tab.click("Mischief maker")
+  expect tally_on(tab)[1] == "0 of 1" and tab.count(css(".mask")) == 0
+}
+
+test "an arrow that later blinks rule out is flagged with those beats" {
+  tab = open_tab("/")
+  watch(tab, "Cleo", "Dev")
+  watch(tab, "Dev", "Ada")
+  tab.click("Dev, beat 4: blank")
+  tab.click("Dev, beat 7: blank")
+  expect remark_on(tab)[0] == "Dev can't be watching Ada"
+  tab.click("Cleo's tent")
+  expect remark_on(tab)[0] == "Cleo can't be watching Dev"
+  expect marked(tab, "same") == ["Cleo, beat 5: lit", "Dev, beat 4: lit"]
+  expect tab.count(css("[data-kind=clashing]")) == 2
+}

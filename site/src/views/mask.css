@@ -1,0 +1,1 @@
+.mask { display: inline-flex; flex: none; color: var(--mischief) }
