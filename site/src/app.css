@@ -17,3 +17,4 @@ main {
 }
 
 .outdoors, .notebook { display: grid; gap: 0.75rem; grid-template-columns: minmax(0, 1fr) }
+.scene { padding: 0; overflow: hidden }

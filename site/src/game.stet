@@ -14,6 +14,7 @@ pub var selected: Tent? = none
 var reply: Remark? = none
 
 pub live camp = @board.puzzle.camp
+pub live is_solved = @board.is_solved()
 pub live remark = @reply else remarks.on_board(@board, @selected)
 
 pub fn select(tent: Tent?) {
@@ -31,7 +32,10 @@ fn make_move(move: fn(edit Board)) {
   after_change()
 }
 
-fn after_change() { @reply = none }
+fn after_change() {
+  @reply = none
+  if @is_solved { @selected = none }
+}
 
 pub fn draw_arrow(watcher: Tent, target: Tent) {
   @selected = watcher

@@ -26,6 +26,15 @@ pub fn chart_on(tab: BrowserTab) -> List<Text> {
   })
 }
 
+// Reads what each tent shows on the map, in the same marks.
+pub fn tents_on(tab: BrowserTab) -> Text {
+  blinks = List.filled_by(
+    tab.count(css(".tent")),
+    tent => tab.attribute(css("#tent-{tent}"), "data-blink"),
+  )
+  blinks.map(blink => Text(mark_for(blink else ""))).join("")
+}
+
 pub fn drag_arrow(tab: BrowserTab, watcher: Str, target: Str) {
   tab.drag("{watcher}'s tent", "{target}'s tent")
 }
@@ -54,3 +63,14 @@ pub fn watch(tab: BrowserTab, watcher: Str, target: Str) {
 }
 
 pub fn tally_on(tab: BrowserTab) -> List<Text> { tab.texts(css(".tally dd")) }
+
+pub fn solve_first_camp(tab: BrowserTab) {
+  for (watcher, target) in [
+    ("Dev", "Ada"), ("Finn", "Ada"), ("Ben", "Dev"), ("Edie", "Finn"), ("Cleo", "Ben"),
+  ] {
+    watch(tab, watcher, target)
+  }
+
+  tab.click("Mischief maker")
+  tab.click("Carry blinks")
+}

@@ -1,11 +1,12 @@
 // What the counselor says about the board, and what she points at while she says it.
-import ./names { name_of }
+import ./code_book { blinks_the_opposite, meaning_of }
+import ./names { name_of, names_of }
 import ./rules/board { Board, Rejection }
 import ./rules/camp { Tent, sender }
 import ./rules/chart { Beat, Evidence, Habit, beat_after }
 import ./rules/geometry { Circle }
 
-pub type Tone = calm | trouble
+pub type Tone = calm | trouble | triumph
 
 // How a watcher's blink compares with the target's blink of the beat before.
 pub type Likeness = same | opposite
@@ -14,7 +15,7 @@ pub type Likeness = same | opposite
 pub data Pair { watcher: Tent, target: Tent, beat: Beat, likeness: Likeness }
 
 // A move that the counselor offers to make.
-pub type Offer = set_habit(Tent, Habit)
+pub type Offer = set_habit(Tent, Habit) | replay
 
 pub data Remark {
   tone: Tone = :calm,
@@ -92,9 +93,8 @@ pub fn on_rejection(board: Board, watcher: Tent, target: Tent, rejection: Reject
 
 // What's said when there's no news: a clash if there is one, or else how the game stands.
 pub fn on_board(board: Board, selected: Tent?) -> Remark {
-  clashing = List
-    .filled_by(board.notes.arrows.size, tent => tent)
-    .filter(tent => board.clash_of(tent) is not none)
+  if board.is_solved() { return on_solving(board) }
+  clashing = board.puzzle.camp.tents_where(tent => board.clash_of(tent) is not none)
   if clashing.min_by(tent => tent != selected) is some(tent) { return on_clash(board, tent) }
   if board.notes.arrows.all(arrow => arrow is none) { on_start() } else { on_progress(board) }
 }
@@ -117,6 +117,22 @@ fn on_progress(board: Board) -> Remark {
   }
 
   Remark { title: "Nothing clashes so far", lines: [advice] }
+}
+
+fn on_solving(board: Board) -> Remark {
+  (camp, night) = (board.puzzle.camp, board.puzzle.answer)
+  meaning = meaning_of(night.campers[sender].blinks)
+  culprits = camp.tents_where(tent => board.notes.habits[tent] == :swaps)
+  muddled = camp.tents_where(tent => blinks_the_opposite(night, tent))
+  Remark {
+    tone: :triumph,
+    title: "Solved! {name_of(sender)} said, “{meaning.said}”",
+    lines: [
+      "{names_of(culprits)} swapped light for dark.",
+      "So what {names_of(muddled)} passed on was, “{meaning.opposite}”",
+    ],
+    offer: :replay,
+  }
 }
 
 // An arrow that was fine when it was drawn may be ruled out later, or may need the other habit.

@@ -41,6 +41,10 @@ pub fn Camp.new(tents: [Point], trees: [Circle]) -> Camp {
   Camp { tents, trees, views: List.filled_by(tents.size, tent => view_from(tents, trees, tent)) }
 }
 
+pub fn Camp.tents_where(self, is_wanted: fn(Tent) -> Bool) -> List<Tent> {
+  List.filled_by(@tents.size, tent => tent).filter(is_wanted)
+}
+
 pub fn Camp.has(self, tent: Tent) -> Bool { 0 <= tent < @tents.size }
 
 pub fn Camp.can_see(self, watcher: Tent, target: Tent) -> Bool {

@@ -8,3 +8,13 @@ line { stroke: currentColor; stroke-width: 4.5; stroke-linecap: round }
 [data-kind="rejected"] line { stroke-width: 3; stroke-dasharray: 9 9 }
 
 @keyframes appear { from { opacity: 0 } }
+
+.spark { fill: #fff6d6; stroke: #ffb93888; stroke-width: 7; paint-order: stroke; opacity: 0; animation: travel ease-in-out }
+
+@keyframes travel {
+  from { translate: var(--distance) 0; opacity: 0 }
+  15%, 85% { opacity: 1 }
+  to { translate: 0 0; opacity: 0 }
+}
+
+@media (prefers-reduced-motion: reduce) { .spark { display: none } }

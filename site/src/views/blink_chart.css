@@ -26,3 +26,8 @@ td.clashing { color: var(--trouble); text-decoration: underline wavy }
 .tally div { display: flex; gap: 0.4em }
 dt { color: var(--faint); font-size: inherit }
 dd { margin: 0; font-weight: 600; font-variant-numeric: tabular-nums }
+
+thead th.now { color: var(--flashlight) }
+td { transition: background 0.25s, opacity 0.4s }
+td.now { background: #ffcf5c44 }
+.waiting td { opacity: 0.2 }

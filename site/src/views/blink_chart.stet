@@ -2,6 +2,7 @@
 import icons { Icon }
 import ../game
 import ../names { name_of }
+import ../playback
 import ../rules/camp { Tent, sender }
 import ../rules/chart { Beat, beats, count_known }
 import ./bulb { Bulb }
@@ -17,7 +18,9 @@ pub view BlinkChart() {
       <thead>
         <tr>
           <th scope="col" class="name">"Beat"</th>
-          for beat in 0..beats { <th scope="col">"{beat + 1}"</th> }
+          for beat in 0..beats {
+            <th scope="col" class.now={playback.beat == beat}>"{beat + 1}"</th>
+          }
           <th scope="col" class="watches">"Watches"</th>
         </tr>
       </thead>
@@ -30,7 +33,7 @@ pub view BlinkChart() {
 }
 
 view ChartRow(tent: Tent) {
-  <tr class.chosen={game.selected == tent}>
+  <tr class.chosen={game.selected == tent} class.waiting={playback.is_waiting(tent)}>
     <th scope="row" class="name">
       <button
         class="plain"
@@ -42,7 +45,11 @@ view ChartRow(tent: Tent) {
         if game.board.notes.habits[tent] == :swaps { <Mask/> }
       </button>
     </th>
-    for beat in 0..beats { <td><Square tent={tent} beat={beat}/></td> }
+    for beat in 0..beats {
+      <td class.now={game.is_solved and playback.beat == beat}>
+        <Square tent={tent} beat={beat}/>
+      </td>
+    }
     <td class="watches" class.clashing={game.board.clash_of(tent) is not none}>
       <Watched tent={tent}/>
     </td>

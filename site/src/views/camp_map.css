@@ -2,8 +2,6 @@
   position: relative;
   overflow: hidden;
   container-type: inline-size;
-  border-radius: 14px;
-  box-shadow: 0 0 0 1px var(--edge);
   user-select: none;
 }
 

@@ -1,6 +1,7 @@
 // The map: a drawing of the camp, with a button over each tent.
 import ../game
 import ../names { name_of }
+import ../playback
 import ../rules/camp { Tent, sender }
 import ../rules/geometry { Point }
 import ../rules/pitching { field_height, field_width }
@@ -10,28 +11,23 @@ import ./mask { Mask }
 import ./scenery { Glow, Meadow, TentShape, Tree }
 
 pub view CampMap() {
-  live blinks = game.board.notes.chart.map(row => row[0])
-
   <div
     class="map"
     on.pointermove={dragging.follow(event)}
     on.pointerup={dragging.drop(event)}
     on.pointercancel={dragging.cancel()}
   >
-    <svg
-      viewBox="0 0 {field_width} {field_height}"
-      role="img"
-      aria-label="A map of the camp"
-      on.click={game.select(none)}
-    >
+    <svg viewBox="0 0 {field_width} {field_height}" role="img" aria-label="A map of the camp">
       <Meadow/>
       <Views/>
       for i, tree in game.camp.trees key i {
         <Tree tree={tree} is_in_the_way={game.remark.trees.has(tree)}/>
       }
-      for tent, at in game.camp.tents key tent { <Glow at={at} is_lit={@blinks[tent] == :lit}/> }
       for tent, at in game.camp.tents key tent {
-        <TentShape tent={tent} at={at} blink={@blinks[tent]}/>
+        <Glow at={at} is_lit={playback.blinks[tent] == :lit}/>
+      }
+      for tent, at in game.camp.tents key tent {
+        <TentShape tent={tent} at={at} blink={playback.blinks[tent]}/>
       }
       <Arrows/>
     </svg>
@@ -68,7 +64,14 @@ view Arrows() {
     } else {
       Kind.copies
     }
-    <Arrow id="arrow-{watcher}" from={from} to={@tents[watch.target]} kind={kind}/>
+    has_spark = playback.is_playing and playback.blinks[watch.target] == :lit
+    <Arrow
+      id="arrow-{watcher}"
+      from={from}
+      to={@tents[watch.target]}
+      kind={kind}
+      has_spark={has_spark}
+    />
   }
   if game.remark.rejected is some((watcher, target)) {
     <Arrow from={@tents[watcher]} to={@tents[target]} kind={:rejected}/>

@@ -6,3 +6,6 @@ p { margin: 0.2rem 0 0; color: #cdd5ec }
 [data-tone="trouble"] h2 { color: var(--trouble) }
 
 .buttons { display: flex; flex-direction: column; gap: 0.4rem }
+
+.counselor[data-tone="triumph"] { border-color: #a8823a; background: linear-gradient(120deg, #33291f, var(--panel)) }
+[data-tone="triumph"] h2 { color: var(--flashlight) }

@@ -1,5 +1,6 @@
 import ../game
 import ../names { name_of }
+import ../playback
 import ../remarks { Offer }
 
 pub view Counselor() {
@@ -19,5 +20,6 @@ view OfferButton(offer: Offer) {
     :set_habit(tent, habit) => <button class="primary" on.click={game.set_habit(tent, habit)}>
       if habit == :swaps { "Mark {name_of(tent)}" } else { "Unmark {name_of(tent)}" }
     </button>
+    :replay => <button on.click={playback.start_ripple()}>"Ripple again"</button>
   }
 }

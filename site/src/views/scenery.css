@@ -21,10 +21,10 @@
 .unknown { fill: var(--ink); font-size: 16px; font-weight: 700; text-anchor: middle }
 .pennant { fill: var(--flashlight); stroke: var(--flashlight); stroke-width: 2 }
 
-.dark-tent .front { fill: hsl(var(--hue) 30% 15%) }
-.dark-tent .roof { fill: hsl(var(--hue) 30% 10%) }
-.dark-tent .door { fill: #03050b }
+[data-blink="dark"] .front { fill: hsl(var(--hue) 30% 15%) }
+[data-blink="dark"] .roof { fill: hsl(var(--hue) 30% 10%) }
+[data-blink="dark"] .door { fill: #03050b }
 
-.lit .front { fill: #ffc94f; stroke: #fff0c2 }
-.lit .roof { fill: #ee9b30; stroke: #fff0c2 }
-.lit .door { fill: #fffbe8 }
+[data-blink="lit"] .front { fill: #ffc94f; stroke: #fff0c2 }
+[data-blink="lit"] .roof { fill: #ee9b30; stroke: #fff0c2 }
+[data-blink="lit"] .door { fill: #fffbe8 }

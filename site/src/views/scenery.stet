@@ -50,8 +50,8 @@ pub view Glow(at: Point, is_lit: Bool) {
 pub view TentShape(tent: Tent, at: Point, blink: Blink?) {
   <g
     class="tent"
-    class.lit={blink == :lit}
-    class.dark-tent={blink == :dark}
+    id="tent-{tent}"
+    data-blink={blink?.name else "blank"}
     style.--hue={(tent * 137 + 20) % 360}
     transform="translate({at.x} {at.y})"
   >

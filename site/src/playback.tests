@@ -1,0 +1,63 @@
+import test_tabs { BrowserTab, css, open_blank_tab, open_tab, wait }
+import ./playing { chart_on, remark_on, solve_first_camp, tents_on }
+
+with test_tabs
+
+// What the map shows on each of the next few beats.
+fn film(tab: BrowserTab, count: Size) -> List<Text> {
+  var frames = List<Text>()
+  wait(100ms)
+  for _ in 0..count {
+    frames.push(tents_on(tab))
+    wait(800ms)
+  }
+
+  frames
+}
+
+test "the map plays the scraps of the chart, and can be held on a beat" {
+  tab = open_tab("/")
+  expect film(tab, 3) == ["**....", "o.....", "o..o*."]
+  tab.click("Show beat 5")
+  expect film(tab, 2) == ["*.*.o.", "*.*.o."] and tab.count(css(".glow.lit")) == 2
+  tab.click("Play")
+  expect film(tab, 5) == ["*.*.o.", "o.....", "*....o", "o.o...", "**...."]
+}
+
+test "the map starts still for someone who prefers less motion" {
+  tab = open_blank_tab()
+  tab.set_reduced_motion(true)
+  tab.visit("/")
+  expect film(tab, 2) == ["**....", "**...."]
+}
+
+test "solving the camp tells the message, and sends it rippling out from the sender" {
+  tab = open_tab("/")
+  tab.click("Pause")
+  solve_first_camp(tab)
+  expect chart_on(tab) == ["*ooo*o*o", "*o*ooo*o", "*o*o***o", "o*ooo*o*", "*o*ooo*o", "o*ooo*o*"]
+  expect remark_on(tab) == [
+    "Solved! Ada said, “Look up, shooting stars”",
+    "Cleo swapped light for dark.",
+    "So what Cleo passed on was, “Zip up, here comes rain”",
+  ]
+
+  // On the first lap, a tent stays dark until the message reaches it.
+  first_lap: List<Text> = [
+    "*ooooo", "ooo*o*", "o*oo*o", "oooooo", "*o*ooo", "oo**o*", "***o*o", "ooo*o*",
+  ]
+  expect film(tab, 9) == first_lap + ["***o*o"]
+  tab.click("Ripple again")
+  expect tab.count(css("#arrow-3 .spark, #arrow-5 .spark")) == 2 and tab.count(css(".spark")) == 2
+  expect film(tab, 2) == first_lap[..2]
+}
+
+test "undoing the last move stops the celebration, and redoing it starts that again" {
+  tab = open_tab("/")
+  solve_first_camp(tab)
+  tab.click("Undo")
+  expect tents_on(tab) == "**...." and remark_on(tab)[0] == "Nothing clashes so far"
+  wait(2s)
+  tab.click("Redo")
+  expect tents_on(tab) == "*ooooo"
+}
