@@ -1,9 +1,12 @@
 // The game that's being played, and the moves that change it.
 import extra/undo
+import ./advice
 import ./remarks { Remark }
 import ./rules/board { Board, Rejection }
 import ./rules/camp { Tent }
 import ./rules/chart { Beat, Blink, Habit }
+import ./rules/hints { next_hint }
+import ./rules/night { Watch }
 import ./rules/puzzle { generate }
 
 pub var board = Board(generate(:cub, 1))
@@ -61,6 +64,26 @@ pub fn cycle_blink(tent: Tent, beat: Beat) {
     none => Blink.lit
     some(:lit) => Blink.dark
     some(:dark) => none
+  })
+}
+
+pub fn rub_out(squares: [(Tent, Beat)]) {
+  make_move((edit board) => for (tent, beat) in squares { board.set_blink(tent, beat, none) })
+}
+
+pub fn ask_for_hint() {
+  hint = next_hint(@board) else return
+  if hint is :wrong_arrow(tent) | :wrong_habit(tent) | :only_choice(tent, _) { @selected = tent }
+  @reply = advice.on_hint(@board, hint)
+}
+
+pub fn explain(watcher: Tent, watch: Watch) {
+  @reply = advice.on_only_choice(@board, watcher, watch)
+}
+
+pub fn draw_watch(watcher: Tent, watch: Watch) {
+  make_move((edit board) => {
+    if board.draw_arrow(watcher, watch.target) is none { board.set_habit(watcher, watch.habit) }
   })
 }
 

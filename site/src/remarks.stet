@@ -5,8 +5,9 @@ import ./rules/board { Board, Rejection }
 import ./rules/camp { Tent, sender }
 import ./rules/chart { Beat, Evidence, Habit, beat_after }
 import ./rules/geometry { Circle }
+import ./rules/night { Watch }
 
-pub type Tone = calm | trouble | triumph
+pub type Tone = calm | hint | trouble | triumph
 
 // How a watcher's blink compares with the target's blink of the beat before.
 pub type Likeness = same | opposite
@@ -15,24 +16,40 @@ pub type Likeness = same | opposite
 pub data Pair { watcher: Tent, target: Tent, beat: Beat, likeness: Likeness }
 
 // A move that the counselor offers to make.
-pub type Offer = set_habit(Tent, Habit) | replay
+pub type Offer =
+  | set_habit(Tent, Habit)
+  | erase_arrow(Tent)
+  | rub_out(List<(Tent, Beat)>)
+  | explain(Tent, Watch)
+  | draw(Tent, Watch)
+  | replay
 
 pub data Remark {
   tone: Tone = :calm,
   title: Text,
   lines: List<Text>,
   pairs: List<Pair> = [],
+  wrong_squares: List<(Tent, Beat)> = [],
   trees: List<Circle> = [],
   rejected: (Tent, Tent)? = none,
   offer: Offer? = none,
 }
 
+pub type Mark = same | opposite | both | wrong
+
 // How to mark a square of the chart, if the remark is about it.
-pub fn Remark.likeness_at(self, tent: Tent, beat: Beat) -> Likeness? {
-  @pairs.first_where(pair => {
-    (tent, beat) == (pair.target, pair.beat)
-      or (tent, beat) == (pair.watcher, beat_after(pair.beat))
-  })?.likeness
+pub fn Remark.mark_at(self, tent: Tent, beat: Beat) -> Mark? {
+  if @wrong_squares.has((tent, beat)) { return :wrong }
+  likenesses = @pairs.filter(pair => pair.has(tent, beat)).map(pair => pair.likeness)
+  if likenesses.is_empty() { return none }
+  if likenesses.all(it => it == :same) { return :same }
+
+  // A watcher's blink can be the same as one neighbor's and the opposite of another's.
+  if likenesses.all(it => it == :opposite) { :opposite } else { :both }
+}
+
+fn Pair.has(self, tent: Tent, beat: Beat) -> Bool {
+  (tent, beat) == (@target, @beat) or (tent, beat) == (@watcher, beat_after(@beat))
 }
 
 pub fn pairs_in(evidence: Evidence, watcher: Tent, target: Tent) -> List<Pair> {
@@ -156,6 +173,6 @@ fn on_clash(board: Board, watcher: Tent) -> Remark {
     title: "If that arrow is right, {name_of(watcher)} {verdict}",
     lines: [describe(board, pair)],
     pairs: [pair],
-    offer: :set_habit(watcher, if watch.habit == :copies { :swaps } else { :copies }),
+    offer: :set_habit(watcher, watch.habit.other()),
   }
 }

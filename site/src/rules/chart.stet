@@ -9,6 +9,10 @@ pub type Blink = dark | lit
 // What a camper does with the blinks that they see. One who swaps is a mischief maker.
 pub type Habit = copies | swaps
 
+pub fn Habit.other(self) -> Habit {
+  if self == :copies { :swaps } else { :copies }
+}
+
 // One tent's blinks, with none for each that isn't known.
 pub type Row = [Blink?; beats]
 

@@ -81,7 +81,7 @@ view Square(tent: Tent, beat: Beat) {
     on.click={game.cycle_blink(tent, beat)}
     on.keydown={press_in_square(event, tent, beat)}
   >
-    <Bulb blink={@blink} is_clue={@is_clue} mark={game.remark.likeness_at(tent, beat)}/>
+    <Bulb blink={@blink} is_clue={@is_clue} mark={game.remark.mark_at(tent, beat)}/>
   </button>
 }
 

@@ -33,6 +33,8 @@
 [data-mark] { position: relative; box-shadow: inset 0 0 0 2.5px var(--mark) }
 [data-mark="same"] { --mark: var(--same); --sign: "=" }
 [data-mark="opposite"] { --mark: var(--mischief); --sign: "≠" }
+[data-mark="both"] { --mark: var(--ink); --sign: "!" }
+[data-mark="wrong"] { --mark: var(--trouble); --sign: "×" }
 
 [data-mark]::after {
   content: var(--sign);

@@ -1,8 +1,8 @@
-import ../remarks { Likeness }
+import ../remarks { Mark }
 import ../rules/chart { Blink }
 
 // One square of a chart. A clue sits on a tile, and the player's own blinks don't.
-pub view Bulb(blink: Blink?, is_clue: Bool = false, mark: Likeness? = none) {
+pub view Bulb(blink: Blink?, is_clue: Bool = false, mark: Mark? = none) {
   <span
     class="bulb"
     class.clue={is_clue}

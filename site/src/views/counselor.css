@@ -9,3 +9,6 @@ p { margin: 0.2rem 0 0; color: #cdd5ec }
 
 .counselor[data-tone="triumph"] { border-color: #a8823a; background: linear-gradient(120deg, #33291f, var(--panel)) }
 [data-tone="triumph"] h2 { color: var(--flashlight) }
+
+.counselor[data-tone="hint"] { border-color: #3f7396; background: #12233b }
+[data-tone="hint"] h2 { color: var(--chosen) }

@@ -1,3 +1,4 @@
+import icons { Icon }
 import ../game
 import ../names { name_of }
 import ../playback
@@ -9,17 +10,36 @@ pub view Counselor() {
       <h2>{game.remark.title}</h2>
       for i, line in game.remark.lines key i { <p>{line}</p> }
     </div>
-    <div class="buttons">
-      if game.remark.offer is some(offer) { <OfferButton offer={offer}/> }
+    <div class="buttons" tabindex="-1">
+      if game.remark.offer is some(offer) {
+        <button class="primary" on.click={accept(offer)}>{label_of(offer)}</button>
+      }
+      if not game.is_solved {
+        <button on.click={game.ask_for_hint()}><Icon name={icons.lightbulb}/>"Hint"</button>
+      }
     </div>
   </section>
 }
 
-view OfferButton(offer: Offer) {
+fn label_of(offer: Offer) -> Text {
   match offer {
-    :set_habit(tent, habit) => <button class="primary" on.click={game.set_habit(tent, habit)}>
-      if habit == :swaps { "Mark {name_of(tent)}" } else { "Unmark {name_of(tent)}" }
-    </button>
-    :replay => <button on.click={playback.start_ripple()}>"Ripple again"</button>
+    :set_habit(tent, :swaps) => "Mark {name_of(tent)}"
+    :set_habit(tent, :copies) => "Unmark {name_of(tent)}"
+    :erase_arrow(_) => "Erase it"
+    :rub_out(_) => "Rub out"
+    :explain(_, _) => "Show me"
+    :draw(_, _) => "Draw it"
+    :replay => "Ripple again"
+  }
+}
+
+fn accept(offer: Offer) {
+  match offer {
+    :set_habit(tent, habit) => game.set_habit(tent, habit)
+    :erase_arrow(tent) => game.erase_arrow(tent)
+    :rub_out(squares) => game.rub_out(squares)
+    :explain(tent, watch) => game.explain(tent, watch)
+    :draw(tent, watch) => game.draw_watch(tent, watch)
+    :replay => playback.start_ripple()
   }
 }

@@ -72,7 +72,7 @@ view Blip(tent: Tent, beat: Beat) {
     <Bulb
       blink={@blink}
       is_clue={game.board.is_clue(tent, beat)}
-      mark={game.remark.likeness_at(tent, beat)}
+      mark={game.remark.mark_at(tent, beat)}
     />
     <small>"{beat + 1}"</small>
   </span>

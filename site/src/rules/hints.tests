@@ -1,0 +1,52 @@
+import ./chart { Blink }
+import ./level { Level }
+import ./puzzle { generate }
+import ./sketches { square_board }
+
+type SomeTent = Int where 0 <= it < 10
+type Scribble = arrow(SomeTent, SomeTent) | mark(SomeTent) | blink(SomeTent, Beat, Blink) | carry
+
+fn scribble_on(edit board: Board, scribble: Scribble) {
+  size = board.notes.arrows.size
+  match scribble {
+    :arrow(watcher, target) => _ = board.draw_arrow(watcher % size, target % size)
+    :mark(tent) => board.set_habit(tent % size, :swaps)
+    :blink(tent, beat, blink) => board.set_blink(tent % size, beat, blink)
+    :carry => board.carry_blinks()
+  }
+}
+
+fn follow(edit board: Board, hint: Hint) {
+  match hint {
+    :wrong_arrow(tent) => board.erase_arrow(tent)
+    :wrong_habit(tent) => board.set_habit(tent, board.notes.habits[tent].other())
+    :wrong_blinks(squares) => for (tent, beat) in squares { board.set_blink(tent, beat, none) }
+    :carry => board.carry_blinks()
+    :only_choice(tent, watch) => {
+      expect board.puzzle.answer.campers[tent].watch == watch
+      expect board.draw_arrow(tent, watch.target) is none
+      board.set_habit(tent, watch.habit)
+    }
+  }
+}
+
+test "hints lead to the answer from any mess" (level: Level, seed: u32, scribbles: List<Scribble>) {
+  var board = Board(generate(level, seed))
+  for scribble in scribbles { scribble_on(edit board, scribble) }
+
+  for _ in 0..50 { follow(edit board, next_hint(board) else break) }
+
+  expect board.is_solved() and next_hint(board) is none
+}
+
+test "a wrong arrow is pointed out before a wrong mark or blink" {
+  var board = square_board()
+  expect next_hint(board) == :only_choice(1, Watch { target: 0, habit: :copies })
+  board.set_blink(2, 7, :dark)
+  board.set_blink(2, 6, :lit)
+  expect next_hint(board) == :wrong_blinks([(2, 7)])
+  board.set_habit(3, :swaps)
+  expect next_hint(board) == :wrong_habit(3)
+  _ = board.draw_arrow(1, 2)
+  expect next_hint(board) == :wrong_arrow(1)
+}

@@ -1,0 +1,72 @@
+import test_tabs { css, open_tab }
+import ../playing { chart_on, first_clues, marked, remark_on, tally_on, watch }
+
+with test_tabs
+
+test "a hint names a tent, then explains it, and only then draws its arrow" {
+  tab = open_tab("/")
+  tab.click("Hint")
+  expect remark_on(tab)[0] == "Take a look at Dev" and tab.is_visible("Who is Dev watching?")
+  tab.click("Show me")
+  expect remark_on(tab) == [
+    "Dev is watching Ada",
+    "Not Ben: Ben has no way back to Ada except through Dev.",
+    "Not Cleo: Cleo has no way back to Ada except through Dev.",
+    "Ada is dark on beat 2, then Dev is dark on beat 3: the same. So Dev copies.",
+  ]
+  expect tally_on(tab)[0] == "0 of 5"
+  tab.click("Draw it")
+  expect tab.texts(css(".watched"))[3] == "Ada"
+  tab.click("Hint")
+  expect remark_on(tab)[0] == "Your arrows have more to tell"
+}
+
+test "an explanation gives the beats against a neighbor" {
+  tab = open_tab("/")
+  watch(tab, "Dev", "Ada")
+  tab.click("Carry blinks")
+  tab.click("Hint")
+  tab.click("Show me")
+  expect remark_on(tab) == [
+    "Ben is watching Dev",
+    "Not Cleo: Cleo has no way back to Ada except through Ben.",
+    "Dev is lit on beat 8 (your blink), then Ben is lit on beat 1: the same. So Ben copies.",
+  ]
+  tab.click("Draw it")
+  tab.click("Carry blinks")
+  tab.click("Hint")
+  tab.click("Show me")
+  expect remark_on(tab)[1] == "Not Dev: Cleo would be copying on beat 8, but swapping on beat 5."
+  expect remark_on(tab)[2].ends_with("the opposite. So Cleo swaps.")
+  tab.click("Draw it")
+  expect tally_on(tab)[..2] == ["3 of 5", "1 of 1"]
+}
+
+test "hints find a wrong arrow, a wrong mark and wrong blinks, and offer to take them back" {
+  tab = open_tab("/")
+  watch(tab, "Finn", "Edie")
+  tab.click("Mischief maker")
+  tab.click("Ben, beat 2: blank")
+  tab.click("Ben, beat 3: blank")
+  tab.click("Hint")
+  expect remark_on(tab)[0] == "Finn's arrow is wrong"
+  tab.click("Erase it")
+  tab.click("Hint")
+  expect remark_on(tab)[0] == "Finn isn't a mischief maker"
+  tab.click("Unmark Finn")
+  tab.click("Hint")
+  expect remark_on(tab)[0] == "1 blink is wrong" and marked(tab, "wrong") == ["Ben, beat 2: lit"]
+  tab.click("Rub out")
+  expect chart_on(tab)[1] == "*.*....." and tally_on(tab) == ["0 of 5", "0 of 1", "16 of 48"]
+}
+
+test "an offer is withdrawn once the board has changed" {
+  tab = open_tab("/")
+  tab.click("Hint")
+  expect tab.is_visible("Show me")
+  tab.click("Dev, beat 1: blank")
+  expect not tab.is_visible("Show me")
+  tab.click("Hint")
+  tab.click("Undo")
+  expect not tab.is_visible("Rub out") and chart_on(tab) == first_clues
+}
