@@ -7,7 +7,9 @@
   background: none;
 }
 
-h1 { margin: 0 0 0.9rem; font-size: 1.6rem }
+header { display: flex; flex-wrap: wrap; gap: 0.5rem 1rem; align-items: center; margin-bottom: 0.75rem }
+h1 { flex: 1; margin: 0; font-size: 1.6rem; white-space: nowrap }
+.extras { display: flex; gap: 0.25rem }
 
 main {
   display: grid;

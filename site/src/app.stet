@@ -1,15 +1,32 @@
+import icons { Icon }
+import widgets/toasts
 import widgets/tooltips
 import ./game
+import ./travel
 import ./views/blink_chart { BlinkChart }
 import ./views/camp_map { CampMap }
+import ./views/camp_picker { CampPicker }
 import ./views/counselor { Counselor }
 import ./views/lookout { Lookout }
 import ./views/player { Player }
 
 view Page() {
   <div class="page dark">
-    <header><h1>"Who Watches Which Tent"</h1></header>
-    <main>
+    <header>
+      <h1>"Who Watches Which Tent"</h1>
+      <div class="picker"><CampPicker/></div>
+      <div class="extras">
+        <button
+          class="ghost icon"
+          aria-label="Copy a link"
+          data-tip="Copy a link to this camp"
+          on.click={travel.share()}
+        >
+          <Icon name={icons.link}/>
+        </button>
+      </div>
+    </header>
+    <main key={game.place}>
       <div class="outdoors">
         <section class="panel scene" aria-label="Map"><CampMap/><Player/></section><Counselor/>
       </div>
@@ -18,5 +35,6 @@ view Page() {
       </div>
     </main>
     <tooltips.Tooltips/>
+    <toasts.ToastList/>
   </div>
 }

@@ -1,15 +1,18 @@
 // The game that's being played, and the moves that change it.
 import extra/undo
 import ./advice
+import ./places { Place }
+import ./progress
 import ./remarks { Remark }
 import ./rules/board { Board, Rejection }
 import ./rules/camp { Tent }
 import ./rules/chart { Beat, Blink, Habit }
 import ./rules/hints { next_hint }
 import ./rules/night { Watch }
-import ./rules/puzzle { generate }
+import ./travel
 
-pub var board = Board(generate(:cub, 1))
+pub var place = travel.wanted_place()
+pub var board = progress.load_board(@place)
 pub var history = undo.History<Board>.new(max_steps: 300)
 pub var selected: Tent? = none
 
@@ -19,6 +22,18 @@ var reply: Remark? = none
 pub live camp = @board.puzzle.camp
 pub live is_solved = @board.is_solved()
 pub live remark = @reply else remarks.on_board(@board, @selected)
+
+pub fn open(place: Place) {
+  @place = place
+  @board = progress.load_board(place)
+  @history.clear()
+  (@selected, @reply) = (none, none)
+}
+
+// Takes up the moves that another tab has made in this camp. Undo mustn't erase those.
+pub fn catch_up() {
+  if progress.saved_notes(@place) is some(notes) and notes != @board.notes { open(@place) }
+}
 
 pub fn select(tent: Tent?) {
   if tent == @selected { return }
@@ -36,6 +51,7 @@ fn make_move(move: fn(edit Board)) {
 }
 
 fn after_change() {
+  progress.save_notes(@place, @board.notes)
   @reply = none
   if @is_solved { @selected = none }
 }

@@ -34,6 +34,7 @@ task keep_time {
 
 task celebrate {
   run while game.is_solved
+  restart on game.place
 
   start_ripple()
 }

@@ -8,10 +8,10 @@ import ../rules/chart { Beat, beats, count_known }
 import ./bulb { Bulb }
 import ./mask { Mask }
 
-// The chart is one stop for the Tab key, and the arrow keys move within it.
-var cursor: (Tent, Beat) = (1, 0)
-
 pub view BlinkChart() {
+  // The chart is one stop for the Tab key, and the arrow keys move within it.
+  var cursor: (Tent, Beat) = (1, 0)
+
   <section class="panel" aria-label="Chart">
     <Tally/>
     <table>
@@ -25,14 +25,14 @@ pub view BlinkChart() {
         </tr>
       </thead>
       <tbody>
-        for tent in 0..game.camp.tents.size { <ChartRow tent={tent}/> }
+        for tent in 0..game.camp.tents.size { <ChartRow tent={tent} cursor={edit @cursor}/> }
       </tbody>
     </table>
     <Tools/>
   </section>
 }
 
-view ChartRow(tent: Tent) {
+view ChartRow(tent: Tent, edit cursor: (Tent, Beat)) {
   <tr class.chosen={game.selected == tent} class.waiting={playback.is_waiting(tent)}>
     <th scope="row" class="name">
       <button
@@ -47,7 +47,7 @@ view ChartRow(tent: Tent) {
     </th>
     for beat in 0..beats {
       <td class.now={game.is_solved and playback.beat == beat}>
-        <Square tent={tent} beat={beat}/>
+        <Square tent={tent} beat={beat} cursor={edit @cursor}/>
       </td>
     }
     <td class="watches" class.clashing={game.board.clash_of(tent) is not none}>
@@ -67,7 +67,7 @@ view Watched(tent: Tent) {
   </span>
 }
 
-view Square(tent: Tent, beat: Beat) {
+view Square(tent: Tent, beat: Beat, edit cursor: (Tent, Beat)) {
   live blink = game.board.notes.chart[tent][beat]
   live is_clue = game.board.is_clue(tent, beat)
 

@@ -3,6 +3,7 @@ import ../game
 import ../names { name_of }
 import ../playback
 import ../remarks { Offer }
+import ../travel
 
 pub view Counselor() {
   <section class="panel counselor" data-tone={game.remark.tone.name} aria-label="Counselor">
@@ -14,7 +15,11 @@ pub view Counselor() {
       if game.remark.offer is some(offer) {
         <button class="primary" on.click={accept(offer)}>{label_of(offer)}</button>
       }
-      if not game.is_solved {
+      if game.is_solved {
+        <button disabled={game.place.plus(1) is none} on.click={travel.go_to(game.place.plus(1))}>
+          "Another camp"
+        </button>
+      } else {
         <button on.click={game.ask_for_hint()}><Icon name={icons.lightbulb}/>"Hint"</button>
       }
     </div>

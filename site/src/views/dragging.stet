@@ -11,6 +11,12 @@ pub data Drag { pointer: Int, watcher: Tent, target: Tent? = none, tip: Point }
 
 pub var drag: Drag? = none
 
+task let_go_on_leaving {
+  restart on game.place
+
+  cancel()
+}
+
 pub fn start(event: PointerEvent, watcher: Tent) {
   if event.button != 0 { return }
   game.select(watcher)

@@ -1,0 +1,82 @@
+import test_tabs { css, open_tab, wait }
+import ./playing { chart_on, first_clues, remark_on, solve_first_camp, tally_on, watch }
+
+with test_tabs
+
+test "each level has its own size, and the address follows along" {
+  tab = open_tab("/")
+  expect tab.address().ends_with("?level=cub&camp=1") and tab.is_disabled("Previous camp")
+  tab.click("Ranger")
+  tab.click("Next camp")
+  expect tab.address().ends_with("?level=ranger&camp=2")
+    and tally_on(tab)[..2] == ["0 of 9", "0 of 3"]
+  tab.click("Juno's tent")
+  tab.click("Scout")
+  expect tab.value("Camp number") == "1" and tally_on(tab)[..2] == ["0 of 7", "0 of 2"]
+  tab.click("Ranger")
+  expect tab.value("Camp number") == "2"
+  for _ in 0..4 { tab.back() }
+
+  expect chart_on(tab) == first_clues
+}
+
+test "a copied link opens the same camp for a friend, without the notes" {
+  tab = open_tab("/?level=scout&camp=77")
+  clues = chart_on(tab)
+  for label in ["Hint", "Show me", "Draw it", "Carry blinks", "Copy a link"] { tab.click(label) }
+
+  expect chart_on(tab) != clues and (tab.copied() else "").ends_with("/?level=scout&camp=77")
+  expect chart_on(open_tab("/?level=scout&camp=77", browser: "friend")) == clues
+}
+
+test "a camp can be typed in, and nonsense changes nothing" {
+  tab = open_tab("/?level=owl&camp=0")
+  expect chart_on(tab) == first_clues
+  tab.type("Camp number", "99999")
+  tab.press("enter")
+  expect tab.address().ends_with("camp=99999") and tab.is_disabled("Next camp")
+  tab.type("Camp number", "lots")
+  tab.press("enter")
+  expect tab.value("Camp number") == "99999"
+    and tab.is_visible("Camps are numbered from 1 to 99,999.")
+}
+
+test "each camp keeps its own notes, and Undo doesn't reach into another" {
+  tab = open_tab("/")
+  solve_first_camp(tab)
+  tab.click("Another camp")
+  expect tally_on(tab)[0] == "0 of 5" and tab.is_disabled("Undo")
+  tab.visit("/")
+  expect tab.value("Camp number") == "2"
+  tab.click("Previous camp")
+  expect remark_on(tab)[0].starts_with("Solved!")
+  tab.click("Start over")
+  tab.reload()
+  expect chart_on(tab) == first_clues
+}
+
+test "two tabs on one camp keep each other's moves, and a tab on another is left alone" {
+  (first, second, elsewhere) = (open_tab("/"), open_tab("/"), open_tab("/?level=cub&camp=2"))
+  watch(first, "Dev", "Ada")
+  wait(1s)
+  watch(second, "Finn", "Ada")
+  wait(1s)
+  expect first.texts(css(".watched")) == ["sender", "?", "?", "Ada", "?", "Ada"]
+    and first.is_disabled("Undo")
+  expect tally_on(elsewhere)[0] == "0 of 5"
+}
+
+test "saved notes that are damaged, or that have an arrow through a tree, are set aside" {
+  tab = open_tab("/")
+  watch(tab, "Ben", "Dev")
+  saved = tab.stored(:local, "who-watches-which-tent") else ""
+  expect saved.contains("[null,3,")
+  tab.store(
+    :local,
+    "who-watches-which-tent",
+    each(saved.replace("[null,3,", "[null,0,"), Text("oops")),
+    is_heard: false,
+  )
+  tab.reload()
+  expect chart_on(tab) == first_clues and tally_on(tab)[0] == "0 of 5"
+}
