@@ -39,3 +39,7 @@ body {
   margin: 0;
   font-size: 1.15rem;
 }
+
+@media (max-width: 30rem) {
+  .panel { padding-inline: 0.5rem }
+}

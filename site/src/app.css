@@ -20,3 +20,16 @@ main {
 
 .outdoors, .notebook { display: grid; gap: 0.75rem; grid-template-columns: minmax(0, 1fr) }
 .scene { padding: 0; overflow: hidden }
+
+/* On a narrow screen it's one column, with the lookout near the map that it belongs to. */
+@media (max-width: 60rem) {
+  .page { max-width: 44rem }
+  main { grid-template-columns: minmax(0, 1fr); gap: 0.75rem }
+  .notebook { display: flex; flex-direction: column-reverse }
+  .picker { order: 1; flex-basis: 100% }
+}
+
+@media (max-width: 30rem) {
+  .page { --name-width: 3.3rem; --arrow-width: 3.9rem; padding: 0.6rem }
+  h1 { font-size: min(1.3rem, 5.4vw) }
+}

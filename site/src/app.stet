@@ -1,17 +1,19 @@
 import icons { Icon }
 import widgets/toasts
 import widgets/tooltips
+import ./commands
 import ./game
 import ./travel
 import ./views/blink_chart { BlinkChart }
 import ./views/camp_map { CampMap }
 import ./views/camp_picker { CampPicker }
 import ./views/counselor { Counselor }
+import ./views/help { HelpButton }
 import ./views/lookout { Lookout }
 import ./views/player { Player }
 
 view Page() {
-  <div class="page dark">
+  <div class="page dark" on.keydown={commands.press(event)}>
     <header>
       <h1>"Who Watches Which Tent"</h1>
       <div class="picker"><CampPicker/></div>
@@ -24,6 +26,7 @@ view Page() {
         >
           <Icon name={icons.link}/>
         </button>
+        <HelpButton/>
       </div>
     </header>
     <main key={game.place}>

@@ -1,5 +1,5 @@
-import test_tabs { css, open_tab }
-import ./playing { chart_on, first_clues }
+import test_tabs { css, open_tab, role }
+import ./playing { chart_on, first_clues, remark_on, tally_on, watch }
 import ./rules/puzzle { generate }
 
 with test_tabs
@@ -48,4 +48,46 @@ test "moves can be undone and redone, and so can starting over" {
   expect chart_on(tab) == first_clues
   tab.click("Undo")
   expect chart_on(tab)[3] == "*.o....."
+}
+
+test "the rules open and close, and their example is a beat late" {
+  tab = open_tab("/")
+  tab.click("How to play")
+  lit = [2, 3, 5, 12, 13, 15, 20, 23, 25, 26, 27].map(
+    child => ".example > :nth-child({child})[data-blink=lit]"
+  )
+  expect tab.count(css(lit.join(", "))) == 11 and tab.count(css(".example [data-blink=lit]")) == 11
+  tab.press("h")
+  tab.click("Lights out")
+  expect not tab.is_visible(role(:dialog)) and remark_on(tab)[0] == "Ada is blinking a message"
+}
+
+test "each shortcut does what the rules say" {
+  tab = open_tab("/")
+  watch(tab, "Cleo", "Ben")
+  tab.press("m")
+  tab.press("c")
+  expect chart_on(tab)[1..3] == ["*..o..*.", ".o..*..o"]
+  tab.press("ctrl+z")
+  expect tally_on(tab) == ["1 of 5", "1 of 1", "15 of 48"]
+  tab.press("ctrl+shift+z")
+  tab.press("escape")
+  tab.press("m")
+  expect tally_on(tab) == ["1 of 5", "1 of 1", "18 of 48"] and tab.count(css(".strip")) == 0
+  tab.press("p")
+  tab.press("h")
+  expect tab.is_visible("Play") and remark_on(tab)[0].starts_with("Take a look at")
+}
+
+test "the largest camp fits a small phone" {
+  tab = open_tab("/?level=ranger&camp=1")
+  tab.resize(340, 700)
+  tab.click("Hint")
+  tab.click("Show me")
+  expect not tab.overflows_horizontally(css("html"))
+}
+
+test "random presses never break the page" {
+  set_time_limit(120s)
+  open_tab(each("/", "/?level=ranger&camp=5")).run_random_steps(120)
 }

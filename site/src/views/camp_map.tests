@@ -64,6 +64,16 @@ test "a drag that ends on the grass, or off the map, draws nothing" {
   }
 }
 
+test "Escape calls off a drag" {
+  tab = open_tab("/")
+  tab.point_at("Dev's tent", 40, 40)
+  tab.pointer_down()
+  tab.point_at("Ada's tent", 40, 40)
+  tab.press("escape")
+  tab.pointer_up()
+  expect tab.count(css(".arrow")) == 0
+}
+
 test "a finger draws an arrow, unless the browser takes the touch away" {
   tab = open_blank_tab()
   tab.add_touch_screen()
