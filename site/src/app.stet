@@ -11,6 +11,7 @@ import ./views/counselor { Counselor }
 import ./views/help { HelpButton }
 import ./views/lookout { Lookout }
 import ./views/player { Player }
+import ./views/route { Route }
 
 view Page() {
   <div class="page dark" on.keydown={commands.press(event)}>
@@ -31,10 +32,10 @@ view Page() {
     </header>
     <main key={game.place}>
       <div class="outdoors">
-        <section class="panel scene" aria-label="Map"><CampMap/><Player/></section><Counselor/>
+        <section id="scene" class="panel scene" aria-label="Map"><CampMap/><Player/></section><Counselor/>
       </div>
       <div class="notebook">
-        <BlinkChart/>if not game.is_solved { <Lookout/> }
+        <BlinkChart/>if game.is_solved { <Route/> } else { <Lookout/> }
       </div>
     </main>
     <tooltips.Tooltips/>

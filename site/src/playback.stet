@@ -37,6 +37,9 @@ task celebrate {
   restart on game.place
 
   start_ripple()
+
+  // On a phone, the last move is made well below the map.
+  Window.scroll_into_view("scene")
 }
 
 pub fn start_ripple() { (@beat, @ripple_age, @is_playing) = (0, 0, true) }

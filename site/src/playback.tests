@@ -1,4 +1,4 @@
-import test_tabs { BrowserTab, css, open_blank_tab, open_tab, wait }
+import test_tabs { BrowserTab, becomes_true, css, open_blank_tab, open_tab, wait }
 import ./playing { chart_on, remark_on, solve_first_camp, tents_on }
 
 with test_tabs
@@ -60,4 +60,21 @@ test "undoing the last move stops the celebration, and redoing it starts that ag
   wait(2s)
   tab.click("Redo")
   expect tents_on(tab) == "*ooooo"
+}
+
+test "the route lists the tents by how late they are, and follows the ripple with the sound on" {
+  tab = open_tab("/")
+  tab.click("Sound")
+  solve_first_camp(tab)
+  expect tab.texts(css(".delay")) == ["Sent by", "1 beat late", "2 beats late", "3 beats late"]
+  expect tab.texts(css("li:nth-child(3) .stop")) == ["Ben", "Edie"]
+  wait(900ms)
+  expect tab.texts(css(".stop.lit")) == ["Dev", "Finn"]
+}
+
+test "on a phone, the last move brings the map into view" {
+  tab = open_tab("/")
+  tab.resize(390, 600)
+  solve_first_camp(tab)
+  expect becomes_true(2s, () => tab.bounding_box(css(".map")).y >= 0.0)
 }

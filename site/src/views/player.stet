@@ -1,5 +1,6 @@
 // The strip under the map, which chooses the beat that the map shows.
 import icons { Icon }
+import ../chimes
 import ../playback
 import ../rules/chart { beats }
 
@@ -21,5 +22,8 @@ pub view Player() {
         "{beat + 1}"
       </button>
     }
+    <button class="ghost icon" aria-label="Sound" data-tip="Sound" aria-pressed={chimes.is_on} on.click={chimes.toggle()}>
+      <Icon name={if chimes.is_on { icons.volume_2 } else { icons.volume_x }}/>
+    </button>
   </div>
 }
