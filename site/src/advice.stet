@@ -23,9 +23,8 @@ pub fn on_hint(board: Board, hint: Hint) -> Remark {
     }
     :carry => Remark {
       title: "Your arrows have more to tell",
-      lines: [
-        "A watcher's row and the watched row fill each other in, one beat apart. Press Carry blinks, or fill them in by hand.",
-      ],
+      lines: ["A watcher's row and the watched row fill each other in, one beat apart."],
+      offer: :carry,
     }
     :only_choice(tent, watch) => Remark {
       title: "Take a look at {name_of(tent)}",

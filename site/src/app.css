@@ -1,7 +1,9 @@
 .page {
   --name-width: 4rem;
   --arrow-width: 5rem;
-  max-width: 78rem;
+
+  /* The map shrinks in a low window, so that the counselor stays in sight below it. */
+  max-width: clamp(61rem, (100dvh - 16.5rem) * 4 / 3 + 34.5rem, 92rem);
   margin: 0 auto;
   padding: 0.9rem 1.25rem 1.25rem;
   background: none;
@@ -30,6 +32,6 @@ main {
 }
 
 @media (max-width: 30rem) {
-  .page { --name-width: 3.3rem; --arrow-width: 3.9rem; padding: 0.6rem }
+  .page { --name-width: 3.5rem; --arrow-width: 3.9rem; padding: 0.6rem }
   h1 { font-size: min(1.3rem, 5.4vw) }
 }

@@ -1,4 +1,5 @@
 import icons { Icon }
+import site
 import widgets/toasts
 import widgets/tooltips
 import ./commands
@@ -12,6 +13,9 @@ import ./views/help { HelpButton }
 import ./views/lookout { Lookout }
 import ./views/player { Player }
 import ./views/route { Route }
+
+// The built page works from any folder of a site.
+const config = site.Config { base: "./" }
 
 view Page() {
   <div class="page dark" on.keydown={commands.press(event)}>
@@ -32,7 +36,8 @@ view Page() {
     </header>
     <main key={game.place}>
       <div class="outdoors">
-        <section id="scene" class="panel scene" aria-label="Map"><CampMap/><Player/></section><Counselor/>
+        <section id="scene" class="panel scene" aria-label="Map"><CampMap/><Player/></section>
+        <Counselor/>
       </div>
       <div class="notebook">
         <BlinkChart/>if game.is_solved { <Route/> } else { <Lookout/> }

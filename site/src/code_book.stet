@@ -18,6 +18,8 @@ const meanings = [
   Meaning { said: "One more ghost story", opposite: "No more ghost stories, ever" },
   Meaning { said: "The canoe is tied up", opposite: "The canoe has left without us" },
   Meaning { said: "Best summer ever", opposite: "I want to go home" },
+  Meaning { said: "These socks are clean", opposite: "Do not smell the socks" },
+  Meaning { said: "The lake is warm", opposite: "I can't feel my toes" },
 ]
 
 pub fn meaning_of(message: [Blink]) -> Meaning {

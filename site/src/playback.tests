@@ -37,9 +37,9 @@ test "solving the camp tells the message, and sends it rippling out from the sen
   solve_first_camp(tab)
   expect chart_on(tab) == ["*ooo*o*o", "*o*ooo*o", "*o*o***o", "o*ooo*o*", "*o*ooo*o", "o*ooo*o*"]
   expect remark_on(tab) == [
-    "Solved! Ada said, “Look up, shooting stars”",
+    "Solved! Ada said, “One more ghost story”",
     "Cleo swapped light for dark.",
-    "So what Cleo passed on was, “Zip up, here comes rain”",
+    "So what Cleo passed on was, “No more ghost stories, ever”",
   ]
 
   // On the first lap, a tent stays dark until the message reaches it.

@@ -22,6 +22,7 @@ pub type Offer =
   | rub_out(List<(Tent, Beat)>)
   | explain(Tent, Watch)
   | draw(Tent, Watch)
+  | carry
   | replay
 
 pub data Remark {
@@ -121,19 +122,27 @@ fn on_start() -> Remark {
     title: "{name_of(sender)} is blinking a message",
     lines: [
       "Everyone else watches one tent, and repeats it one beat later. Mischief makers swap light for dark.",
-      "Drag from a tent to the one that you think it watches.",
+      "Pick a tent to study it, then drag from it to the one that it watches.",
     ],
   }
 }
 
 fn on_progress(board: Board) -> Remark {
-  advice = if board.can_carry() {
-    "Your arrows tell you more blinks. Fill them in on the chart, or press Carry blinks."
-  } else {
-    "Look for a tent that has only one neighbor left that it could be watching."
+  title = "Nothing clashes so far"
+  if board.can_carry() {
+    return Remark {
+      title,
+      lines: [
+        "Your arrows tell you more blinks. Fill them in on the chart, or have them carried for you.",
+      ],
+      offer: :carry,
+    }
   }
 
-  Remark { title: "Nothing clashes so far", lines: [advice] }
+  Remark {
+    title,
+    lines: ["Look for a tent that has only one neighbor left that it could be watching."],
+  }
 }
 
 fn on_solving(board: Board) -> Remark {

@@ -6,7 +6,7 @@ th, td { padding: 1.5px; vertical-align: middle }
 thead th { color: var(--faint); font-size: 0.8rem; text-align: center }
 
 .name { width: var(--name-width); padding-left: 0.4rem; text-align: left }
-.name button { display: flex; gap: 0.2em; align-items: center; width: 100%; color: var(--ink); font-weight: 600; text-align: left }
+.name button { display: flex; gap: 0.2em; align-items: center; justify-content: start; width: 100%; color: var(--ink); font-weight: 600; text-align: left }
 .name .sender { color: var(--flashlight) }
 
 tr.chosen { background: #8fd8ff1f }
@@ -17,6 +17,7 @@ tr.chosen .name button { color: var(--chosen) }
 .square:not([aria-disabled="true"]):hover { background: #8fd8ff33 }
 
 .tools { --gap: 0.25rem; margin-top: 0.5rem }
+.tools .primary:disabled { background: var(--secondary); color: var(--faint) }
 
 .watches { width: var(--arrow-width); padding-left: 0.5rem; text-align: left }
 td.watches { color: var(--same) }
@@ -31,3 +32,7 @@ thead th.now { color: var(--flashlight) }
 td { transition: background 0.25s, opacity 0.4s }
 td.now { background: #ffcf5c44 }
 .waiting td { opacity: 0.2 }
+
+@media (max-width: 30rem) {
+  .tally { gap: 0 0.4rem; padding-inline: 0.2rem; font-size: 0.74rem }
+}

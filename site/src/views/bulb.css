@@ -13,8 +13,8 @@
 .bulb::before {
   content: "";
   box-sizing: border-box;
-  width: 1.05rem;
-  height: 1.05rem;
+  width: min(1.05rem, 3.8vw);
+  aspect-ratio: 1;
   border-radius: 50%;
   scale: 0;
   transition: scale 0.2s;
@@ -33,7 +33,7 @@
 [data-mark] { position: relative; box-shadow: inset 0 0 0 2.5px var(--mark) }
 [data-mark="same"] { --mark: var(--same); --sign: "=" }
 [data-mark="opposite"] { --mark: var(--mischief); --sign: "≠" }
-[data-mark="both"] { --mark: var(--ink); --sign: "!" }
+[data-mark="both"] { --mark: var(--ink) }
 [data-mark="wrong"] { --mark: var(--trouble); --sign: "×" }
 
 [data-mark]::after {

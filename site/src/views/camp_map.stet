@@ -19,7 +19,7 @@ pub view CampMap() {
   >
     <svg viewBox="0 0 {field_width} {field_height}" role="img" aria-label="A map of the camp">
       <Meadow/>
-      <Views/>
+      if not game.is_solved { <Views/> }
       for i, tree in game.camp.trees key i {
         <Tree tree={tree} is_in_the_way={game.remark.trees.has(tree)}/>
       }

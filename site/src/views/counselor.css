@@ -12,3 +12,7 @@ p { margin: 0.2rem 0 0; color: #cdd5ec }
 
 .counselor[data-tone="hint"] { border-color: #3f7396; background: #12233b }
 [data-tone="hint"] h2 { color: var(--chosen) }
+
+@media (max-width: 30rem) {
+  .buttons { flex-direction: row-reverse; width: 100% }
+}

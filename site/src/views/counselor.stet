@@ -34,6 +34,7 @@ fn label_of(offer: Offer) -> Text {
     :rub_out(_) => "Rub out"
     :explain(_, _) => "Show me"
     :draw(_, _) => "Draw it"
+    :carry => "Carry them"
     :replay => "Ripple again"
   }
 }
@@ -45,6 +46,7 @@ fn accept(offer: Offer) {
     :rub_out(squares) => game.rub_out(squares)
     :explain(tent, watch) => game.explain(tent, watch)
     :draw(tent, watch) => game.draw_watch(tent, watch)
+    :carry => game.carry_blinks()
     :replay => playback.start_ripple()
   }
 }

@@ -19,6 +19,8 @@ test "a hint names a tent, then explains it, and only then draws its arrow" {
   expect tab.texts(css(".watched"))[3] == "Ada"
   tab.click("Hint")
   expect remark_on(tab)[0] == "Your arrows have more to tell"
+  tab.click("Carry them")
+  expect chart_on(tab)[3] == "o*ooo*o*"
 }
 
 test "an explanation gives the beats against a neighbor" {

@@ -3,6 +3,9 @@
 .prompt { display: flex; gap: 0.7rem; align-items: center; margin: 0.5rem 0; color: var(--faint) }
 .prompt :global(svg) { flex: none; font-size: 1.4rem; color: var(--chosen) }
 
+.legend { display: flex; flex-wrap: wrap; gap: 0.4rem 0.8rem; margin: 0; padding: 0.7rem 0 0; border-top: 1px solid var(--edge); list-style: none }
+.legend li { display: grid; grid-template-columns: 1.75rem auto; gap: 0.4rem; align-items: center; margin: 0; color: var(--faint); font-size: 0.82rem }
+
 header { display: flex; flex-wrap: wrap; gap: 0.3rem 1rem; justify-content: space-between; align-items: center; margin-bottom: 0.3rem }
 label { color: var(--mischief) }
 input { --primary: var(--mischief) }

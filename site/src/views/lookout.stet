@@ -4,7 +4,7 @@ import icons { Icon }
 import ../game
 import ../names { name_of }
 import ../rules/camp { Tent, sender }
-import ../rules/chart { Beat, beat_before, beats }
+import ../rules/chart { Beat, Blink, beat_before, beats }
 import ./bulb { Bulb }
 
 pub view Lookout() {
@@ -21,6 +21,12 @@ pub view Lookout() {
 
 view Prompt(children: view()) {
   <p class="prompt"><Icon name={icons.binoculars}/>children()</p>
+  <ul class="legend" aria-label="Key to the chart">
+    <li><Bulb blink={Blink.lit} is_clue={true}/>"Seen lit"</li>
+    <li><Bulb blink={Blink.dark} is_clue={true}/>"Seen dark"</li>
+    <li><Bulb blink={Blink.lit}/>"Your blink"</li>
+    <li><Bulb blink={none}/>"Press to fill in"</li>
+  </ul>
 }
 
 view Comparison(watcher: Tent) {

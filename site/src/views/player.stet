@@ -22,7 +22,13 @@ pub view Player() {
         "{beat + 1}"
       </button>
     }
-    <button class="ghost icon" aria-label="Sound" data-tip="Sound" aria-pressed={chimes.is_on} on.click={chimes.toggle()}>
+    <button
+      class="ghost icon"
+      aria-label="Sound"
+      data-tip="Sound"
+      aria-pressed={chimes.is_on}
+      on.click={chimes.toggle()}
+    >
       <Icon name={if chimes.is_on { icons.volume_2 } else { icons.volume_x }}/>
     </button>
   </div>

@@ -13,7 +13,9 @@ pub view Route() {
     <ol>
       for hops in 0..=@furthest {
         <li>
-          <span class="delay">if hops == 0 { "Sent by" } else { "{hops.with_noun("beat", "beats")} late" }</span>
+          <span class="delay">
+            if hops == 0 { "Sent by" } else { "{hops.with_noun("beat", "beats")} late" }
+          </span>
           for tent in game.camp.tents_where(it => @campers[it].hops == hops) {
             <span class="stop" class.lit={playback.blinks[tent] == :lit}>
               {name_of(tent)}
