@@ -5,12 +5,11 @@
 /* It's always night here, whatever the device prefers. */
 :root {
   color-scheme: dark;
-  --background: #0b1020;
   --font-heading: "Iowan Old Style", "Palatino Linotype", Palatino, Georgia, serif;
-  --secondary: #263154;
-  --secondary-foreground: #e9edf9;
+  --secondary: light-dark(#eef1fa, #222c4c);
   --radius: 10px;
 
+  --night: #0b1020;
   --panel: #141b31;
   --edge: #2a3557;
   --ink: #e9edf9;
@@ -25,7 +24,7 @@
 body {
   min-height: 100dvh;
   color: var(--ink);
-  background: radial-gradient(70rem 30rem at 25% -8rem, #1e2a55, transparent) no-repeat var(--background);
+  background: radial-gradient(70rem 30rem at 25% -8rem, #1e2a55, transparent) no-repeat var(--night);
 }
 
 .panel {

@@ -44,7 +44,7 @@
   width: 0.8rem;
   border-radius: 0 6px;
   background: var(--mark);
-  color: #0b1020;
+  color: var(--night);
   font-size: 0.7rem;
   font-weight: 700;
   line-height: 0.8rem;

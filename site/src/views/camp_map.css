@@ -45,4 +45,4 @@ svg { display: block; width: 100% }
 }
 
 .name-tag.sender { color: var(--flashlight) }
-[aria-pressed="true"] .name-tag { --mischief: #5b1d8f; background: var(--chosen); color: #0b1020 }
+[aria-pressed="true"] .name-tag { --mischief: #5b1d8f; background: var(--chosen); color: var(--night) }

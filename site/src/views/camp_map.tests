@@ -87,3 +87,14 @@ test "a finger draws an arrow, unless the browser takes the touch away" {
   tab.finger_up()
   expect tab.count(css("#arrow-3")) == 1
 }
+
+test "going Back to a smaller camp in the middle of a drag lets go of the arrow" {
+  tab = open_tab("/")
+  tab.click("Ranger")
+  tab.point_at("Juno's tent", 40, 40)
+  tab.pointer_down()
+  tab.point_at("Ada's tent", 40, 40)
+  tab.back()
+  tab.pointer_up()
+  expect tab.count(css(".arrow")) == 0 and tab.count(css(".tent")) == 6
+}

@@ -26,4 +26,4 @@ input { --primary: var(--mischief) }
 .blip small { position: absolute; bottom: 1px; left: 3px; color: #b4bedb; font-size: 0.58rem; line-height: 1 }
 
 button { height: var(--row-height); min-height: 0; margin-left: 3px; padding: 0 }
-button[aria-pressed="true"] { border-color: var(--same); background: var(--same); color: #0b1020 }
+button[aria-pressed="true"] { border-color: var(--same); background: var(--same); color: var(--night) }

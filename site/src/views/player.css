@@ -14,4 +14,4 @@
 }
 
 .pip:hover { color: var(--ink) }
-.pip[aria-current] { background: var(--flashlight); color: #0b1020; font-weight: 700 }
+.pip[aria-current] { background: var(--flashlight); color: var(--night); font-weight: 700 }

@@ -15,4 +15,4 @@ li { display: flex; flex-wrap: wrap; gap: 3px; align-items: center; margin: 0 }
   transition: background 0.25s, color 0.25s;
 }
 
-.stop.lit { --mischief: #5b1d8f; background: var(--flashlight); color: #0b1020; box-shadow: 0 0 10px #ffb93877 }
+.stop.lit { --mischief: #5b1d8f; background: var(--flashlight); color: var(--night); box-shadow: 0 0 10px #ffb93877 }
