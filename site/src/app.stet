@@ -40,7 +40,8 @@ view Page() {
         <Counselor/>
       </div>
       <div class="notebook">
-        <BlinkChart/>if game.is_solved { <Route/> } else { <Lookout/> }
+        <BlinkChart/>
+        if game.is_solved { <Route/> } else { <Lookout/> }
       </div>
     </main>
     <tooltips.Tooltips/>

@@ -12,15 +12,18 @@ pub view Counselor() {
       for i, line in game.remark.lines key i { <p>{line}</p> }
     </div>
     <div class="buttons" tabindex="-1">
-      if game.remark.offer is some(offer) {
-        <button class="primary" on.click={accept(offer)}>{label_of(offer)}</button>
-      }
       if game.is_solved {
         <button disabled={game.place.plus(1) is none} on.click={travel.go_to(game.place.plus(1))}>
           "Another camp"
         </button>
       } else {
         <button on.click={game.ask_for_hint()}><Icon name={icons.lightbulb}/>"Hint"</button>
+      }
+      // One offer often leads to another, which a double click mustn't take unread.
+      if game.remark.offer is some(offer) {
+        <button class="primary" on.click={if event.click_count < 2 { accept(offer) }}>
+          {label_of(offer)}
+        </button>
       }
     </div>
   </section>

@@ -72,3 +72,11 @@ test "an offer is withdrawn once the board has changed" {
   tab.click("Undo")
   expect not tab.is_visible("Rub out") and chart_on(tab) == first_clues
 }
+
+test "a double click gives away no more than a single one" {
+  tab = open_tab("/")
+  tab.double_click("Hint")
+  expect remark_on(tab)[0] == "Take a look at Dev"
+  tab.double_click("Show me")
+  expect remark_on(tab)[0] == "Dev is watching Ada" and tally_on(tab)[0] == "0 of 5"
+}
