@@ -13,6 +13,20 @@ test "the map has the camp's tents and trees, and a line for each open view" {
   expect tab.count(css(".view.chosen")) == camp.views[3].size
 }
 
+test "each tree is drawn where it blocks, and each dotted line between its two tents" {
+  (tab, camp) = (open_tab("/?level=scout&camp=1"), generate(:scout, 1).camp)
+  trees = camp.trees.map(tree => {
+    ".tree[transform='translate({tree.center.x} {tree.center.y}) scale({F64(tree.radius) / 10.0})']"
+  })
+
+  expect tab.count(css(trees.join(", "))) == camp.trees.size
+  for tent, from in camp.tents {
+    for to in camp.views[tent].filter(other => other > tent).map(other => camp.tents[other]) {
+      expect tab.count(css(".view[x1='{from.x}'][y1='{from.y}'][x2='{to.x}'][y2='{to.y}']")) == 1
+    }
+  }
+}
+
 test "a square goes from blank to lit to dark, and a clue can't be changed" {
   tab = open_tab("/")
   expect chart_on(tab) == first_clues and tab.count(css(".square .clue")) == 15

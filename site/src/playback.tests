@@ -78,3 +78,17 @@ test "on a phone, the last move brings the map into view" {
   solve_first_camp(tab)
   expect becomes_true(2s, () => tab.bounding_box(css(".map")).y >= 0.0)
 }
+
+// In this camp the message goes Ada, Finn, Hana, Gus, Dev. Then Edie watches Dev, and so does Ben,
+// whom Cleo watches. Gus and Edie swap.
+test "a second mischief maker in a chain puts the message right again" {
+  tab = open_tab("/?level=scout&camp=1")
+  for _ in 0..7 {
+    for label in ["Hint", "Show me", "Draw it"] { tab.click(label) }
+
+    tab.press("c")
+  }
+
+  expect remark_on(tab)[1] == "Edie and Gus swapped light for dark."
+  expect remark_on(tab)[2].starts_with("So what Ben, Cleo, Dev and Gus passed on was")
+}
