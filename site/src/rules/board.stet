@@ -81,7 +81,6 @@ pub fn Board.draw_arrow(edit self, watcher: Tent, target: Tent) -> Rejection? {
   // While the player's blinks are right, only a loop can stand in the way of a right arrow.
   claim if is_right and @puzzle.answer.matches(chart) { result is none or result is :makes_loop(_) }
 
-  prove @puzzle.answer.is_lawful_at(@puzzle.camp, watcher)
   if watcher == sender { return :is_sender }
   if not @puzzle.camp.can_see(watcher, target) { return :out_of_sight }
   if @evidence_against(watcher, target) is some(evidence) { return :ruled_out(evidence) }

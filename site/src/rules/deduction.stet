@@ -41,9 +41,7 @@ fn both_ways(targets: [Tent]) -> List<Watch> {
   claim every watch: Watch { result.has(watch) == targets.has(watch.target) }
 
   var watches = List<Watch>()
-  for at, target in targets {
-    invariant every watch: Watch { watches.has(watch) == targets[..at].has(watch.target) }
-
+  for target in targets {
     watches.push(Watch { target, habit: :copies })
     watches.push(Watch { target, habit: :swaps })
   }
@@ -132,7 +130,6 @@ pub fn deduce(camp: Camp, clues: [Row]) -> Deduced {
 
   var chart: List<Row> = clues
   loop {
-    invariant chart.size == clues.size
     invariant every night: Night {
       if night.explains(camp, clues) { night.matches(chart) }
     }
@@ -140,11 +137,6 @@ pub fn deduce(camp: Camp, clues: [Row]) -> Deduced {
     choices = open_choices(camp, chart)
     known = count_known(chart)
     for tent, watches in choices {
-      invariant chart.size == clues.size
-      invariant every night: Night {
-        if night.explains(camp, clues) { night.matches(chart) }
-      }
-
       if tent != sender and watches is [only] {
         prove every night: Night {
           if night.explains(camp, clues) {

@@ -16,8 +16,6 @@ proof fn dependents_are_further(
   claim night.campers[member].hops >= night.campers[tent].hops
   decreases night.campers[member].hops
 
-  prove night.is_lawful_at(camp, member)
-
   if member != tent and night.campers[member].watch is some(watch) {
     dependents_are_further(camp, night, choices, tent, group, watch.target)
   }
@@ -34,7 +32,6 @@ proof fn nobody_watches_a_dependent(choices: Choices, tent: Tent, group: [Tent])
       }
     }
   } by {
-    prove night.is_lawful_at(camp, tent)
     if night.campers[tent].watch is some(its) and group.has(its.target) {
       dependents_are_further(camp, night, choices, tent, group, its.target)
     }

@@ -16,27 +16,13 @@ proof fn gap_is_least(length: Int, along: Int, start: Int, limit: Int, part: Int
   claim length * start - along * along <= limit * length
 
   spec here = gap(length, along, start, part, whole)
-  spec rest = whole - part
   spec slip = part * length - whole * along
   prove whole * whole > 0
-  if along <= 0 {
-    prove part * part * length >= 0 and part * whole * along <= 0
-    prove whole * whole * start <= whole * whole * limit
-  }
 
-  if along >= length {
-    prove here
-      == whole * whole * (length - 2 * along + start)
-        + rest * rest * length
-        + 2 * rest * whole * (along - length)
-    prove rest * rest * length >= 0 and rest * whole * (along - length) >= 0
-    prove whole * whole * (length - 2 * along + start) <= whole * whole * limit
-  }
-
+  // The gap is a square plus a part that's the same all along the line, so it's least where the
+  // square is zero.
   prove length * here == slip * slip + whole * whole * (length * start - along * along)
-  prove length * here <= length * (limit * whole * whole)
   prove slip * slip >= 0
-  prove whole * whole * (length * start - along * along) <= whole * whole * (limit * length)
 }
 
 proof fn held_point_is_reached(circle: Circle, from: Point, to: Point, part: Int, whole: Int) {
@@ -45,13 +31,11 @@ proof fn held_point_is_reached(circle: Circle, from: Point, to: Point, part: Int
 
   spec length = distance_squared(from, to)
   spec along = offset_along(from, to, circle.center)
-  spec across = offset_across(from, to, circle.center)
   spec start = distance_squared(from, circle.center)
-  prove across * across == length * start - along * along
-  prove distance_squared(to, circle.center) == length - 2 * along + start
   gap_is_least(length, along, start, circle.radius * circle.radius, part, whole)
 }
 
+// If the circle holds any point of the line, it holds the one that `reaches` looks at.
 proof fn no_point_is_nearer(circle: Circle, from: Point, to: Point) {
   claim every part: Int {
     every whole: Int {
@@ -68,6 +52,7 @@ proof fn no_point_is_nearer(circle: Circle, from: Point, to: Point) {
   }
 }
 
+// And the point that `reaches` looks at really is on the line.
 proof fn nearest_point_is_held(circle: Circle, from: Point, to: Point) {
   claim if circle.reaches(from, to) {
     circle.holds(from, to, 0, 1)
@@ -82,7 +67,6 @@ proof fn nearest_point_is_held(circle: Circle, from: Point, to: Point) {
   spec rise = to.y - from.y
   spec dx = along * run - length * (circle.center.x - from.x)
   spec dy = along * rise - length * (circle.center.y - from.y)
-  prove dx == rise * across and dy == -run * across
   if along > 0 and along < length and circle.reaches(from, to) {
     scaled_offset_is_within(run, rise, across, length, circle.radius, dx, dy)
     held_if_near(circle, from, to, along, length, dx, dy)
@@ -102,9 +86,6 @@ proof fn scaled_offset_is_within(
   require dx == rise * across and dy == -run * across
   require across * across <= radius * radius * length
   claim dx * dx + dy * dy <= radius * radius * length * length
-
-  prove dx * dx + dy * dy == length * (across * across)
-  prove length * (across * across) <= length * (radius * radius * length)
 }
 
 proof fn held_if_near(
