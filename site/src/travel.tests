@@ -1,4 +1,4 @@
-import test_tabs { css, open_tab, wait }
+import test_tabs { css, open_blank_tab, open_tab, wait }
 import ./playing { chart_on, first_clues, remark_on, solve_first_camp, tally_on, watch }
 
 with test_tabs
@@ -27,6 +27,28 @@ test "a copied link opens the same camp for a friend, without the notes" {
 
   expect chart_on(tab) != clues and (tab.copied() else "").ends_with("/?level=scout&camp=77")
   expect chart_on(open_tab("/?level=scout&camp=77", browser: "friend")) == clues
+}
+
+// The chart is written out, since the page runs the generator as JavaScript and other tests don't.
+test "a link that was shared long ago opens the camp that it did then" {
+  expect chart_on(open_tab("/?level=scout&camp=77")) == [
+    ".o.*.o..", ".*......", "....*o..", "..*..oo.", "...*..o.", "..*.**..", "..*..o..", "*..*....",
+  ]
+}
+
+// This is in the form that players' browsers already hold, so it mustn't be edited.
+const saved_long_ago: Str = embed "samples/progress.json"
+
+test "notes that were saved long ago come back, in the camp that they were made in" {
+  tab = open_blank_tab()
+  tab.store(:local, "who-watches-which-tent", saved_long_ago, is_heard: false)
+  tab.visit("/")
+  expect tab.address().ends_with("?level=ranger&camp=4242")
+  expect tab.texts(css(".watched")) == ["sender", "?", "Dev", "?", "?", "?", "?", "Juno", "?", "?"]
+  expect chart_on(tab)[2..4] == [".o..oo**", "o..oo**."]
+  expect tally_on(tab) == ["2 of 9", "1 of 3", "26 of 80"]
+  tab.click("Scout")
+  expect tab.value("Camp number") == "77" and tally_on(tab)[0] == "0 of 7"
 }
 
 test "a camp can be typed in, and nonsense changes nothing" {

@@ -1,3 +1,5 @@
+import codec
+import sha256 { Sha256 }
 import ./chart { Blink }
 import ./night { Watch }
 import ./sketches { row, square_camp, square_night }
@@ -20,6 +22,49 @@ test "every camp is the size of its level, and has no clue to spare" (level: Lev
 test "a seed always gives the same camp, and the next seed another" (level: Level, seed: u16) {
   expect generate(level, seed) == generate(level, seed)
   expect generate(level, seed).camp != generate(level, Int(seed) + 1).camp
+}
+
+// All that makes a camp the same camp to a player. It's spelled out here, so that a change to the
+// types leaves it alone.
+fn written_out(puzzle: Puzzle) -> Text {
+  var text = ""
+  for tree in puzzle.camp.trees {
+    text.add("tree {tree.center.x} {tree.center.y} {tree.radius}\n")
+  }
+
+  for tent, at in puzzle.camp.tents {
+    camper = puzzle.answer.campers[tent]
+    text.add("tent {at.x} {at.y} ")
+    if camper.watch is some(watch) { text.add("{watch.habit.name} {watch.target} ") }
+    for beat, blink in camper.blinks {
+      text.add(if blink == :lit { "*" } else { "o" })
+      text.add(if puzzle.clues[tent][beat] is none { "?" } else { "!" })
+    }
+
+    text.add("\n")
+  }
+
+  text
+}
+
+fn fingerprint(level: Level, numbers: [Int]) -> Text {
+  var hash = Sha256()
+  for number in numbers { hash.add(written_out(generate(level, number))) }
+
+  codec.hex(hash.digest()[..8])
+}
+
+// A link holds only a level and a number. So if this fails, links that have been shared now open
+// other camps, and saved notes no longer fit. Don't update the figures: add a level instead.
+test "the camps that links and saved notes name never change" {
+  (level, first_hundred, last_of_each_thousand) = each(
+    (Level.cub, "5eae8055b26f99a6", "31f326d02e3f781e"),
+    (Level.scout, "8aa91295e2b6c411", "1d12c6e13207bd85"),
+    (Level.ranger, "1de769b3683434e2", "76b1245bd9e0e354"),
+  )
+
+  expect fingerprint(level, List.filled_by(100, at => at + 1)) == first_hundred
+  expect fingerprint(level, List.filled_by(100, at => 1000 * at + 999)) == last_of_each_thousand
 }
 
 test "clues that leave a choice, give too much away or are wrong make no puzzle" {
