@@ -76,14 +76,15 @@ test "clues that leave a choice, give too much away or are wrong make no puzzle"
   expect Puzzle.of(camp, answer, [fair[0], row(".o"), fair[2], fair[3]]) is none
 }
 
-// This shares nothing with the deduction. It follows each clue up its chain to the sender, and sees
-// whether they all tell of the same message.
-fn fits_the_clues(clues: [Row], watches: [Watch]) -> Bool {
-  var message = Map<Int, Bool>()
+// What the clues say of the tents at the ends of the chains, as whether each is lit on a beat. It's
+// none if two clues disagree or a chain goes round. `watches` has the choices of tents 1, 2 and so
+// on, so once all have chosen, every chain ends at the sender.
+fn trace_clues(clues: [Row], watches: [Watch]) -> Map<(Int, Int), Bool>? {
+  var traced = Map<(Int, Int), Bool>()
   for tent, blinks in clues {
     var at = tent, delay = 0, is_swapped = false
-    while at != 0 {
-      if delay == clues.size { return false }
+    while 1 <= at <= watches.size {
+      if delay == clues.size { return none }
       is_swapped = is_swapped != (watches[at - 1].habit == :swaps)
       at = watches[at - 1].target
       delay += 1
@@ -92,25 +93,55 @@ fn fits_the_clues(clues: [Row], watches: [Watch]) -> Bool {
     for beat, blink in blinks {
       if blink is none { continue }
       was_lit = (blink == Blink.lit) != is_swapped
-      if message.get_or_insert((beat - delay).floor_mod(8), was_lit) != was_lit { return false }
+      if traced.get_or_insert((at, (beat - delay).floor_mod(8)), was_lit) != was_lit { return none }
     }
   }
 
-  true
+  traced
 }
 
-fn count_answers(puzzle: Puzzle, chosen: [Watch]) -> Int {
+// A beat of the message is none if the clues leave it open.
+data Solution { watches: List<Watch>, message: List<Bool?> }
+
+// This shares nothing with the deduction. It tries each arrow and habit for each tent in turn, and
+// gives up on a start only when the clues already disagree.
+fn solutions(camp: Camp, clues: [Row], chosen: [Watch] = []) -> List<Solution> {
+  traced = trace_clues(clues, chosen) else return []
   tent = chosen.size + 1
-  if tent == puzzle.clues.size {
-    return if fits_the_clues(puzzle.clues, chosen) { 1 } else { 0 }
+  if tent == clues.size {
+    return [Solution { watches: chosen, message: List.filled_by(8, beat => traced.get((0, beat))) }]
   }
 
-  puzzle.camp.views[tent].sum(target => {
-    count_answers(puzzle, chosen + [Watch { target, habit: :copies }])
-      + count_answers(puzzle, chosen + [Watch { target, habit: :swaps }])
+  camp.views[tent].flat_map(target => {
+    solutions(camp, clues, chosen + [Watch { target, habit: :copies }])
+      + solutions(camp, clues, chosen + [Watch { target, habit: :swaps }])
   })
 }
 
-test "trying every set of arrows and mischief makers finds just one answer" {
-  expect count_answers(generate(:cub, each(1..=12)), []) == 1
+fn solution_of(night: Night) -> Solution {
+  Solution {
+    watches: night.campers.filter_map(camper => camper.watch),
+    message: night.campers[0].blinks.map(blink => some(blink == :lit)),
+  }
+}
+
+test "the solver finds every answer when there are several, and sees a beat that's left open" {
+  // Any one side of the square can go unused, and each of the three watchers has two habits.
+  expect solutions(square_camp(), List.filled(4, row(""))).size == 4 * 8
+  expect solutions(square_camp(), [row("**o*oooo"), row(""), row("..o"), row("...oo")]).size > 1
+  found = solutions(square_camp(), [row("**o*.ooo"), row(".*"), row("..o"), row("...oo")])
+  expect found.size == 1 and found[0].message.find(none) == 4
+}
+
+test "trying every set of arrows and mischief makers finds just the answer, in the first camps" {
+  puzzle = generate(each(Level.all), each(1..=12))
+  expect solutions(puzzle.camp, puzzle.clues) == [solution_of(puzzle.answer)]
+}
+
+test "trying every set of arrows and mischief makers finds just the answer, in any camp" (
+  level: Level,
+  seed: u32,
+) {
+  puzzle = generate(level, seed)
+  expect solutions(puzzle.camp, puzzle.clues) == [solution_of(puzzle.answer)]
 }
