@@ -5,7 +5,7 @@ import ./chart {
   Beat, Blink, Evidence, Habit, Row, beats, count_known, find_clash, find_evidence, keeps,
 }
 import ./deduction { carry }
-import ./night { Watch }
+import ./night { Night, Watch }
 import ./puzzle { Puzzle }
 
 // Each list has an entry for each tent. The chart has the clues too.
@@ -127,7 +127,28 @@ pub fn Board.can_carry(self) -> Bool {
   carried.notes != @notes
 }
 
+// Whether the notes have each of this night's arrows, mischief makers and blinks, and no others.
+pub spec fn Notes.spell_out(self, night: Night) -> Bool {
+  size = night.campers.size
+  @arrows.size == size
+    and @habits.size == size
+    and @chart.size == size
+    and every tent, camper in night.campers {
+      @arrows[tent] == camper.watch?.target
+        and (@habits[tent] == :swaps) == (camper.watch?.habit == :swaps)
+        and every beat in 0..beats { @chart[tent][beat] == camper.blinks[beat] }
+    }
+}
+
 pub fn Board.is_solved(self) -> Bool {
+  claim result == @notes.spell_out(@puzzle.answer)
+
+  // A player who accounts for the clues within the rules is never refused for having another
+  // answer.
+  claim every night: Night {
+    if night.explains(@puzzle.camp, @puzzle.clues) and @notes.spell_out(night) { result }
+  }
+
   every tent, camper in @puzzle.answer.campers {
     @watch_of(tent) == camper.watch
       and every beat in 0..beats { @notes.chart[tent][beat] == camper.blinks[beat] }

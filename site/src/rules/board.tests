@@ -60,6 +60,31 @@ test "a board is solved by the right arrows in any order, and by nothing less" (
   expect not board.is_solved()
 }
 
+fn solved_square() -> Board {
+  var board = square_board()
+  for tent in 1..4 { _ = board.draw_arrow(tent, tent - 1) }
+
+  board.set_habit(2, :swaps)
+  board.carry_blinks()
+  board
+}
+
+test "a full chart isn't solved if any one blink is wrong" {
+  (tent, beat) = (each(1..4), each(0..8))
+  var board = solved_square()
+  expect board.is_solved()
+  board.set_blink(tent, beat, if board.notes.chart[tent][beat] == :lit { :dark } else { :lit })
+  expect board.is_solved() == board.is_clue(tent, beat)
+}
+
+test "a right chart isn't solved if an arrow is missing or wrong" {
+  var board = solved_square()
+  board.erase_arrow(3)
+  expect not board.is_solved()
+  misdrawn = Notes { ..board.notes, arrows: [none, some(0), some(1), some(0)] }
+  expect Board.restore(board.puzzle, misdrawn)?.is_solved() == false
+}
+
 test "saved notes are refused if they break a rule or are for another camp" {
   board = square_board()
   (puzzle, notes) = (board.puzzle, board.notes)
