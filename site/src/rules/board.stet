@@ -26,12 +26,27 @@ fn Notes.are_allowed(self, puzzle: Puzzle) -> Bool {
 }
 
 pub type Board { pub readonly puzzle: Puzzle, pub readonly notes: Notes }
-  claim @notes.are_allowed(@puzzle)
+  // These don't call `are_allowed`, so that a slip in that check can't weaken them.
+  claim @notes.arrows.size == @puzzle.camp.tents.size
+    and @notes.habits.size == @puzzle.camp.tents.size
+    and @notes.chart.size == @puzzle.camp.tents.size
+  claim every tent, arrow in @notes.arrows {
+    if arrow is some(target) { tent != sender and @puzzle.camp.can_see(tent, target) }
+  }
+  claim every tent, habit in @notes.habits { tent != sender or habit == :copies }
+  claim has_no_loop(@notes.arrows)
+  claim every tent, row in @puzzle.clues {
+    every beat in 0..beats { row[beat] is none or @notes.chart[tent][beat] == row[beat] }
+  }
 
 // Why an arrow was rejected. A loop lists its tents from the target round to the watcher.
 pub type Rejection = is_sender | out_of_sight | ruled_out(Evidence) | makes_loop(List<Tent>)
 
 pub fn Board.new(take puzzle: Puzzle) -> Board {
+  claim identical(result.puzzle, old puzzle) and result.notes.chart == result.puzzle.clues
+  claim every arrow in result.notes.arrows { arrow is none }
+  claim every habit in result.notes.habits { habit == :copies }
+
   size = puzzle.clues.size
   notes = Notes {
     arrows: List.filled(size, none),
@@ -44,6 +59,15 @@ pub fn Board.new(take puzzle: Puzzle) -> Board {
 
 // Saved notes may have been made by another version of the page, or by hand.
 pub fn Board.restore(puzzle: Puzzle, notes: Notes) -> Board? {
+  claim if result is some(board) {
+    identical(board.puzzle, puzzle) and identical(board.notes, notes)
+  }
+
+  // Notes that came from a board for this puzzle are never thrown away.
+  claim every board: Board {
+    if identical(board.puzzle, puzzle) and identical(board.notes, notes) { result is not none }
+  }
+
   if notes.are_allowed(puzzle) { Board { puzzle, notes } } else { none }
 }
 
@@ -72,7 +96,14 @@ pub fn Board.draw_arrow(edit self, watcher: Tent, target: Tent) -> Rejection? {
   require @puzzle.camp.has(watcher)
   spec chart = old @notes.chart
   spec is_right = (old @puzzle).answer.campers[watcher].watch?.target == target
-  claim if result is none { @notes.arrows[watcher] == target } else { identical(self, old self) }
+  claim identical(@puzzle, old @puzzle)
+  claim identical(@notes, Notes { ..old @notes, arrows: @notes.arrows })
+  claim if result is none {
+    @notes.arrows == (old @notes.arrows).with_item_at(watcher, some(target))
+  } else {
+    identical(self, old self)
+  }
+
   claim if result is :ruled_out(evidence) { evidence.rules_out(chart[watcher], chart[target]) }
   claim if result is none {
     every evidence: Evidence { not evidence.rules_out(chart[watcher], chart[target]) }
@@ -93,6 +124,10 @@ pub fn Board.draw_arrow(edit self, watcher: Tent, target: Tent) -> Rejection? {
 }
 
 pub fn Board.erase_arrow(edit self, watcher: Tent) {
+  claim identical(@puzzle, old @puzzle)
+  claim @notes.arrows == (old @notes.arrows).with_item_at(watcher, none)
+  claim identical(@notes, Notes { ..old @notes, arrows: @notes.arrows })
+
   spec before = @notes.arrows
   @notes.arrows[watcher] = none
   prove every tent in 0..before.size { ends_within(@notes.arrows, tent, before.size) } by {
@@ -101,10 +136,25 @@ pub fn Board.erase_arrow(edit self, watcher: Tent) {
 }
 
 pub fn Board.set_habit(edit self, tent: Tent, habit: Habit) {
+  claim identical(@puzzle, old @puzzle)
+  claim identical(@notes, Notes { ..old @notes, habits: @notes.habits })
+  claim every at, now in @notes.habits {
+    now == if at == tent and tent != sender { habit } else { (old @notes.habits)[at] }
+  }
+
   if tent != sender { @notes.habits[tent] = habit }
 }
 
 pub fn Board.set_blink(edit self, tent: Tent, beat: Beat, blink: Blink?) {
+  claim identical(@puzzle, old @puzzle)
+  claim identical(@notes, Notes { ..old @notes, chart: @notes.chart })
+  claim every at, row in @notes.chart {
+    every column in 0..beats {
+      is_written = at == tent and column == beat and @puzzle.clues[tent][beat] is none
+      row[column] == if is_written { blink } else { (old @notes.chart)[at][column] }
+    }
+  }
+
   if not @is_clue(tent, beat) { @notes.chart[tent][beat] = blink }
 }
 

@@ -26,6 +26,19 @@ test "Watch draws an arrow, and pressing it again erases that" {
   expect tab.count(css(".arrow")) == 0 and tally_on(tab)[0] == "0 of 5"
 }
 
+test "moving or erasing an arrow leaves the tent's mark, and the other notes, alone" {
+  tab = open_tab("/")
+  watch(tab, "Edie", "Finn")
+  tab.click("Ben, beat 2: blank")
+  watch(tab, "Cleo", "Dev")
+  tab.click("Mischief maker")
+  tab.click("Watch Ben")
+  expect tab.texts(css(".watched")) == ["sender", "?", "Ben", "?", "Finn", "?"]
+  expect tab.is_checked("Mischief maker") and tally_on(tab) == ["2 of 5", "1 of 1", "16 of 48"]
+  tab.click("Watch Ben")
+  expect tab.is_checked("Mischief maker") and tally_on(tab) == ["1 of 5", "1 of 1", "16 of 48"]
+}
+
 test "blinks are carried along an arrow both ways, as one step" {
   tab = open_tab("/")
   expect tab.is_disabled("Carry blinks")
