@@ -18,8 +18,17 @@ pub type Row = [Blink?; beats]
 
 pub const blank_row: Row = [none; beats]
 
-pub fn beat_after(beat: Beat) -> Beat { (beat + 1) % beats }
-pub fn beat_before(beat: Beat) -> Beat { (beat + beats - 1) % beats }
+pub fn beat_after(beat: Beat) -> Beat {
+  claim result == if beat == beats - 1 { 0 } else { beat + 1 }
+
+  (beat + 1) % beats
+}
+
+pub fn beat_before(beat: Beat) -> Beat {
+  claim beat_after(result) == beat
+
+  (beat + beats - 1) % beats
+}
 
 // Repeating is its own inverse, so this also tells what a camper saw from what they showed.
 pub table repeated(habit: Habit, seen: Blink) -> Blink {
@@ -28,8 +37,16 @@ pub table repeated(habit: Habit, seen: Blink) -> Blink {
   :swaps  | :dark => :lit
 }
 
+claim every seen: Blink {
+  repeated(:copies, seen) == seen and repeated(:swaps, seen) != seen
+}
+
 // Whether the watcher fails to repeat, one beat later, what the target shows on this beat.
 pub fn clashes_at(watcher: Row, target: Row, habit: Habit, beat: Beat) -> Bool {
+  spec pair = (target[beat], watcher[beat_after(beat)])
+  claim result
+    == (pair.0 is not none and pair.1 is not none and (pair.0 == pair.1) == (habit == :swaps))
+
   seen = target[beat] else return false
   shown = watcher[beat_after(beat)] else return false
   shown != repeated(habit, seen)
