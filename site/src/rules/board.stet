@@ -2,7 +2,8 @@
 import ./arrows { chain, ends_within, fewer_arrows_end_sooner, has_no_loop }
 import ./camp { Tent, sender }
 import ./chart {
-  Beat, Blink, Evidence, Habit, Row, beats, count_known, find_clash, find_evidence, keeps,
+  Beat, Blink, Evidence, Habit, Row, beats, count_known, find_clash, count_tells_a_change,
+  clashes_at, find_evidence, has_more_to_tell, keeps, keeps_all,
 }
 import ./deduction { carry }
 import ./night { Night, Watch }
@@ -86,6 +87,11 @@ pub fn Board.evidence_against(self, watcher: Tent, target: Tent) -> Evidence? {
 
 // The target's first beat that this tent's arrow and habit don't account for.
 pub fn Board.clash_of(self, tent: Tent) -> Beat? {
+  claim (result is none) == (@notes.arrows[tent] is none or @has_fitting_arrow(tent))
+  claim if result is some(beat) and @notes.arrows[tent] is some(target) {
+    clashes_at(@notes.chart[tent], @notes.chart[target], @notes.habits[tent], beat)
+  }
+
   watch = try @watch_of(tent)
   find_clash(@notes.chart[tent], @notes.chart[watch.target], watch.habit)
 }
@@ -158,20 +164,81 @@ pub fn Board.set_blink(edit self, tent: Tent, beat: Beat, blink: Blink?) {
   if not @is_clue(tent, beat) { @notes.chart[tent][beat] = blink }
 }
 
+// Whether this tent has an arrow that no beat clashes with.
+pub spec fn Board.has_fitting_arrow(self, tent: Tent) -> Bool {
+  target = @notes.arrows[tent] else return false
+  every beat in 0..beats {
+    not clashes_at(@notes.chart[tent], @notes.chart[target], @notes.habits[tent], beat)
+  }
+}
+
+pub spec fn Board.has_blinks_to_carry(self, tent: Tent) -> Bool {
+  target = @notes.arrows[tent] else return false
+  @has_fitting_arrow(tent) and has_more_to_tell(@notes.chart[tent], @notes.chart[target])
+}
+
+// Whether a night's blinks agree with the chart, and with each arrow that doesn't clash.
+pub spec fn Board.leaves_open(self, night: Night) -> Bool {
+  night.matches(@notes.chart) and every tent, arrow in @notes.arrows {
+    if arrow is some(target) and @has_fitting_arrow(tent) {
+      night.blinks_as_if(tent, Watch { target, habit: @notes.habits[tent] })
+    }
+  }
+}
+
+// Whether every blink is right, and so is every arrow, along with its tent's mark.
+pub spec fn Board.is_right_so_far(self) -> Bool {
+  @puzzle.answer.matches(@notes.chart) and every tent, arrow in @notes.arrows {
+    if arrow is some(target) {
+      @puzzle.answer.campers[tent].watch == Watch { target, habit: @notes.habits[tent] }
+    }
+  }
+}
+
 // Fills in every blank that follows from the player's arrows, apart from those that clash.
 pub fn Board.carry_blinks(edit self) {
+  claim terminates
+  claim identical(@puzzle, old @puzzle)
+  claim identical(@notes, Notes { ..old @notes, chart: @notes.chart })
+
+  // No blink is written over, and right notes stay right.
+  claim keeps_all(@notes.chart, old @notes.chart)
+  claim if (old self).is_right_so_far() { @is_right_so_far() }
+
+  // Even if the arrows are wrong, each new blink follows from those that don't clash.
+  claim every night: Night {
+    if (old self).leaves_open(night) { night.matches(@notes.chart) }
+  }
+
+  // Nothing is left to carry, and if there was nothing then nothing changes.
+  claim every tent in 0..@notes.chart.size { not @has_blinks_to_carry(tent) }
+  claim if every tent in 0..@notes.chart.size { not (old self).has_blinks_to_carry(tent) } {
+    @notes.chart == old @notes.chart
+  }
+
   loop {
+    decreases @notes.chart.size * beats - count_known(@notes.chart)
+
     known = count_known(@notes.chart)
+    spec before = self
     for tent in 0..@notes.chart.size {
+      invariant keeps_all(@notes.chart, before.notes.chart)
+      invariant if @notes.chart == before.notes.chart {
+        every done in 0..tent { not before.has_blinks_to_carry(done) }
+      }
+
       watch = @watch_of(tent) else continue
       if @clash_of(tent) is none { carry(edit @notes.chart, tent, watch) }
     }
 
+    proof count_tells_a_change(@notes.chart, before.notes.chart)
     if count_known(@notes.chart) == known { return }
   }
 }
 
 pub fn Board.can_carry(self) -> Bool {
+  claim result == any tent in 0..@notes.chart.size { @has_blinks_to_carry(tent) }
+
   var carried = copy self
   carried.carry_blinks()
   carried.notes != @notes

@@ -40,6 +40,20 @@ test "blinks aren't carried along an arrow that clashes" {
   expect board.notes.chart[2] == row("**oo*o**")
 }
 
+test "a wrong blink is carried, and isn't written over when a later arrow disagrees with it" {
+  var board = square_board()
+  board.set_blink(3, 7, :dark)
+  _ = board.draw_arrow(3, 2)
+  board.carry_blinks()
+  expect board.notes.chart[2] == row("..oo..o.")
+  _ = board.draw_arrow(2, 1)
+  _ = board.draw_arrow(1, 0)
+  board.set_habit(2, :swaps)
+  board.carry_blinks()
+  expect board.notes.chart[1..] == [row("o**o*ooo"), row("..oo..o."), row("...oo..o")]
+  expect board.clash_of(2) == 5 and not board.can_carry()
+}
+
 test "a board is solved by the right arrows in any order, and by nothing less" (
   level: Level,
   seed: u16,

@@ -1,4 +1,5 @@
 // The chart of tents against beats, and what two of its rows say about each other.
+part chart_proofs
 
 // The sender blinks the same message all night, so the last beat is followed by the first.
 pub const beats = 8
@@ -117,4 +118,18 @@ pub fn find_evidence(watcher: Row, target: Row) -> Evidence? {
 // Whether a row has every blink that an earlier version of it had.
 pub fn keeps(row: Row, earlier: Row) -> Bool {
   every beat in 0..beats { earlier[beat] is none or row[beat] == earlier[beat] }
+}
+
+// Whether a chart has every blink that an earlier version of it had.
+pub spec fn keeps_all(chart: [Row], earlier: [Row]) -> Bool {
+  chart.size == earlier.size and every tent, row in earlier {
+    every beat in 0..beats { row[beat] is none or chart[tent][beat] == row[beat] }
+  }
+}
+
+// Whether one of two rows has a blink that would fill in a blank of the other.
+pub spec fn has_more_to_tell(watcher: Row, target: Row) -> Bool {
+  any beat in 0..beats {
+    (target[beat] is none) != (watcher[beat_after(beat)] is none)
+  }
 }

@@ -6,7 +6,9 @@
 //
 // Each function claims that it never rules out a night that explains the chart.
 import ./camp { Camp, Tent, sender }
-import ./chart { Habit, Row, carried_back, carried_forward, count_known, find_clash, keeps }
+import ./chart {
+  Habit, Row, carried_back, carried_forward, count_known, find_clash, has_more_to_tell, keeps_all,
+}
 import ./night { Night, Watch }
 
 part deduction_proofs
@@ -104,7 +106,13 @@ pub fn open_choices(camp: Camp, chart: [Row]) -> Choices {
 
 // Step 3.
 pub fn carry(edit chart: List<Row>, tent: Tent, watch: Watch) {
-  claim chart.size == old chart.size and every at, row in chart { keeps(row, (old chart)[at]) }
+  claim keeps_all(chart, old chart)
+  claim if tent != watch.target { not has_more_to_tell(chart[tent], chart[watch.target]) }
+  claim if not has_more_to_tell((old chart)[tent], (old chart)[watch.target]) { chart == old chart }
+  claim every night: Night {
+    if night.matches(old chart) and night.blinks_as_if(tent, watch) { night.matches(chart) }
+  }
+
   claim every camp: Camp {
     every night: Night {
       if night.explains(camp, old chart) and night.campers[tent].watch == watch {

@@ -41,6 +41,15 @@ pub fn Night.explains(self, camp: Camp, chart: [Row]) -> Bool {
   @is_lawful(camp) and @matches(chart)
 }
 
+// Whether a tent's blinks are what they would be under this watch, whoever it really watches.
+pub spec fn Night.blinks_as_if(self, tent: Tent, watch: Watch) -> Bool {
+  camper = @campers.get(tent) else return false
+  watched = @campers.get(watch.target) else return false
+  every beat in 0..beats {
+    camper.blinks[beat_after(beat)] == repeated(watch.habit, watched.blinks[beat])
+  }
+}
+
 pub fn Night.count_mischief(self) -> Int { @campers.count(camper => camper.watch?.habit == :swaps) }
 
 // Whether two nights have the same arrows, mischief makers and blinks.
