@@ -1,5 +1,7 @@
 // A puzzle and what the player has written on it.
-import ./arrows { chain, ends_within, fewer_arrows_end_sooner, has_no_loop }
+import ./arrows {
+  chain, dead_end_closes_no_loop, is_chain, ends_within, fewer_arrows_end_sooner, has_no_loop,
+}
 import ./camp { Tent, sender }
 import ./chart {
   Beat, Blink, Evidence, Habit, Row, beats, count_known, find_clash, count_tells_a_change,
@@ -80,6 +82,12 @@ pub fn Board.is_clue(self, tent: Tent, beat: Beat) -> Bool { @puzzle.clues[tent]
 
 // Clues are preferred to the player's own blinks, which may be wrong.
 pub fn Board.evidence_against(self, watcher: Tent, target: Tent) -> Evidence? {
+  spec own = @puzzle.clues[watcher]
+  spec seen = @puzzle.clues[target]
+  claim every other: Evidence {
+    if other.rules_out(own, seen) { result is some(evidence) and evidence.rules_out(own, seen) }
+  }
+
   (clues, chart) = (@puzzle.clues, @notes.chart)
   if find_evidence(clues[watcher], clues[target]) is some(evidence) { return evidence }
   find_evidence(chart[watcher], chart[target])
@@ -99,7 +107,8 @@ pub fn Board.clash_of(self, tent: Tent) -> Beat? {
 // An arrow is judged by what the player can see, and never by the answer. So a wrong one stays if
 // nothing rules it out yet, and trying every arrow in turn gives nothing away.
 pub fn Board.draw_arrow(edit self, watcher: Tent, target: Tent) -> Rejection? {
-  require @puzzle.camp.has(watcher)
+  require @puzzle.camp.has(watcher) and @puzzle.camp.has(target)
+  spec camp = old @puzzle.camp
   spec chart = old @notes.chart
   spec is_right = (old @puzzle).answer.campers[watcher].watch?.target == target
   claim identical(@puzzle, old @puzzle)
@@ -110,6 +119,16 @@ pub fn Board.draw_arrow(edit self, watcher: Tent, target: Tent) -> Rejection? {
     identical(self, old self)
   }
 
+  // Each reason is true.
+  claim (result is :is_sender) == (watcher == sender)
+  claim if result is :out_of_sight {
+    any tree in camp.trees { tree.blocks(camp.tents[watcher], camp.tents[target]) }
+  }
+
+  claim if result is :makes_loop(tents) {
+    is_chain(@notes.arrows, tents) and tents.first() == target and tents.last() == watcher
+  }
+
   claim if result is :ruled_out(evidence) { evidence.rules_out(chart[watcher], chart[target]) }
   claim if result is none {
     every evidence: Evidence { not evidence.rules_out(chart[watcher], chart[target]) }
@@ -118,15 +137,39 @@ pub fn Board.draw_arrow(edit self, watcher: Tent, target: Tent) -> Rejection? {
   // While the player's blinks are right, only a loop can stand in the way of a right arrow.
   claim if is_right and @puzzle.answer.matches(chart) { result is none or result is :makes_loop(_) }
 
+  // A player who has made no mistake is never refused a right arrow.
+  claim if is_right and (old self).is_right_so_far() { result is none }
+
   if watcher == sender { return :is_sender }
+  if watcher == target { return :makes_loop([watcher]) }
   if not @puzzle.camp.can_see(watcher, target) { return :out_of_sight }
   if @evidence_against(watcher, target) is some(evidence) { return :ruled_out(evidence) }
 
   var arrows = copy @notes.arrows
   arrows[watcher] = target
-  if not has_no_loop(arrows) { return :makes_loop(chain(@notes.arrows, target, watcher)) }
+  if not has_no_loop(arrows) {
+    tents = chain(@notes.arrows, target, watcher)
+    prove tents.last() == watcher by {
+      if tents.last() != watcher {
+        dead_end_closes_no_loop(@notes.arrows, arrows, watcher, tents)
+      }
+    }
+
+    proof if @is_right_so_far() { right_chain_nears_the_sender(self, tents, tents.size - 1) }
+    return :makes_loop(tents)
+  }
+
   @notes.arrows = arrows
   none
+}
+
+proof fn right_chain_nears_the_sender(board: Board, tents: [Tent], at: Int) {
+  require board.is_right_so_far() and is_chain(board.notes.arrows, tents) and 0 <= at < tents.size
+
+  spec campers = board.puzzle.answer.campers
+  claim campers[tents[at]].hops == campers[tents[0]].hops - at
+
+  if at > 0 { right_chain_nears_the_sender(board, tents, at - 1) }
 }
 
 pub fn Board.erase_arrow(edit self, watcher: Tent) {

@@ -12,6 +12,18 @@ test "each kind of bad arrow is rejected with its reason" {
   expect board.notes.arrows == [none, none, some(1), some(2)]
 }
 
+test "an arrow from a tent to itself is a loop, and isn't blamed on a tree" {
+  var board = square_board()
+  expect board.draw_arrow(2, 2) == :makes_loop([2]) and board == square_board()
+}
+
+test "a loop is listed only as far as the watcher, whose own arrow is being replaced" {
+  var board = square_board()
+  for tent in 1..4 { _ = board.draw_arrow(tent, tent - 1) }
+
+  expect board.draw_arrow(2, 3) == :makes_loop([3, 2])
+}
+
 test "a wrong arrow stays until something rules it out, and can be replaced or erased" {
   var board = square_board()
   expect board.draw_arrow(1, 2) is none

@@ -58,5 +58,10 @@ pub fn Camp.can_see(self, watcher: Tent, target: Tent) -> Bool {
 }
 
 pub fn Camp.trees_between(self, a: Tent, b: Tent) -> List<Circle> {
+  require @has(a) and @has(b)
+  claim every tree: Circle {
+    result.has(tree) == (@trees.has(tree) and tree.blocks(@tents[a], @tents[b]))
+  }
+
   @trees.filter(tree => tree.blocks(@tents[a], @tents[b]))
 }
