@@ -76,6 +76,7 @@ fn dependents(choices: Choices, tent: Tent) -> List<Tent> {
 // Step 2.
 fn without_loops(choices: Choices, tent: Tent) -> List<Watch> {
   require 0 <= tent < choices.size
+  claim tent != sender or result.is_empty()
   claim every camp: Camp {
     every night: Night {
       if night.is_lawful(camp)
@@ -96,6 +97,7 @@ fn without_loops(choices: Choices, tent: Tent) -> List<Watch> {
 pub fn open_choices(camp: Camp, chart: [Row]) -> Choices {
   require chart.size == camp.tents.size
   claim result.size == chart.size
+  claim every tent, watches in result { tent != sender or watches.is_empty() }
   claim every night: Night {
     if night.explains(camp, chart) { allows(result, night) }
   }

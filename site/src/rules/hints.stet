@@ -3,7 +3,7 @@ import ./board { Board }
 import ./camp { Tent }
 import ./chart { Beat }
 import ./deduction { open_choices }
-import ./night { Watch }
+import ./night { Night, Watch }
 
 pub type Hint =
   | wrong_arrow(Tent)
@@ -12,8 +12,47 @@ pub type Hint =
   | carry
   | only_choice(Tent, Watch)
 
+spec fn is_wrong_blink(board: Board, tent: Tent, beat: Beat) -> Bool {
+  board.puzzle.camp.has(tent)
+    and board.notes.chart[tent][beat] is some(blink)
+    and blink != board.puzzle.answer.campers[tent].blinks[beat]
+}
+
 // It's none once the board is solved.
 pub fn next_hint(board: Board) -> Hint? {
+  spec notes = board.notes
+  spec campers = board.puzzle.answer.campers
+
+  // Nothing that's right is called wrong.
+  claim if result is :wrong_arrow(tent) {
+    notes.arrows[tent] is some(target) and campers[tent].watch?.target != target
+  }
+
+  claim if result is :wrong_habit(tent) {
+    campers[tent].watch is some(right) and notes.habits[tent] != right.habit
+  }
+
+  claim if result is :wrong_blinks(squares) {
+    squares.size > 0 and every tent: Tent {
+      every beat: Beat {
+        squares.has((tent, beat)) == is_wrong_blink(board, tent, beat)
+      }
+    }
+  }
+
+  // The player is never sent on from a mistake.
+  claim board.is_right_so_far() or result is :wrong_arrow(_) | :wrong_habit(_) | :wrong_blinks(_)
+  claim if result is :carry {
+    any tent in 0..campers.size { board.has_blinks_to_carry(tent) }
+  }
+
+  // An arrow that it suggests is new and right, and the chart leaves no other.
+  claim if result is :only_choice(tent, watch) {
+    notes.arrows[tent] is none and campers[tent].watch == watch and every night: Night {
+      if night.explains(board.puzzle.camp, notes.chart) { night.campers[tent].watch == watch }
+    }
+  }
+
   if find_wrong_watch(board) is some(hint) { return hint }
   wrong = wrong_blinks(board)
   if not wrong.is_empty() { return :wrong_blinks(wrong) }
@@ -36,9 +75,28 @@ fn find_wrong_watch(board: Board) -> Hint? {
 }
 
 fn wrong_blinks(board: Board) -> List<(Tent, Beat)> {
+  claim every tent: Tent {
+    every beat: Beat {
+      result.has((tent, beat)) == is_wrong_blink(board, tent, beat)
+    }
+  }
+
   var wrong = List<(Tent, Beat)>()
   for tent, camper in board.puzzle.answer.campers {
+    invariant every at: Tent {
+      every column: Beat {
+        wrong.has((at, column)) == (at < tent and is_wrong_blink(board, at, column))
+      }
+    }
+
     for beat, blink in board.notes.chart[tent] {
+      invariant every at: Tent {
+        every column: Beat {
+          is_done = at < tent or (at == tent and column < beat)
+          wrong.has((at, column)) == (is_done and is_wrong_blink(board, at, column))
+        }
+      }
+
       if blink is not none and blink != camper.blinks[beat] { wrong.push((tent, beat)) }
     }
   }
