@@ -59,3 +59,28 @@ pub fn Night.is_same_as(self, other: Night) -> Bool {
       and every beat in 0..beats { camper.blinks[beat] == other.campers[tent].blinks[beat] }
   }
 }
+
+// Whether following the watches from this tent gets to the sender in just so many steps.
+pub spec fn Night.leads_to_sender(self, tent: Tent, steps: Size) -> Bool {
+  if steps == 0 { return tent == sender }
+  watch = @campers.get(tent)?.watch else return false
+  @leads_to_sender(watch.target, steps - 1)
+}
+
+// The rules in the specification's own terms. Puzzles are both checked by `is_lawful` and claimed
+// to meet it, so without this a slip there would change the claim too.
+pub proof fn lawful_night_keeps_the_rules(camp: Camp, night: Night, tent: Tent) {
+  require night.is_lawful(camp) and camp.has(tent)
+
+  spec camper = night.campers[tent]
+  claim (camper.watch is none) == (tent == sender)
+  claim night.leads_to_sender(tent, camper.hops)
+  claim if camper.watch is some(watch) {
+    night.blinks_as_if(tent, watch)
+      and every tree in camp.trees { not tree.blocks(camp.tents[tent], camp.tents[watch.target]) }
+  }
+
+  decreases night.campers[tent].hops
+
+  if camper.watch is some(watch) { lawful_night_keeps_the_rules(camp, night, watch.target) }
+}

@@ -18,6 +18,10 @@ pub type Puzzle {
   claim every night: Night {
     if night.explains(@camp, @clues) { night.is_same_as(@answer) }
   }
+  // This doesn't call `explains`, so that a slip there can't let a false clue through.
+  claim every tent, row in @clues {
+    every beat in 0..beats { row[beat] is none or row[beat] == @answer.campers[tent].blinks[beat] }
+  }
   // The chart is mostly empty.
   claim 2 * count_known(@clues) < @clues.size * beats
 
