@@ -54,6 +54,12 @@ pub fn Night.count_mischief(self) -> Int { @campers.count(camper => camper.watch
 
 // Whether two nights have the same arrows, mischief makers and blinks.
 pub fn Night.is_same_as(self, other: Night) -> Bool {
+  // A puzzle's having one answer rests on this, so it mustn't overlook any field but `hops`.
+  claim result
+    == (@campers.size == other.campers.size and every tent, camper in @campers {
+      other.campers[tent] == Camper { ..camper, hops: other.campers[tent].hops }
+    })
+
   @campers.size == other.campers.size and every tent, camper in @campers {
     camper.watch == other.campers[tent].watch
       and every beat in 0..beats { camper.blinks[beat] == other.campers[tent].blinks[beat] }

@@ -20,7 +20,9 @@ pub type Puzzle {
   }
   // This doesn't call `explains`, so that a slip there can't let a false clue through.
   claim every tent, row in @clues {
-    every beat in 0..beats { row[beat] is none or row[beat] == @answer.campers[tent].blinks[beat] }
+    every beat in 0..beats {
+      row[beat] is none or row[beat] == @answer.campers[tent].blinks[beat]
+    }
   }
   // The chart is mostly empty.
   claim 2 * count_known(@clues) < @clues.size * beats
