@@ -1,6 +1,7 @@
 import ./rules/hints { next_hint }
 import ./rules/level { Level }
 import ./rules/puzzle { generate }
+import ./rules/sketches { square_board }
 
 // Whether the message can get from the sender to `tent` without going through `avoided`, along
 // views that the chart hasn't ruled out.
@@ -17,14 +18,37 @@ fn can_get_round(board: Board, avoided: Tent, tent: Tent) -> Bool {
   reached.has(tent)
 }
 
+// Whether the chart shows the watcher copying `other` on this beat, as the page numbers them.
+fn is_copying(board: Board, watcher: Tent, other: Tent, number: Int) -> Bool? {
+  shown = try board.notes.chart[watcher][number - 1]
+  seen = try board.notes.chart[other][if number == 1 { 7 } else { number - 2 }]
+  shown == seen
+}
+
+fn expect_true_beats(board: Board, watcher: Tent, other: Tent, line: Str, remark: Remark) {
+  numbers = line.bytes.filter_map(byte => byte.to_digit(10)).map(digit => Int(digit))
+  [same, opposite] = numbers else panic("two beats aren't named")
+  expect line.ends_with("would be copying on beat {same}, but swapping on beat {opposite}.")
+  expect is_copying(board, watcher, other, same) == true
+  expect is_copying(board, watcher, other, opposite) == false
+  expect remark.mark_at(other, (same + 6) % 8) == :same
+  expect remark.mark_at(other, (opposite + 6) % 8) == :opposite
+}
+
 test "every explanation accounts for each tent in view, truthfully" (level: Level, seed: u32) {
   var board = Board(generate(level, seed))
   while next_hint(board) is :only_choice(tent, watch) {
     others = board.puzzle.camp.views[tent].filter(other => other != watch.target)
-    lines = on_only_choice(board, tent, watch).lines
+    remark = on_only_choice(board, tent, watch)
+    lines = remark.lines
     expect lines.size == others.size + 1
     for at, other in others {
-      if lines[at].contains("no way back") { expect not can_get_round(board, tent, other) }
+      expect lines[at].starts_with("Not {name_of(other)}: ")
+      if lines[at].contains("no way back") {
+        expect not can_get_round(board, tent, other)
+      } else {
+        expect_true_beats(board, tent, other, lines[at], remark)
+      }
     }
 
     _ = board.draw_arrow(tent, watch.target)
@@ -33,4 +57,11 @@ test "every explanation accounts for each tent in view, truthfully" (level: Leve
   }
 
   expect board.is_solved()
+}
+
+test "a missing mark is pointed out, and offered" {
+  var board = square_board()
+  _ = board.draw_arrow(2, 1)
+  remark = on_hint(board, next_hint(board) else panic("there's no hint"))
+  expect remark.title == "Cleo is a mischief maker" and remark.offer == :set_habit(2, :swaps)
 }

@@ -1,0 +1,75 @@
+import ./rules/chart { Blink }
+import ./rules/level { Level }
+import ./rules/puzzle { generate }
+import ./rules/sketches { square_board }
+
+type Scribbles = List<(u8, Beat, Blink)>
+
+// The sentences that the chart bears out for a likeness, each with the two squares that it names.
+fn true_sentences(
+  board: Board,
+  watcher: Tent,
+  target: Tent,
+  likeness: Str,
+) -> Map<Text, List<(Tent, Int)>> {
+  var sentences = Map<Text, List<(Tent, Int)>>()
+  for (earlier, later) in [(1, 2), (2, 3), (3, 4), (4, 5), (5, 6), (6, 7), (7, 8), (8, 1)] {
+    seen = board.notes.chart[target][earlier - 1] else continue
+    shown = board.notes.chart[watcher][later - 1] else continue
+    if (seen == shown) != (likeness == "same") { continue }
+    first = "{name_of(target)} is {seen.name} on beat {earlier}{owner(board, target, earlier)}"
+    second = "{name_of(watcher)} is {shown.name} on beat {later}{owner(board, watcher, later)}"
+    sentences["{first}, then {second}: the {likeness}."] = [
+      (target, earlier - 1),
+      (watcher, later - 1),
+    ]
+  }
+
+  sentences
+}
+
+fn owner(board: Board, tent: Tent, beat_number: Int) -> Text {
+  if board.puzzle.clues[tent][beat_number - 1] is none { " (your blink)" } else { "" }
+}
+
+test "the beats that a rejection names are on the chart, and are just the squares that it marks" (
+  level: Level,
+  seed: u16,
+  scribbles: Scribbles,
+) {
+  var board = Board(generate(level, seed))
+  for (tent, beat, blink) in scribbles { board.set_blink(tent % level.tents, beat, blink) }
+
+  for watcher, view in copy board.puzzle.camp.views {
+    for target in view {
+      :ruled_out(evidence) = (board.draw_arrow(watcher, target) else continue) else continue
+      remark = on_rejection(board, watcher, target, :ruled_out(evidence))
+      same = true_sentences(board, watcher, target, "same")
+      opposite = true_sentences(board, watcher, target, "opposite")
+      expect same.has(remark.lines[0]) and opposite.has(remark.lines[1])
+      for tent in 0..level.tents {
+        for beat in 0..8 {
+          mark = remark.mark_at(tent, beat)
+          expect (mark == :same) == same[remark.lines[0]].has((tent, beat))
+          expect (mark == :opposite) == opposite[remark.lines[1]].has((tent, beat))
+        }
+      }
+    }
+  }
+}
+
+test "a rejection for a single tree points at it" {
+  board = square_board()
+  remark = on_rejection(board, 2, 0, :out_of_sight)
+  expect remark.lines == ["A tree is in the way."] and remark.trees == board.puzzle.camp.trees
+}
+
+test "a mark that the blinks don't bear out is questioned" {
+  var board = square_board()
+  _ = board.draw_arrow(1, 0)
+  board.set_habit(1, :swaps)
+  remark = on_board(board, none)
+  expect remark.title == "If that arrow is right, Ben isn't a mischief maker"
+  expect remark.lines == ["Ada is lit on beat 1, then Ben is lit on beat 2: the same."]
+  expect remark.offer == :set_habit(1, :copies)
+}
