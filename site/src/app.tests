@@ -13,7 +13,7 @@ test "the map has the camp's tents and trees, and a line for each open view" {
   expect tab.count(css(".view.chosen")) == camp.views[3].size
 }
 
-test "each tree is drawn where it blocks, and each dotted line between its two tents" {
+test "each tree is drawn where it blocks, each tent where it stands, and each dotted line between two" {
   (tab, camp) = (open_tab("/?level=scout&camp=1"), generate(:scout, 1).camp)
   trees = camp.trees.map(tree => {
     ".tree[transform='translate({tree.center.x} {tree.center.y}) scale({F64(tree.radius) / 10.0})']"
@@ -21,6 +21,7 @@ test "each tree is drawn where it blocks, and each dotted line between its two t
 
   expect tab.count(css(trees.join(", "))) == camp.trees.size
   for tent, from in camp.tents {
+    expect tab.attribute(css("#tent-{tent}"), "transform") == "translate({from.x} {from.y})"
     for to in camp.views[tent].filter(other => other > tent).map(other => camp.tents[other]) {
       expect tab.count(css(".view[x1='{from.x}'][y1='{from.y}'][x2='{to.x}'][y2='{to.y}']")) == 1
     }
@@ -62,6 +63,23 @@ test "moves can be undone and redone, and so can starting over" {
   expect chart_on(tab) == first_clues
   tab.click("Undo")
   expect chart_on(tab)[3] == "*.o....."
+}
+
+test "starting over clears arrows, marks and blinks, and what's undone or redone is saved" {
+  tab = open_tab("/")
+  watch(tab, "Cleo", "Ben")
+  tab.click("Mischief maker")
+  tab.click("Carry blinks")
+  presses = each(1..=3)
+  for label in ["Start over", "Undo", "Redo"][..presses] { tab.click(label) }
+
+  tab.reload()
+  expect tally_on(tab)
+    == if presses == 2 {
+      ["1 of 5", "1 of 1", "18 of 48"]
+    } else {
+      ["0 of 5", "0 of 1", "15 of 48"]
+    }
 }
 
 test "the rules open and close, and their example is a beat late" {

@@ -1,5 +1,6 @@
 import test_tabs { css, open_blank_tab, open_tab }
 import ../playing { drag_arrow, marked, remark_on }
+import ../rules/puzzle { generate }
 
 with test_tabs
 
@@ -50,6 +51,15 @@ test "an arrow through a tree, round a loop or from the sender is rejected too" 
   drag_arrow(tab, "Dev", "Cleo")
   expect remark_on(tab)[1] == "Your arrows already run Cleo → Ben → Dev."
   expect tab.count(css("#arrow-3")) == 0
+}
+
+test "the trees that light up are those between the two tents" {
+  (tab, camp) = (open_tab("/"), generate(:cub, 1).camp)
+  drag_arrow(tab, "Ben", "Ada")
+  between = camp.trees.filter(tree => tree.blocks(camp.tents[1], camp.tents[0]))
+  lit = between.map(tree => ".in-the-way[transform^='translate({tree.center.x} {tree.center.y})']")
+  expect tab.count(css(lit.join(", "))) == between.size
+  expect tab.count(css(".in-the-way")) == between.size
 }
 
 test "a drag that ends on the grass, or off the map, draws nothing" {

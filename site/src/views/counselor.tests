@@ -62,6 +62,21 @@ test "hints find a wrong arrow, a wrong mark and wrong blinks, and offer to take
   expect chart_on(tab)[1] == "*.*....." and tally_on(tab) == ["0 of 5", "0 of 1", "16 of 48"]
 }
 
+test "taking back a mistake takes back all of it, and changes nothing else" {
+  tab = open_tab("/")
+  watch(tab, "Dev", "Ada")
+  watch(tab, "Finn", "Edie")
+  for square in ["Ben, beat 2", "Ben, beat 3", "Ben, beat 4"] { tab.click("{square}: blank") }
+
+  tab.click("Hint")
+  tab.click("Erase it")
+  expect tally_on(tab) == ["1 of 5", "0 of 1", "18 of 48"]
+  tab.click("Hint")
+  expect remark_on(tab)[0] == "2 blinks are wrong"
+  tab.click("Rub out")
+  expect chart_on(tab)[1] == "*.*....." and tally_on(tab) == ["1 of 5", "0 of 1", "16 of 48"]
+}
+
 test "an offer is withdrawn once the board has changed" {
   tab = open_tab("/")
   tab.click("Hint")
