@@ -1,11 +1,11 @@
 // A puzzle and what the player has written on it.
 import ./arrows {
-  chain, dead_end_closes_no_loop, is_chain, ends_within, fewer_arrows_end_sooner, has_no_loop,
+  chain, dead_end_closes_no_loop, ends_within, fewer_arrows_end_sooner, has_no_loop, is_chain,
 }
 import ./camp { Tent, sender }
 import ./chart {
-  Beat, Blink, Evidence, Habit, Row, beats, count_known, find_clash, count_tells_a_change,
-  clashes_at, find_evidence, has_more_to_tell, keeps, keeps_all,
+  Beat, Blink, Evidence, Habit, Row, beats, clashes_at, count_known, count_tells_a_change,
+  find_clash, find_evidence, has_more_to_tell, keeps, keeps_all,
 }
 import ./deduction { carry }
 import ./night { Night, Watch }

@@ -15,6 +15,8 @@ pub proof fn count_tells_a_change(chart: [Row], earlier: [Row]) {
   if chart.size > 0 {
     spec last = chart.size - 1
     count_tells_a_change(chart[..last], earlier[..last])
+
+    // The last row is either as it was, or has more blinks.
     row_count_tells_a_change(chart[last], earlier[last])
   }
 }

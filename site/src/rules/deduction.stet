@@ -32,10 +32,6 @@ pub fn fitting_watches(camp: Camp, chart: [Row], tent: Tent) -> List<Watch> {
   }
 
   watches = both_ways(camp.views[tent])
-  prove every night: Night {
-    if night.explains(camp, chart) { night.is_lawful_at(camp, tent) }
-  }
-
   watches.filter(watch => find_clash(chart[tent], chart[watch.target], watch.habit) is none)
 }
 

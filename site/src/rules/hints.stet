@@ -83,6 +83,7 @@ fn wrong_blinks(board: Board) -> List<(Tent, Beat)> {
 
   var wrong = List<(Tent, Beat)>()
   for tent, camper in board.puzzle.answer.campers {
+    // It has the wrong blinks of the rows above this one.
     invariant every at: Tent {
       every column: Beat {
         wrong.has((at, column)) == (at < tent and is_wrong_blink(board, at, column))
