@@ -27,20 +27,29 @@ It's written in Stet, whose pages are experimental. This one has been tried only
 
 **Proved,** in site/src/rules:
 
-- Two tents can see each other exactly when no point of the straight line between them touches a tree.
-- In a puzzle's answer, everyone but the sender repeats one tent in view, a beat late, and every chain leads back to the sender. The clues agree with that answer, and fill less than half of the chart. This is checked on each puzzle that's made, and one that fails is thrown away.
-- No step of deduction rules out anything that could be true. So once it has fixed a puzzle, which is also checked on each one, no other arrows, mischief makers or blinks fit the clues.
-- The player's board never has an arrow through a tree, a loop of arrows or a changed clue, even after saved notes are loaded. The first two are checked as each arrow is drawn.
-- The beats that come with a rejection do rule that arrow out, and no arrow is accepted while such beats are on the chart. While the player's blinks are right, a right arrow can be rejected only for closing a loop.
+- **Views.** Two tents can see each other exactly when no point of the straight line between them touches a tree.
+- **The answer.** Everyone but the sender repeats one tent in view, a beat late, and every chain leads back to the sender. The clues agree with that answer, and fill less than half of the chart. This is checked on each puzzle that's made, and one that fails is thrown away.
+- **Deduction** never rules out anything that could be true. So once it has fixed a puzzle, which is also checked on each one, no other arrows, mischief makers or blinks fit the clues.
+- **The board** never has an arrow through a tree, a loop of arrows or a changed clue, even after saved notes are loaded. The first two are checked as each arrow is drawn. A board's notes are always accepted back, unchanged, for the same puzzle.
+- **A move** changes just the arrow, mark or square that it names, and a rejected arrow changes nothing.
+- **A rejection is true.** Its beats do rule the arrow out, a tree is in the way, or the listed chain is on the board and runs from the target to the watcher. No arrow is accepted while such beats are on the chart. While the player's blinks are right, a right arrow can be rejected only for closing a loop, and if their arrows and marks are right too, it never is.
+- **Carry blinks** changes only blank squares, and writes only what follows from the arrows that don't clash. Right notes stay right. It always ends, and leaves nothing to carry along an arrow that doesn't clash.
+- **Solved** means exactly that every arrow, mischief maker and blink is right.
+- **A hint** never calls something wrong that's right, and points out a wrong arrow, a wrong mark on a tent that has an arrow, or a wrong blink before it suggests a move. An arrow that it suggests is right, and is the only one that the chart leaves.
 
-Those claims share the definitions of "a beat later" and "swapped" with the code. A separate solver, which tries every set of arrows, checks them on twelve small camps.
+**Where the proofs stop:**
+
+- They're about the rules' functions, on calls that return. None covers the page that calls them, or puts their answers into words.
+- They don't say that deduction ever succeeds. One that fixed nothing would pass, and no camp would open.
+- "No other answer" means none that night.stet calls lawful. Such a night is proved to keep the rules, but a definition that was too strict could hide a second answer. So the tests have a separate solver, which tries every set of arrows and mischief makers. It finds just the answer, and all of its message, on the first twelve camps of each level and on a sample of other seeds.
+- If wrong arrows disagree about a blank, nothing says which of them fills it in.
 
 **Only tested:**
 
+- That a link or saved notes go on naming the same camp. The tests have fingerprints of 200 camps of each level, and the page opens a fixed link and fixed saved notes. A change that touched only other camps would get through.
 - That every seed gives a puzzle. The tests sample seeds, and all 299,997 camps were generated once by hand.
-- That an arrow which closes no loop isn't rejected for one, and that a finished board is recognized.
-- That hints lead to the answer from any mess, and that their reasons are true.
-- All that the page draws and says, and dragging, undo, saving and the address. The tests turn the sound on, but nobody has listened to it.
+- That there's always a hint until the camp is solved, so that hints lead to the answer from any mess, and that their explanations are true.
+- All that the page draws and says, including the beats that a rejection names and marks, and dragging, undo, saving and the address. The tests turn the sound on, but nobody has listened to it.
 
 ## The code
 
@@ -49,8 +58,9 @@ Those claims share the definitions of "a beat later" and "swapped" with the code
 | rules/night.stet | The rules of the game. Start here |
 | rules/geometry, camp, chart, arrows | Lines of sight, rows of blinks and chains |
 | rules/deduction, hints | What can be worked out without guessing |
-| rules/pitching, planting, puzzle | From a seed to a puzzle. A change here changes the camps that links and saved notes refer to |
+| rules/level, pitching, planting, puzzle | From a seed to a puzzle. A change here, or to what deduction can find, changes the camps that links and saved notes refer to, and fails puzzle.tests |
 | rules/board | The player's moves |
+| rules/*_proofs | The lemmas behind the claims |
 | game, playback, travel, progress | The page's state |
 | remarks, advice, code_book | What the page says |
 | views/ | The map, the chart and the panels |
