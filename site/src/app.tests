@@ -1,4 +1,4 @@
-import test_tabs { css, open_tab, role }
+import test_tabs { BrowserTab, css, open_tab, role }
 import ./playing { chart_on, first_clues, remark_on, tally_on, watch }
 import ./rules/puzzle { generate }
 
@@ -117,6 +117,36 @@ test "the largest camp fits a small phone" {
   tab.click("Hint")
   tab.click("Show me")
   expect not tab.overflows_horizontally(css("html"))
+}
+
+// How far down the page each panel begins, and where the chart's last row and its tools are.
+fn places_on(tab: BrowserTab) -> List<F64> {
+  top = tab.bounding_box(css("h1")).y
+  boxes = tab.bounding_boxes(css("main section, tbody tr:last-child, .tools"))
+  boxes.map(box => (box.y - top).round())
+}
+
+// A player presses a square, Watch or Undo several times without looking for it again.
+test "at any width, no press moves the chart or a panel, from the first to the ending and back" {
+  set_time_limit(120s)
+  (width, level, tents) =
+    each((320, "ranger", 10), (390, "cub", 6), (700, "scout", 8), (1280, "cub", 6))
+  tab = open_tab("/?level={level}&camp=1")
+  tab.resize(width, 800)
+  tab.click("Pause")
+  places = places_on(tab)
+  for _ in 1..tents {
+    for label in ["Hint", "Show me", "Draw it", "Carry blinks"] {
+      if tab.is_enabled(label) { tab.click(label) }
+      expect places_on(tab) == places
+    }
+  }
+
+  expect remark_on(tab)[0].starts_with("Solved!")
+  for label in ["Undo", "Ben's tent", "Mischief maker", "Hint", "Ada's tent", "Start over"] {
+    tab.click(label)
+    expect places_on(tab) == places
+  }
 }
 
 test "random presses never break the page" {
