@@ -18,6 +18,8 @@ import ./views/route { Route }
 const config = site.Config { base: "./" }
 
 view Page() {
+  live most_in_view = game.camp.views.map(view => view.size).max() else 0
+
   <div class="page dark" on.keydown={commands.press(event)}>
     <header>
       <h1>"Who Watches Which Tent"</h1>
@@ -41,7 +43,9 @@ view Page() {
       </div>
       <div class="notebook">
         <BlinkChart/>
-        if game.is_solved { <Route/> } else { <Lookout/> }
+        <div class="study" style.--most-in-view={@most_in_view}>
+          if game.is_solved { <Route/> } else { <Lookout/> }
+        </div>
       </div>
     </main>
     <tooltips.Tooltips/>

@@ -149,6 +149,21 @@ test "at any width, no press moves the chart or a panel, from the first to the e
   }
 }
 
+fn bottom_of(tab: BrowserTab, selector: Str) -> F64 {
+  box = tab.bounding_box(css(selector))
+  box.y + box.height
+}
+
+test "a small phone shows the whole of a rejection, and of the tallest lookout, without scrolling" {
+  tab = open_tab("/")
+  tab.resize(340, 700)
+  watch(tab, "Dev", "Ada")
+  tab.click("Dev, beat 1: blank")
+  expect remark_on(tab).size == 4 and tab.count(css(".strip button")) == 3
+  expect bottom_of(tab, ".words > :last-child") <= bottom_of(tab, ".words")
+  expect bottom_of(tab, ".strip:last-child") <= bottom_of(tab, ".study")
+}
+
 test "random presses never break the page" {
   set_time_limit(120s)
   open_tab(each("/", "/?level=ranger&camp=5")).run_random_steps(120)

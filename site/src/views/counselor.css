@@ -13,6 +13,14 @@ p { margin: 0.2rem 0 0; color: #cdd5ec }
 .counselor[data-tone="hint"] { border-color: #3f7396; background: #12233b }
 [data-tone="hint"] h2 { color: var(--chosen) }
 
+/* In one column she's above the controls, which would move under a finger if she changed size. So
+   a long speech scrolls instead, and fades out to show that there's more. */
+@media (max-width: 60rem) {
+  .counselor { flex-wrap: nowrap; height: 10.5rem }
+  .words { max-height: 100%; padding-bottom: 0.75rem; overflow-y: auto; mask-image: linear-gradient(to top, transparent, #000 0.75rem) }
+}
+
 @media (max-width: 30rem) {
+  .counselor { flex-direction: column; gap: 0; height: 15rem }
   .buttons { flex-direction: row-reverse; width: 100% }
 }

@@ -1,4 +1,4 @@
-.panel { display: grid; gap: 3px; --row-height: 1.75rem }
+.panel { display: grid; gap: 3px; align-content: start; --row-height: 1.75rem }
 
 .prompt { display: flex; gap: 0.7rem; align-items: center; margin: 0.5rem 0; color: var(--faint) }
 .prompt :global(svg) { flex: none; font-size: 1.4rem; color: var(--chosen) }
