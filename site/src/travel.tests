@@ -102,3 +102,13 @@ test "saved notes that are damaged, or that have an arrow through a tree, are se
   tab.reload()
   expect chart_on(tab) == first_clues and tally_on(tab)[0] == "0 of 5"
 }
+
+// The pinned camps can't change, so a new version's way to offer others is to add a level.
+test "going back to this version from one that had another level loses nobody's notes" {
+  tab = open_blank_tab()
+  newer = saved_long_ago.replace(`"level": "scout"`, `"level": "guide"`)
+  expect newer != saved_long_ago
+  tab.store(:local, "who-watches-which-tent", newer, is_heard: false)
+  tab.visit("/?level=ranger&camp=4242")
+  expect tally_on(tab) == ["2 of 9", "1 of 3", "26 of 80"]
+}
