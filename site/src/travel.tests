@@ -112,3 +112,34 @@ test "going back to this version from one that had another level loses nobody's 
   tab.visit("/?level=ranger&camp=4242")
   expect tally_on(tab) == ["2 of 9", "1 of 3", "26 of 80"]
 }
+
+// Each of these has one part of a saved entry replaced by some other value.
+fn damaged_forms(entry: Str, parts: [Str]) -> List<Text> {
+  (parts + [entry]).flat_map(part => {
+    expect entry.contains(part)
+    ["null", "0", `"odd"`, "[[]]", `{"odd":1}`].map(other => entry.replace(part, other))
+  })
+}
+
+test "whatever is wrong with one saved entry, the others are kept, and are saved again" {
+  notes =
+    `{"arrows":[null,3],"habits":["copies"],"chart":[["lit",null,null,null,null,null,null,null]]}`
+  bad_notes = damaged_forms(notes, ["3", "[null,3]", `"copies"`, `"lit"`, "null"])
+  bad_places = damaged_forms(`{"level":"cub","number":5}`, [`"cub"`, "5"])
+  (list, entries) = each(
+    (`"notes": {`, bad_notes.map(bad => "\"cub 5\":{bad},")),
+    (`"latest": [`, bad_places.map(bad => "{bad},")),
+  )
+
+  tab = open_blank_tab()
+  expect saved_long_ago.contains(list)
+  for entry in entries {
+    saved = saved_long_ago.replace(list, "{list}{entry}")
+    tab.store(:local, "who-watches-which-tent", saved, is_heard: false)
+    tab.visit("/?level=cub&camp=5")
+    tab.visit("/?level=ranger&camp=4242")
+    expect tally_on(tab) == ["2 of 9", "1 of 3", "26 of 80"]
+    tab.click("Scout")
+    expect tab.value("Camp number") == "77"
+  }
+}
