@@ -1,5 +1,5 @@
 // What the browser remembers between visits.
-import json { Json }
+import json { Json, RawJson }
 import storage
 import ./game
 import ./places { Place, first_place }
@@ -11,7 +11,29 @@ import ./rules/puzzle { generate }
 data Progress { notes: Map<Text, Notes> = Map(), latest: List<Place> = [] }
 Progress is Json
 
-live store = storage.slot("who-watches-which-tent", Progress {}, on.outside_change: game.catch_up())
+const storage_key = "who-watches-which-tent"
+
+// The slot refuses the whole text for one entry that it can't read, such as a level from another
+// version of the page. It then keeps a copy of that text, and starts from this instead.
+var rescued = rescue(Storage.get(:local, storage_key) else "") else Progress {}
+
+live store = storage.slot(storage_key, @rescued, on.outside_change: game.catch_up())
+
+data Entries { notes: Map<Text, RawJson> = Map(), latest: List<RawJson> = [] }
+Entries is Json
+
+// The entries that can be read, of a text that has some that can't.
+fn rescue(text: Str) -> Progress? {
+  if json.try_decode<Progress>(text) is not none { return none }
+  entries = try json.try_decode<Entries>(text)
+  var notes = Map<Text, Notes>()
+  for camp, entry in entries.notes {
+    notes[camp] = json.try_decode<Notes>(entry.text()) else continue
+  }
+
+  latest = entries.latest.filter_map(entry => json.try_decode<Place>(entry.text()))
+  Progress { notes, latest }
+}
 
 fn key_of(place: Place) -> Text { "{place.level.name} {place.number}" }
 

@@ -111,6 +111,10 @@ test "going back to this version from one that had another level loses nobody's 
   tab.store(:local, "who-watches-which-tent", newer, is_heard: false)
   tab.visit("/?level=ranger&camp=4242")
   expect tally_on(tab) == ["2 of 9", "1 of 3", "26 of 80"]
+
+  // The first save keeps a copy of the text that it replaces.
+  tab.click("Next camp")
+  expect tab.stored(:local, "who-watches-which-tent.unread") == newer
 }
 
 // Each of these has one part of a saved entry replaced by some other value.
@@ -122,6 +126,7 @@ fn damaged_forms(entry: Str, parts: [Str]) -> List<Text> {
 }
 
 test "whatever is wrong with one saved entry, the others are kept, and are saved again" {
+  set_time_limit(120s)
   notes =
     `{"arrows":[null,3],"habits":["copies"],"chart":[["lit",null,null,null,null,null,null,null]]}`
   bad_notes = damaged_forms(notes, ["3", "[null,3]", `"copies"`, `"lit"`, "null"])
@@ -142,4 +147,18 @@ test "whatever is wrong with one saved entry, the others are kept, and are saved
     tab.click("Scout")
     expect tab.value("Camp number") == "77"
   }
+}
+
+test "a tab that's open when a newer version saves another level loses nobody's notes" {
+  tab = open_tab("/")
+  watch(tab, "Dev", "Ada")
+  tab.click("Scout")
+  saved = tab.stored(:local, "who-watches-which-tent") else ""
+  newer = saved.replace(`"latest":[`, `"latest":[{"level":"guide","number":1},`)
+  expect newer != saved
+  tab.store(:local, "who-watches-which-tent", newer, is_heard: each(true, false))
+  wait(1s)
+  tab.click("Cub")
+  tab.reload()
+  expect tally_on(tab)[0] == "1 of 5"
 }

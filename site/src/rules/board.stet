@@ -1,4 +1,5 @@
 // A puzzle and what the player has written on it.
+import json { Json }
 import ./arrows {
   chain, dead_end_closes_no_loop, ends_within, fewer_arrows_end_sooner, has_no_loop, is_chain,
 }
@@ -13,6 +14,7 @@ import ./puzzle { Puzzle }
 
 // Each list has an entry for each tent. The chart has the clues too.
 pub data Notes { arrows: List<Tent?>, habits: List<Habit>, chart: List<Row> }
+pub Notes is Json
 
 // No arrow passes through a tree or goes round in a loop, and no clue is written over.
 fn Notes.are_allowed(self, puzzle: Puzzle) -> Bool {
