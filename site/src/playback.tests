@@ -31,6 +31,15 @@ test "the map starts still for someone who prefers less motion" {
   expect film(tab, 2) == ["**....", "**...."]
 }
 
+test "it starts still for them in a camp that they solved earlier, too" {
+  tab = open_blank_tab()
+  tab.set_reduced_motion(true)
+  tab.visit("/")
+  solve_first_camp(tab)
+  tab.reload()
+  expect film(tab, 2) == ["***o*o", "***o*o"]
+}
+
 test "solving the camp tells the message, and sends it rippling out from the sender" {
   tab = open_tab("/")
   tab.click("Pause")
