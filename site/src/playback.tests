@@ -88,6 +88,29 @@ test "on a phone, the last move brings the map into view" {
   expect becomes_true(2s, () => tab.bounding_box(css(".map")).y >= 0.0)
 }
 
+test "however a solved camp comes up, short of a move, it neither plays nor scrolls a paused page" {
+  set_time_limit(120s)
+  (tab, other) = (open_tab("/"), open_tab("/"))
+  tab.resize(700, 400)
+  tab.click("Pause")
+  tab.click("Next camp")
+  way = each("button", "back", "typed", "other tab")
+  if way == "other tab" { tab.click("Previous camp") }
+  solve_first_camp(other)
+  top = tab.bounding_box(css("h1")).y
+  if way == "button" { tab.click("Previous camp") }
+  if way == "back" { tab.back() }
+  if way == "typed" {
+    tab.type("Camp number", "1")
+    tab.press("enter")
+  }
+
+  wait(2s)
+  expect remark_on(tab)[0].starts_with("Solved!")
+  expect (tab.is_visible("Play"), tab.count(css(".waiting"))) == (true, 0)
+  expect tab.bounding_box(css("h1")).y == top
+}
+
 // In this camp the message goes Ada, Finn, Hana, Gus, Dev. Then Edie watches Dev, and so does Ben,
 // whom Cleo watches. Gus and Edie swap.
 test "a second mischief maker in a chain puts the message right again" {
