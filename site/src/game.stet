@@ -21,6 +21,7 @@ var reply: Remark? = none
 
 pub live camp = @board.puzzle.camp
 pub live is_solved = @board.is_solved()
+pub live has_moved = @history.can_undo() or @history.can_redo()
 pub live remark = @reply else remarks.on_board(@board, @selected)
 
 pub fn open(place: Place) {

@@ -36,10 +36,11 @@ task celebrate {
   run while game.is_solved
   restart on game.place
 
-  start_ripple()
+  // A camp that was solved earlier doesn't start a map that's being kept still.
+  if game.has_moved or @is_playing { start_ripple() } else { hold_at(@beat) }
 
   // On a phone, the last move is made well below the map.
-  Window.scroll_into_view("scene")
+  if game.has_moved { Window.scroll_into_view("scene") }
 }
 
 pub fn start_ripple() { (@beat, @ripple_age, @is_playing) = (0, 0, true) }

@@ -61,6 +61,13 @@ test "solving the camp tells the message, and sends it rippling out from the sen
   expect film(tab, 2) == first_lap[..2]
 }
 
+test "a camp that was solved earlier ripples again if the map is playing" {
+  tab = open_tab("/")
+  solve_first_camp(tab)
+  tab.reload()
+  expect film(tab, 2) == ["*ooooo", "ooo*o*"]
+}
+
 test "undoing the last move stops the celebration, and redoing it starts that again" {
   tab = open_tab("/")
   solve_first_camp(tab)
