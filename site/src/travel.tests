@@ -63,6 +63,13 @@ test "a camp can be typed in, and nonsense changes nothing" {
     and tab.is_visible("Camps are numbered from 1 to 99,999.")
 }
 
+test "a camp's number can be typed as the page itself writes it" {
+  tab = open_tab("/")
+  tab.type("Camp number", "99,999")
+  tab.press("enter")
+  expect tab.address() == "/?level=cub&camp=99999"
+}
+
 test "each camp keeps its own notes, and Undo doesn't reach into another" {
   tab = open_tab("/")
   solve_first_camp(tab)
