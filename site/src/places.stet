@@ -25,3 +25,10 @@ pub fn Place.plus(self, camps: Int) -> Place? {
 expect Place.read("scout", "12") == Place { level: :scout, number: 12 }
 expect Place.read(each("scout", "owl"), each("0", "100000", "-1", "two", "")) is none
 expect first_place.plus(-1) is none
+
+test "any camp's number is read with or without its comma, and a stray one is refused" (
+  number: CampNumber,
+) {
+  expect Place.read("cub", each("{number}", number.with_commas())) == Place { level: :cub, number }
+  expect Place.read("cub", each(",{number}", "{number},", "{number},5")) is none
+}
