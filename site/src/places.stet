@@ -13,7 +13,9 @@ pub Place is Json
 pub const first_place = Place { level: :cub, number: 1 }
 
 pub fn Place.read(level: Str, number: Str) -> Place? {
-  Place { level: try Level.from_name(level), number: try CampNumber.of(try number.to_int()) }
+  value = try number.replace(",", "").to_int()
+  if number.has(',') and number != value.with_commas() { return none }
+  Place { level: try Level.from_name(level), number: try CampNumber.of(value) }
 }
 
 pub fn Place.address(self) -> Href { "?level={@level.name}&camp={@number}" }
