@@ -29,7 +29,7 @@ It's written in Stet, whose pages are experimental. This one has been tried only
 
 - **Views.** Two tents can see each other exactly when no point of the straight line between them touches a tree.
 - **The answer.** Everyone but the sender repeats one tent in view, a beat late, and every chain leads back to the sender. The clues agree with that answer, and fill less than half of the chart. This is checked on each puzzle that's made, and one that fails is thrown away.
-- **Deduction** never rules out anything that could be true. So once it has fixed a puzzle, which is also checked on each one, no other arrows, mischief makers or blinks fit the clues.
+- **Deduction** never rules out anything that could be true. So once it has fixed a puzzle, which is also checked on each one, no other arrows, mischief makers or blinks keep the rules and fit the clues. The tests check this again on a sample of camps, with a separate solver that tries every set of arrows and mischief makers.
 - **The board** never has an arrow through a tree, a loop of arrows or a changed clue, even after saved notes are loaded. The first two are checked as each arrow is drawn. A board's notes are always accepted back, unchanged, for the same puzzle.
 - **A move** changes just the arrow, mark or square that it names, and a rejected arrow changes nothing.
 - **A rejection is true.** Its beats do rule the arrow out, a tree is in the way, or the listed chain is on the board and runs from the target to the watcher. No arrow is accepted while such beats are on the chart. While the player's blinks are right, a right arrow can be rejected only for closing a loop, and if their arrows and marks are right too, it never is.
@@ -41,7 +41,6 @@ It's written in Stet, whose pages are experimental. This one has been tried only
 
 - They're about the rules' functions, on calls that return. None covers the page that calls them, or puts their answers into words.
 - They don't say that deduction ever succeeds. One that fixed nothing would pass, and no camp would open.
-- "No other answer" means none that night.stet calls lawful. Such a night is proved to keep the rules, but a definition that was too strict could hide a second answer. So the tests have a separate solver, which tries every set of arrows and mischief makers. It finds just the answer, and all of its message, on the first twelve camps of each level and on a sample of other seeds.
 - If wrong arrows disagree about a blank, nothing says which of them fills it in.
 
 **Only tested:**

@@ -90,3 +90,45 @@ pub proof fn lawful_night_keeps_the_rules(camp: Camp, night: Night, tent: Tent) 
 
   if camper.watch is some(watch) { lawful_night_keeps_the_rules(camp, night, watch.target) }
 }
+
+// The other way round: `explains` asks for no more than the rules do. If it did, a puzzle could be
+// proved to have one answer while a player found a second.
+pub proof fn night_that_keeps_the_rules_counts(camp: Camp, night: Night, chart: [Row]) {
+  require night.campers.size == camp.tents.size and chart.size == camp.tents.size
+  require every tent, camper in night.campers {
+    (camper.watch is none) == (tent == sender) and night.leads_to_sender(tent, camper.hops)
+  }
+
+  require every tent, camper in night.campers {
+    if camper.watch is some(watch) {
+      night.blinks_as_if(tent, watch)
+        and every tree in camp.trees { not tree.blocks(camp.tents[tent], camp.tents[watch.target]) }
+    }
+  }
+
+  require every tent, row in chart {
+    every beat in 0..beats {
+      row[beat] is none or row[beat] == night.campers[tent].blinks[beat]
+    }
+  }
+
+  claim night.explains(camp, chart)
+
+  prove every tent in 0..night.campers.size { night.is_lawful_at(camp, tent) } by {
+    spec camper = night.campers[tent]
+    if camper.watch is some(watch) {
+      chain_has_one_length(night, watch.target, camper.hops - 1, night.campers[watch.target].hops)
+    }
+  }
+}
+
+proof fn chain_has_one_length(night: Night, tent: Tent, steps: Size, other_steps: Size) {
+  require night.campers.get(sender)?.watch is none
+  require night.leads_to_sender(tent, steps) and night.leads_to_sender(tent, other_steps)
+  claim steps == other_steps
+  decreases steps
+
+  if steps > 0 and other_steps > 0 and night.campers.get(tent)?.watch is some(watch) {
+    chain_has_one_length(night, watch.target, steps - 1, other_steps - 1)
+  }
+}
