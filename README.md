@@ -35,7 +35,7 @@ It's written in Stet, whose pages are experimental. This one has been tried only
 - **A rejection is true.** Its beats do rule the arrow out, a tree is in the way, or the listed chain is on the board and runs from the target to the watcher. No arrow is accepted while such beats are on the chart. While the player's blinks are right, a right arrow can be rejected only for closing a loop, and if their arrows and marks are right too, it never is.
 - **Carry blinks** changes only blank squares, and writes only what follows from the arrows that don't clash. Right notes stay right. It always ends, and leaves nothing to carry along an arrow that doesn't clash.
 - **Solved** means exactly that every arrow, mischief maker and blink is right.
-- **A hint** never calls something wrong that's right, and points out a wrong arrow, a wrong mark on a tent that has an arrow, or a wrong blink before it suggests a move. An arrow that it suggests is right, and is the only one that the chart leaves.
+- **A hint** never calls something wrong that's right, and points out a wrong arrow, a wrong mark or a wrong blink before it suggests a move. It calls a mark missing only on a tent that has an arrow. An arrow that it suggests is right, and is the only one that the chart leaves.
 
 **Where the proofs stop:**
 

@@ -32,6 +32,11 @@ pub fn next_hint(board: Board) -> Hint? {
     campers[tent].watch is some(right) and notes.habits[tent] != right.habit
   }
 
+  // A mischief maker isn't given away before the player has drawn their arrow.
+  claim if result is :wrong_habit(tent) {
+    notes.arrows[tent] is not none or notes.habits[tent] == :swaps
+  }
+
   claim if result is :wrong_blinks(squares) {
     squares.size > 0 and every tent: Tent {
       every beat: Beat {
@@ -42,6 +47,12 @@ pub fn next_hint(board: Board) -> Hint? {
 
   // The player is never sent on from a mistake.
   claim board.is_right_so_far() or result is :wrong_arrow(_) | :wrong_habit(_) | :wrong_blinks(_)
+  claim every tent, camper in campers {
+    if notes.habits[tent] == :swaps and camper.watch?.habit != :swaps {
+      result is :wrong_arrow(_) | :wrong_habit(_)
+    }
+  }
+
   claim if result is :carry {
     any tent in 0..campers.size { board.has_blinks_to_carry(tent) }
   }
