@@ -41,7 +41,7 @@ It's written in Stet, whose pages are experimental. This one has been tried only
 
 - They're about the rules' functions, on calls that return. None covers the page that calls them, or puts their answers into words.
 - They don't say that deduction ever succeeds. One that fixed nothing would pass, and no camp would open.
-- If wrong arrows disagree about a blank, nothing says which of them fills it in.
+- If the player's notes contradict each other, it's only tested that each carried blink follows from them.
 
 **Only tested:**
 

@@ -66,6 +66,53 @@ test "a wrong blink is carried, and isn't written over when a later arrow disagr
   expect board.clash_of(2) == 5 and not board.can_carry()
 }
 
+// Every blink that can be reached from one on the chart, along arrows that don't clash. If the
+// notes contradict each other, a square may be reached as both lit and dark.
+fn blinks_that_follow(board: Board) -> Set<(Tent, Int, Bool)> {
+  var found = Set<(Tent, Int, Bool)>()
+  for tent, blinks in board.notes.chart {
+    for beat, blink in blinks {
+      if blink is not none { found.add((tent, beat, blink == Blink.lit)) }
+    }
+  }
+
+  for _ in board.notes.arrows {
+    for (tent, beat, is_lit) in copy found {
+      for watcher, arrow in board.notes.arrows {
+        target = arrow else continue
+        if board.clash_of(watcher) is not none { continue }
+        across = is_lit != (board.notes.habits[watcher] == :swaps)
+        if tent == target { found.add((watcher, (beat + 1) % 8, across)) }
+        if tent == watcher { found.add((target, (beat + 7) % 8, across)) }
+      }
+    }
+  }
+
+  found
+}
+
+// The claim about this holds for every night that fits the notes, so it says nothing if none does.
+test "each carried blink follows from the chart, even if guesses contradict each other" (
+  level: Level,
+  seed: u16,
+  guesses: [(u8, Habit); 10],
+) {
+  var board = Board(generate(level, seed))
+  for tent, view in copy board.puzzle.camp.views {
+    (pick, habit) = guesses[tent]
+    _ = board.draw_arrow(tent, view[pick % view.size])
+    board.set_habit(tent, habit)
+  }
+
+  allowed = blinks_that_follow(board)
+  board.carry_blinks()
+  for tent, blinks in board.notes.chart {
+    for beat, blink in blinks {
+      expect blink is none or allowed.has((tent, beat, blink == Blink.lit))
+    }
+  }
+}
+
 test "a board is solved by the right arrows in any order, and by nothing less" (
   level: Level,
   seed: u16,
