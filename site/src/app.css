@@ -31,7 +31,7 @@ main {
   .picker { order: 1; flex-basis: 100% }
 
   /* The chart is below this, and mustn't move. So there's always room for the tallest lookout. */
-  .study { display: grid; height: calc(7.75rem + var(--most-in-view) * (1.75rem + 3px)); overflow-y: auto }
+  .study { display: grid; height: calc(8.75rem + var(--most-in-view) * (1.75rem + 3px)); overflow-y: auto }
 }
 
 @media (max-width: 30rem) {

@@ -1,4 +1,4 @@
-import test_tabs { BrowserTab, css, open_tab, role }
+import test_tabs { BrowserTab, css, open_blank_tab, open_tab, role }
 import ./playing { chart_on, first_clues, remark_on, tally_on, watch }
 import ./rules/puzzle { generate }
 
@@ -155,13 +155,15 @@ fn bottom_of(tab: BrowserTab, selector: Str) -> F64 {
 }
 
 test "a small phone shows the whole of a rejection, and of the tallest lookout, without scrolling" {
-  tab = open_tab("/")
+  tab = open_blank_tab()
+  tab.add_touch_screen()
   tab.resize(340, 700)
+  tab.visit("/")
   watch(tab, "Dev", "Ada")
   tab.click("Dev, beat 1: blank")
   expect remark_on(tab).size == 4 and tab.count(css(".strip button")) == 3
   expect bottom_of(tab, ".words > :last-child") <= bottom_of(tab, ".words")
-  expect bottom_of(tab, ".strip:last-child") <= bottom_of(tab, ".study")
+  expect bottom_of(tab, ".study > section") <= bottom_of(tab, ".study")
 }
 
 test "random presses never break the page" {
