@@ -16,12 +16,20 @@ There are three levels of 99,999 camps each. The address names the camp, so a li
 
 It's written in Stet, whose pages are experimental. This one has been tried only in Chromium.
 
+## Questions for the owner
+
+- **Should Carry blinks stop when two arrows disagree?** Today it carries on, and the right arrow may be the one that turns red. In Cub 1, draw Dev → Ada, Ben → Dev and Cleo → Dev, and carry. Only Cleo's arrow is wrong, but the counselor says "Dev can't be watching Ada", because of a blink that was carried from Cleo. Undo or Hint sorts it out. It could instead leave such squares blank, and name the arrows that disagree.
+- **Should Start over ask first?** Today it's one press, next to Redo. Undo brings the notes back, but not after a reload or a visit to another camp.
+- **Should a damaged link say so?** Today `?level=scout&camp=77.`, with its full stop, opens the player's latest camp without a word. Saved notes that don't fit their camp are set aside as quietly, and the next move replaces them.
+- **Should the gate pin every camp?** It pins 600 of the 299,997. A change to the generator that touched only others would get through, and break their links and saved notes. Pinning them all would add minutes to each run.
+
 ## Where the spec is silent
 
 - **What does a watcher show on the first beat?** The eight-beat message repeats all night, so beat 1 follows beat 8. Only the closing ripple starts from darkness.
 - **When is an arrow rejected?** Only when what's on the page rules it out, and never by a look at the answer. So a wrong arrow can stay, and turns red once the chart clashes with it.
 - **Does every rejection have beats?** One for the chart has two: a beat that's copied and a beat that's swapped. It says if they rest on your own blinks. One for a tree lights up the tree, one for a loop lists the chain, and one from the sender says that she watches nobody.
 - **When is a camp solved?** When every arrow, mischief maker and blink is right. The number of mischief makers is shown, but is never needed.
+- **When does the map move by itself?** It plays as the page opens, unless the device asks for less motion. Once it's still, only the player starts it, which the move that solves a camp does too.
 
 ## The rules, and how each is kept
 
@@ -46,8 +54,10 @@ It's written in Stet, whose pages are experimental. This one has been tried only
 **Only tested:**
 
 - That a link or saved notes go on naming the same camp. The tests have fingerprints of 200 camps of each level, and the page opens a fixed link and fixed saved notes. A change that touched only other camps would get through.
-- That every seed gives a puzzle. The tests sample seeds, and all 299,997 camps were generated once by hand.
+- That every seed gives a puzzle. The tests sample seeds. All 299,997 camps were once generated by hand, checked by the separate solver, and solved by following the hints.
 - That there's always a hint until the camp is solved, so that hints lead to the answer from any mess, and that their explanations are true.
+- That a saved entry that can't be read costs no other camp its notes.
+- That no press moves the chart or a panel from under a finger, at four widths.
 - All that the page draws and says, including the beats that a rejection names and marks, and dragging, undo, saving and the address. The tests turn the sound on, but nobody has listened to it.
 
 ## The code
