@@ -143,17 +143,15 @@ test "whatever is wrong with one saved entry, the others are kept, and are saved
     (`"latest": [`, bad_places.map(bad => "{bad},")),
   )
 
-  tab = open_blank_tab()
   expect saved_long_ago.contains(list)
-  for entry in entries {
-    saved = saved_long_ago.replace(list, "{list}{entry}")
-    tab.store(:local, "who-watches-which-tent", saved, is_heard: false)
-    tab.visit("/?level=cub&camp=5")
-    tab.visit("/?level=ranger&camp=4242")
-    expect tally_on(tab) == ["2 of 9", "1 of 3", "26 of 80"]
-    tab.click("Scout")
-    expect tab.value("Camp number") == "77"
-  }
+  saved = saved_long_ago.replace(list, "{list}{entries[each(0..entries.size)]}")
+  tab = open_blank_tab()
+  tab.store(:local, "who-watches-which-tent", saved, is_heard: false)
+  tab.visit("/?level=cub&camp=5")
+  tab.visit("/?level=ranger&camp=4242")
+  expect tally_on(tab) == ["2 of 9", "1 of 3", "26 of 80"]
+  tab.click("Scout")
+  expect tab.value("Camp number") == "77"
 }
 
 test "a tab that's open when a newer version saves another level loses nobody's notes" {
