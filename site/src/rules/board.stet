@@ -250,6 +250,11 @@ pub fn Board.carry_blinks(edit self) {
   claim keeps_all(@notes.chart, old @notes.chart)
   claim if (old self).is_right_so_far() { @is_right_so_far() }
 
+  // No arrow turns red, and none stops being red.
+  claim every tent in 0..@notes.chart.size {
+    @has_fitting_arrow(tent) == (old self).has_fitting_arrow(tent)
+  }
+
   // Even if the arrows are wrong, each new blink follows from those that don't clash.
   claim every night: Night {
     if (old self).leaves_open(night) { night.matches(@notes.chart) }

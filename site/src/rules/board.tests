@@ -1,6 +1,6 @@
 import ./level { Level }
 import ./puzzle { generate }
-import ./sketches { row, square_board }
+import ./sketches { Slip, board_with_slips, row, square_board }
 
 test "each kind of bad arrow is rejected with its reason" {
   var board = square_board()
@@ -111,6 +111,21 @@ test "each carried blink follows from the chart, even if guesses contradict each
       expect blink is none or allowed.has((tent, beat, blink == Blink.lit))
     }
   }
+}
+
+fn red_arrows(board: Board) -> List<Tent> {
+  board.puzzle.camp.tents_where(tent => board.clash_of(tent) is not none)
+}
+
+test "whatever slips the player has made, carrying leaves the same arrows red" (
+  level: Level,
+  seed: u16,
+  slips: List<Slip>,
+) {
+  var board = board_with_slips(level, seed, slips)
+  red = red_arrows(board)
+  board.carry_blinks()
+  expect red_arrows(board) == red
 }
 
 test "a board is solved by the right arrows in any order, and by nothing less" (

@@ -1,10 +1,11 @@
 // Short ways for tests to write charts and camps.
 import ./board { Board }
 import ./camp { Camp }
-import ./chart { Blink, Row, blank_row }
+import ./chart { Beat, Blink, Row, blank_row }
 import ./geometry { Circle, Point }
+import ./level { Level }
 import ./night { Camper, Night, Watch }
-import ./puzzle { Puzzle }
+import ./puzzle { Puzzle, generate }
 
 // Reads a row in which "*" is lit, "o" is dark and "." is unknown.
 pub fn row(sketch: Str) -> Row {
@@ -49,4 +50,31 @@ pub fn square_night() -> Night {
 pub fn square_board() -> Board {
   clues = [row("**o*oooo"), row(".*"), row("..o"), row("...oo")]
   Board(Puzzle.of(square_camp(), square_night(), clues) else panic("the clues are unfair"))
+}
+
+pub type Slip = arrow(tent: u8, pick: u8) | no_arrow(u8) | mark(u8) | blink(u8, Beat, Blink)
+
+// A camp with the right arrows and marks and nothing carried, to which the slips are then made.
+pub fn board_with_slips(level: Level, seed: Int, slips: [Slip]) -> Board {
+  var board = Board(generate(level, seed))
+  for tent, camper in copy board.puzzle.answer.campers {
+    watch = camper.watch else continue
+    expect board.draw_arrow(tent, watch.target) is none
+    board.set_habit(tent, watch.habit)
+  }
+
+  size = level.tents
+  for slip in slips {
+    match slip {
+      :arrow(tent, pick) => {
+        view = board.puzzle.camp.views[tent % size]
+        _ = board.draw_arrow(tent % size, view[pick % view.size])
+      }
+      :no_arrow(tent) => board.erase_arrow(tent % size)
+      :mark(tent) => board.set_habit(tent % size, board.notes.habits[tent % size].other())
+      :blink(tent, beat, blink) => board.set_blink(tent % size, beat, blink)
+    }
+  }
+
+  board
 }
