@@ -53,7 +53,7 @@ test "every explanation accounts for each tent in view, truthfully" (level: Leve
 
     _ = board.draw_arrow(tent, watch.target)
     board.set_habit(tent, watch.habit)
-    board.carry_blinks()
+    expect board.carry_blinks() is none
   }
 
   expect board.is_solved()

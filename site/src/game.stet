@@ -9,6 +9,7 @@ import ./rules/camp { Tent }
 import ./rules/chart { Beat, Blink, Habit }
 import ./rules/hints { next_hint }
 import ./rules/night { Watch }
+import ./rules/trails { Disagreement }
 import ./travel
 
 pub var place = travel.wanted_place()
@@ -70,7 +71,11 @@ pub fn set_habit(tent: Tent, habit: Habit) {
   make_move((edit board) => board.set_habit(tent, habit))
 }
 
-pub fn carry_blinks() { make_move((edit board) => board.carry_blinks()) }
+pub fn carry_blinks() {
+  var refusal: Disagreement? = none
+  make_move((edit board) => refusal = board.carry_blinks())
+  if refusal is some(disagreement) { @reply = remarks.on_disagreement(@board, disagreement) }
+}
 
 pub fn set_blink(tent: Tent, beat: Beat, blink: Blink?) {
   make_move((edit board) => board.set_blink(tent, beat, blink))

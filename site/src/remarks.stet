@@ -1,11 +1,12 @@
 // What the counselor says about the board, and what she points at while she says it.
 import ./code_book { blinks_the_opposite, meaning_of }
-import ./names { name_of, names_of }
+import ./names { listed, name_of, names_of }
 import ./rules/board { Board, Rejection }
 import ./rules/camp { Tent, sender }
 import ./rules/chart { Beat, Evidence, Habit, beat_after }
 import ./rules/geometry { Circle }
 import ./rules/night { Watch }
+import ./rules/trails { Disagreement }
 
 pub type Tone = calm | hint | trouble | triumph
 
@@ -31,16 +32,19 @@ pub data Remark {
   lines: List<Text>,
   pairs: List<Pair> = [],
   wrong_squares: List<(Tent, Beat)> = [],
+  disputed_squares: List<(Tent, Beat)> = [],
+  disputed_watchers: List<Tent> = [],
   trees: List<Circle> = [],
   rejected: (Tent, Tent)? = none,
   offer: Offer? = none,
 }
 
-pub type Mark = same | opposite | both | wrong
+pub type Mark = same | opposite | both | wrong | disputed
 
 // How to mark a square of the chart, if the remark is about it.
 pub fn Remark.mark_at(self, tent: Tent, beat: Beat) -> Mark? {
   if @wrong_squares.has((tent, beat)) { return :wrong }
+  if @disputed_squares.has((tent, beat)) { return :disputed }
   likenesses = @pairs.filter(pair => pair.has(tent, beat)).map(pair => pair.likeness)
   if likenesses.is_empty() { return none }
   if likenesses.all(it => it == :same) { return :same }
@@ -107,6 +111,37 @@ pub fn on_rejection(board: Board, watcher: Tent, target: Tent, rejection: Reject
   }
 
   remark
+}
+
+// Nothing on the page tells which of the things that she lists is wrong, so she treats them alike.
+pub fn on_disagreement(board: Board, disagreement: Disagreement) -> Remark {
+  squares = [disagreement.first, disagreement.second].map(square => (square.tent, square.beat))
+  blinks = squares.map(((tent, beat)) => blink_in_words(board, tent, beat))
+  watchers = disagreement.watchers
+  arrows = watchers.map(watcher => arrow_in_words(board, watcher))
+  marks = "a mischief mark (or a missing one) on {listed(watchers.map(name_of), "or")}"
+  suspects = match squares.count(((tent, beat)) => not board.is_clue(tent, beat)) {
+    0 => "One of those arrows or {marks}"
+    1 => "One of those arrows, {marks}, or your blink"
+    else => "One of those arrows, {marks}, or one of your two blinks"
+  }
+
+  Remark {
+    tone: :trouble,
+    title: "Your notes disagree",
+    lines: [
+      "{blinks.join(", but ")}.",
+      "They can't both be so, given {listed(arrows, "and")}.",
+      "{suspects} must be wrong.",
+    ],
+    disputed_squares: squares,
+    disputed_watchers: watchers,
+  }
+}
+
+fn arrow_in_words(board: Board, watcher: Tent) -> Text {
+  target = board.notes.arrows[watcher] else panic("a watcher has an arrow")
+  "{name_of(watcher)} → {name_of(target)}"
 }
 
 // What's said when there's no news: a clash if there is one, or else how the game stands.

@@ -11,6 +11,7 @@ import ./chart {
 import ./deduction { carry }
 import ./night { Night, Watch }
 import ./puzzle { Puzzle }
+import ./trails { Disagreement, find_disagreement }
 
 // Each list has an entry for each tent. The chart has the clues too.
 pub data Notes { arrows: List<Tent?>, habits: List<Habit>, chart: List<Row> }
@@ -240,15 +241,17 @@ pub spec fn Board.is_right_so_far(self) -> Bool {
   }
 }
 
-// Fills in every blank that follows from the player's arrows, apart from those that clash.
-pub fn Board.carry_blinks(edit self) {
+// Fills in every blank that follows from the player's arrows, apart from those that clash. If the
+// notes disagree it writes nothing, since it would have to guess which of them to believe.
+pub fn Board.carry_blinks(edit self) -> Disagreement? {
   claim terminates
   claim identical(@puzzle, old @puzzle)
   claim identical(@notes, Notes { ..old @notes, chart: @notes.chart })
+  claim if result is not none { identical(self, old self) }
 
   // No blink is written over, and right notes stay right.
   claim keeps_all(@notes.chart, old @notes.chart)
-  claim if (old self).is_right_so_far() { @is_right_so_far() }
+  claim if (old self).is_right_so_far() { result is none and @is_right_so_far() }
 
   // No arrow turns red, and none stops being red.
   claim every tent in 0..@notes.chart.size {
@@ -257,10 +260,32 @@ pub fn Board.carry_blinks(edit self) {
 
   // Even if the arrows are wrong, each new blink follows from those that don't clash.
   claim every night: Night {
-    if (old self).leaves_open(night) { night.matches(@notes.chart) }
+    if (old self).leaves_open(night) { result is none and night.matches(@notes.chart) }
   }
 
   // Nothing is left to carry, and if there was nothing then nothing changes.
+  claim if result is none {
+    every tent in 0..@notes.chart.size { not @has_blinks_to_carry(tent) }
+  }
+
+  claim if every tent in 0..@notes.chart.size { not (old self).has_blinks_to_carry(tent) } {
+    @notes.chart == old @notes.chart
+  }
+
+  if find_disagreement(self) is some(disagreement) { return disagreement }
+  @fill_blanks()
+  none
+}
+
+fn Board.fill_blanks(edit self) {
+  claim terminates
+  claim identical(@puzzle, old @puzzle)
+  claim identical(@notes, Notes { ..old @notes, chart: @notes.chart })
+  claim keeps_all(@notes.chart, old @notes.chart)
+  claim every night: Night {
+    if (old self).leaves_open(night) { night.matches(@notes.chart) }
+  }
+
   claim every tent in 0..@notes.chart.size { not @has_blinks_to_carry(tent) }
   claim if every tent in 0..@notes.chart.size { not (old self).has_blinks_to_carry(tent) } {
     @notes.chart == old @notes.chart
@@ -286,11 +311,12 @@ pub fn Board.carry_blinks(edit self) {
   }
 }
 
+// This doesn't ask whether the notes disagree, which the player only learns by trying to carry.
 pub fn Board.can_carry(self) -> Bool {
   claim result == any tent in 0..@notes.chart.size { @has_blinks_to_carry(tent) }
 
   var carried = copy self
-  carried.carry_blinks()
+  carried.fill_blanks()
   carried.notes != @notes
 }
 

@@ -45,10 +45,10 @@ test "blinks aren't carried along an arrow that clashes" {
   _ = board.draw_arrow(2, 1)
   _ = board.draw_arrow(1, 0)
   expect board.clash_of(2) == 1 and board.clash_of(1) is none
-  board.carry_blinks()
+  expect board.carry_blinks() is none
   expect board.notes.chart[1..3] == [row("o**o*ooo"), row("..o")] and not board.can_carry()
   board.set_habit(2, :swaps)
-  board.carry_blinks()
+  expect board.carry_blinks() is none
   expect board.notes.chart[2] == row("**oo*o**")
 }
 
@@ -56,14 +56,14 @@ test "a wrong blink is carried, and isn't written over when a later arrow disagr
   var board = square_board()
   board.set_blink(3, 7, :dark)
   _ = board.draw_arrow(3, 2)
-  board.carry_blinks()
+  expect board.carry_blinks() is none
   expect board.notes.chart[2] == row("..oo..o.")
   _ = board.draw_arrow(2, 1)
   _ = board.draw_arrow(1, 0)
   board.set_habit(2, :swaps)
-  board.carry_blinks()
-  expect board.notes.chart[1..] == [row("o**o*ooo"), row("..oo..o."), row("...oo..o")]
-  expect board.clash_of(2) == 5 and not board.can_carry()
+  expect board.carry_blinks()?.watchers == [2, 1]
+  expect board.notes.chart[1..] == [row(".*"), row("..oo..o."), row("...oo..o")]
+  expect red_arrows(board) == [] and board.can_carry()
 }
 
 // Every blink that can be reached from one on the chart, along arrows that don't clash. If the
@@ -91,8 +91,7 @@ fn blinks_that_follow(board: Board) -> Set<(Tent, Int, Bool)> {
   found
 }
 
-// The claim about this holds for every night that fits the notes, so it says nothing if none does.
-test "each carried blink follows from the chart, even if guesses contradict each other" (
+test "carrying writes just the blinks that follow, or nothing if those contradict each other" (
   level: Level,
   seed: u16,
   guesses: [(u8, Habit); 10],
@@ -104,8 +103,10 @@ test "each carried blink follows from the chart, even if guesses contradict each
     board.set_habit(tent, habit)
   }
 
-  allowed = blinks_that_follow(board)
-  board.carry_blinks()
+  (allowed, known) = (blinks_that_follow(board), count_known(board.notes.chart))
+  is_refused = allowed.any(((tent, beat, is_lit)) => allowed.has((tent, beat, not is_lit)))
+  expect (board.carry_blinks() is not none) == is_refused
+  expect count_known(board.notes.chart) == if is_refused { known } else { allowed.size }
   for tent, blinks in board.notes.chart {
     for beat, blink in blinks {
       expect blink is none or allowed.has((tent, beat, blink == Blink.lit))
@@ -124,7 +125,7 @@ test "whatever slips the player has made, carrying leaves the same arrows red" (
 ) {
   var board = board_with_slips(level, seed, slips)
   red = red_arrows(board)
-  board.carry_blinks()
+  _ = board.carry_blinks()
   expect red_arrows(board) == red
 }
 
@@ -142,7 +143,7 @@ test "a board is solved by the right arrows in any order, and by nothing less" (
   }
 
   expect not board.is_solved()
-  board.carry_blinks()
+  expect board.carry_blinks() is none
   expect board.is_solved()
   board.set_habit(1, if board.notes.habits[1] == :swaps { :copies } else { :swaps })
   expect not board.is_solved()
@@ -153,7 +154,7 @@ fn solved_square() -> Board {
   for tent in 1..4 { _ = board.draw_arrow(tent, tent - 1) }
 
   board.set_habit(2, :swaps)
-  board.carry_blinks()
+  expect board.carry_blinks() is none
   board
 }
 

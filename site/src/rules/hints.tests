@@ -12,7 +12,7 @@ fn scribble_on(edit board: Board, scribble: Scribble) {
     :arrow(watcher, target) => _ = board.draw_arrow(watcher % size, target % size)
     :mark(tent) => board.set_habit(tent % size, :swaps)
     :blink(tent, beat, blink) => board.set_blink(tent % size, beat, blink)
-    :carry => board.carry_blinks()
+    :carry => _ = board.carry_blinks()
   }
 }
 
@@ -21,7 +21,7 @@ fn follow(edit board: Board, hint: Hint) {
     :wrong_arrow(tent) => board.erase_arrow(tent)
     :wrong_habit(tent) => board.set_habit(tent, board.notes.habits[tent].other())
     :wrong_blinks(squares) => for (tent, beat) in squares { board.set_blink(tent, beat, none) }
-    :carry => board.carry_blinks()
+    :carry => expect board.carry_blinks() is none
     :only_choice(tent, watch) => {
       expect board.puzzle.answer.campers[tent].watch == watch
       expect board.draw_arrow(tent, watch.target) is none

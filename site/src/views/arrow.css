@@ -6,6 +6,8 @@ line { stroke: currentColor; stroke-width: 4.5; stroke-linecap: round }
 [data-kind="held"] { color: var(--chosen) }
 [data-kind="clashing"], [data-kind="rejected"] { color: var(--trouble) }
 [data-kind="rejected"] line { stroke-width: 3; stroke-dasharray: 9 9 }
+[data-kind="disputed"] { color: var(--flashlight); filter: drop-shadow(0 0 6px #ffb938) }
+[data-kind="disputed"] line, [data-kind="disputed"] .head { stroke-width: 8 }
 
 @keyframes appear { from { opacity: 0 } }
 

@@ -2,7 +2,7 @@ import math { pi }
 import ../playback
 import ../rules/geometry { Point }
 
-pub type Kind = copies | swaps | clashing | held | rejected
+pub type Kind = copies | swaps | clashing | disputed | held | rejected
 
 // An arrow starts and ends this far from the middle of a tent, or further if it's under the tent,
 // where the name is.

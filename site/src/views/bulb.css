@@ -35,6 +35,7 @@
 [data-mark="opposite"] { --mark: var(--mischief); --sign: "≠" }
 [data-mark="both"] { --mark: var(--ink) }
 [data-mark="wrong"] { --mark: var(--trouble); --sign: "×" }
+[data-mark="disputed"] { --mark: var(--flashlight); --sign: "?" }
 
 [data-mark]::after {
   content: var(--sign);

@@ -59,6 +59,8 @@ view Arrows() {
     watch = game.board.watch_of(watcher) else continue
     kind = if game.board.clash_of(watcher) is not none {
       Kind.clashing
+    } else if game.remark.disputed_watchers.has(watcher) {
+      Kind.disputed
     } else if watch.habit == :swaps {
       Kind.swaps
     } else {

@@ -80,7 +80,7 @@ view Method() {
     <li>
       <strong>"Fill in the blinks."</strong>
       " Press a square for lit, again for dark and again for blank. Carry blinks fills in all "
-      "that follow from your arrows."
+      "that follow from your arrows, unless your notes disagree."
     </li>
   </ol>
 }
