@@ -95,3 +95,40 @@ test "a double click gives away no more than a single one" {
   tab.double_click("Show me")
   expect remark_on(tab)[0] == "Dev is watching Ada" and tally_on(tab)[0] == "0 of 5"
 }
+
+// Cleo is watching Ben.
+test "a rejection's heading blames the player's arrows for a loop, and is certain about the clues" {
+  tab = open_tab("/")
+  watch(tab, "Ben", "Cleo")
+  watch(tab, "Cleo", "Ben")
+  expect remark_on(tab)[..2]
+    == ["Cleo → Ben would make a loop with your arrows", "Your arrows already run Ben → Cleo."]
+  watch(tab, "Edie", "Ada")
+  expect remark_on(tab)[0] == "Edie can't be watching Ada"
+}
+
+// Dev is watching Ada.
+test "the heading blames the player's blinks, whether the arrow is rejected or turns red" {
+  (tab, is_drawn_first) = (open_tab("/"), each(false, true))
+  if is_drawn_first { watch(tab, "Dev", "Ada") }
+  tab.click("Dev, beat 1: blank")
+  if not is_drawn_first { watch(tab, "Dev", "Ada") }
+  expect remark_on(tab)[..3] == [
+    "Dev → Ada clashes with your blinks",
+    "Ada is dark on beat 2, then Dev is dark on beat 3: the same.",
+    "Ada is dark on beat 8, then Dev is lit on beat 1 (your blink): the opposite.",
+  ]
+  expect tab.attribute(css(".arrow"), "data-kind")
+    == if is_drawn_first { "clashing" } else { "rejected" }
+}
+
+test "a heading about a mischief maker says when it rests on the player's blink" {
+  tab = open_tab("/")
+  watch(tab, "Ben", "Dev")
+  tab.click("Dev, beat 8: blank")
+  tab.click("Dev, beat 8: lit")
+  expect remark_on(tab)[0] == "If that arrow and your blink are right, Ben is a mischief maker"
+  tab.click("Undo")
+  tab.click("Mischief maker")
+  expect remark_on(tab)[0] == "If that arrow and your blink are right, Ben isn't a mischief maker"
+}
