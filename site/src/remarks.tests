@@ -1,7 +1,7 @@
 import ./rules/chart { Blink }
 import ./rules/level { Level }
 import ./rules/puzzle { generate }
-import ./rules/sketches { square_board }
+import ./rules/sketches { Slip, board_with_slips, square_board }
 
 type Scribbles = List<(u8, Beat, Blink)>
 
@@ -54,6 +54,45 @@ test "the beats that a rejection names are on the chart, and are just the square
           expect (mark == :opposite) == opposite[remark.lines[1]].has((tent, beat))
         }
       }
+    }
+  }
+}
+
+// Whether the arrow would be rejected on a board that has no notes.
+fn is_impossible(board: Board, watcher: Tent, target: Tent) -> Bool {
+  var fresh = Board(board.puzzle)
+  fresh.draw_arrow(watcher, target) is not none
+}
+
+fn expect_true_heading(board: Board, watcher: Tent, target: Tent, remark: Remark) {
+  expect remark.title.contains("can't be watching") == is_impossible(board, watcher, target)
+  reason = remark.lines.join(" ")
+  expect remark.title.contains("your arrows") == reason.contains("Your arrows")
+  expect remark.title.contains("your blink") == reason.contains("(your blink)")
+
+  // Of a right arrow, a heading that names none of the player's notes has to be the plain truth.
+  right = board.puzzle.answer.campers[watcher].watch else return
+  if right.target == target and not remark.title.contains("your") {
+    verdict = if right.habit == :swaps { "is" } else { "isn't" }
+    expect remark.title == "If that arrow is right, {name_of(watcher)} {verdict} a mischief maker"
+  }
+}
+
+test "the heading for any red or rejected arrow is true, and says which notes it rests on" (
+  level: Level,
+  seed: u16,
+  slips: List<Slip>,
+) {
+  board = board_with_slips(level, seed, slips)
+  for watcher, arrow in board.notes.arrows {
+    if arrow is some(target) and board.clash_of(watcher) is not none {
+      expect_true_heading(board, watcher, target, on_board(board, watcher))
+    }
+
+    for target in board.puzzle.camp.tents_where(tent => tent != watcher) {
+      var tried = copy board
+      rejection = tried.draw_arrow(watcher, target) else continue
+      expect_true_heading(board, watcher, target, on_rejection(board, watcher, target, rejection))
     }
   }
 }
