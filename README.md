@@ -27,6 +27,7 @@ It's written in Stet, whose pages are experimental. This one has been tried only
 - **What does a watcher show on the first beat?** The eight-beat message repeats all night, so beat 1 follows beat 8. Only the closing ripple starts from darkness.
 - **When is an arrow rejected?** Only when what's on the page rules it out, and never by a look at the answer. So a wrong arrow can stay, and turns red once the chart clashes with it.
 - **Does every rejection have beats?** One for the chart has two: a beat that's copied and a beat that's swapped. It says if they rest on your own blinks. One for a tree lights up the tree, one for a loop lists the chain, and one from the sender says that she watches nobody.
+- **When does the counselor say "can't be watching"?** Only when a tree, the clues alone or being the sender rules the arrow out. If her reason rests on the player's own arrows or blinks, the heading says so, for a rejected arrow, a red one or a mischief mark. Carried blinks count as the player's.
 - **When is Carry blinks refused?** While the notes *disagree*: two filled squares can't both be so, given the arrows that join their tents and those watchers' marks. Red arrows are left out. It then writes nothing, and is no step to undo. The counselor names two such squares with the fewest arrows between them, and lists those arrows, without guessing what's wrong. They stand out in yellow until the next move, hint or change of tent. She says this only when the player tries to carry, and never by a look at the answer.
 - **When is a camp solved?** When every arrow, mischief maker and blink is right. The number of mischief makers is shown, but is never needed.
 - **When does the map move by itself?** It plays as the page opens, unless the device asks for less motion. Once it's still, only the player starts it, which the move that solves a camp does too.

@@ -76,15 +76,20 @@ fn blink_in_words(board: Board, tent: Tent, beat: Beat) -> Text {
   "{name_of(tent)} is {blink.name} on beat {beat + 1}{whose}"
 }
 
+// How many of these filled squares are the player's own.
+fn count_own(board: Board, squares: [(Tent, Beat)]) -> Int {
+  squares.count(((tent, beat)) => not board.is_clue(tent, beat))
+}
+
 pub fn on_rejection(board: Board, watcher: Tent, target: Tent, rejection: Rejection) -> Remark {
   (who, whom) = (name_of(watcher), name_of(target))
-  var remark = Remark {
-    tone: :trouble,
-    title: "{who} can't be watching {whom}",
-    lines: [],
-    rejected: (watcher, target),
+  title = match board.grounds_for(watcher, target, rejection) {
+    :puzzle => "{who} can't be watching {whom}"
+    :own_arrows => "{who} → {whom} would make a loop with your arrows"
+    :own_blinks => "{who} → {whom} clashes with your blinks"
   }
 
+  var remark = Remark { tone: :trouble, title, lines: [], rejected: (watcher, target) }
   match rejection {
     :is_sender => remark.lines = [
       "{who} sends the message, and watches nobody. Draw each arrow from the watcher to the tent that they watch.",
@@ -120,7 +125,7 @@ pub fn on_disagreement(board: Board, disagreement: Disagreement) -> Remark {
   watchers = disagreement.watchers
   arrows = watchers.map(watcher => arrow_in_words(board, watcher))
   marks = "a mischief mark (or a missing one) on {listed(watchers.map(name_of), "or")}"
-  suspects = match squares.count(((tent, beat)) => not board.is_clue(tent, beat)) {
+  suspects = match count_own(board, squares) {
     0 => "One of those arrows or {marks}"
     1 => "One of those arrows, {marks}, or your blink"
     else => "One of those arrows, {marks}, or one of your two blinks"
@@ -212,9 +217,15 @@ fn on_clash(board: Board, watcher: Tent) -> Remark {
   }
 
   pair = Pair { watcher, target: watch.target, beat, likeness }
+  premise = match count_own(board, [(watch.target, beat), (watcher, beat_after(beat))]) {
+    0 => "that arrow is"
+    1 => "that arrow and your blink are"
+    else => "that arrow and your blinks are"
+  }
+
   Remark {
     tone: :trouble,
-    title: "If that arrow is right, {name_of(watcher)} {verdict}",
+    title: "If {premise} right, {name_of(watcher)} {verdict}",
     lines: [describe(board, pair)],
     pairs: [pair],
     offer: :set_habit(watcher, watch.habit.other()),

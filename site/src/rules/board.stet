@@ -48,6 +48,9 @@ pub type Board { pub readonly puzzle: Puzzle, pub readonly notes: Notes }
 // Why an arrow was rejected. A loop lists its tents from the target round to the watcher.
 pub type Rejection = is_sender | out_of_sight | ruled_out(Evidence) | makes_loop(List<Tent>)
 
+// What a rejection rests on. The player's own notes may be wrong, and the puzzle can't be.
+pub type Grounds = puzzle | own_arrows | own_blinks
+
 pub fn Board.new(take puzzle: Puzzle) -> Board {
   claim identical(result.puzzle, old puzzle) and result.notes.chart == result.puzzle.clues
   claim every arrow in result.notes.arrows { arrow is none }
@@ -96,6 +99,21 @@ pub fn Board.evidence_against(self, watcher: Tent, target: Tent) -> Evidence? {
   find_evidence(chart[watcher], chart[target])
 }
 
+pub fn Board.grounds_for(self, watcher: Tent, target: Tent, rejection: Rejection) -> Grounds {
+  // This covers an arrow that has turned red. `draw_arrow` has the claim for one that's rejected.
+  claim if rejection is :ruled_out(_) and result == :puzzle {
+    @puzzle.answer.campers[watcher].watch?.target != target
+  }
+
+  clues = @puzzle.clues
+  match rejection {
+    :is_sender | :out_of_sight => :puzzle
+    :ruled_out(evidence) if evidence.rules_out(clues[watcher], clues[target]) => :puzzle
+    :ruled_out(_) => :own_blinks
+    :makes_loop(_) => :own_arrows
+  }
+}
+
 // The target's first beat that this tent's arrow and habit don't account for.
 pub fn Board.clash_of(self, tent: Tent) -> Beat? {
   claim (result is none) == (@notes.arrows[tent] is none or @has_fitting_arrow(tent))
@@ -139,6 +157,11 @@ pub fn Board.draw_arrow(edit self, watcher: Tent, target: Tent) -> Rejection? {
 
   // While the player's blinks are right, only a loop can stand in the way of a right arrow.
   claim if is_right and @puzzle.answer.matches(chart) { result is none or result is :makes_loop(_) }
+
+  // The puzzle itself is never said to rule out a right arrow.
+  claim if is_right and result is some(rejection) {
+    @grounds_for(watcher, target, rejection) != :puzzle
+  }
 
   // A player who has made no mistake is never refused a right arrow.
   claim if is_right and (old self).is_right_so_far() { result is none }

@@ -21,6 +21,6 @@ p { margin: 0.2rem 0 0; color: #cdd5ec }
 }
 
 @media (max-width: 30rem) {
-  .counselor { flex-direction: column; gap: 0; height: 15.75rem }
+  .counselor { flex-direction: column; gap: 0; height: 17.25rem }
   .buttons { flex-direction: row-reverse; width: 100% }
 }

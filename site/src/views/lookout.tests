@@ -56,7 +56,7 @@ test "an arrow that only fits a mischief maker says so, and the mark can be made
   tab.click("Ben, beat 4: blank")
   tab.click("Ben, beat 4: lit")
   expect remark_on(tab) == [
-    "If that arrow is right, Cleo is a mischief maker",
+    "If that arrow and your blink are right, Cleo is a mischief maker",
     "Ben is dark on beat 4 (your blink), then Cleo is lit on beat 5: the opposite.",
   ]
   expect tab.attribute(css("#arrow-2"), "data-kind") == "clashing"
@@ -74,9 +74,9 @@ test "an arrow that later blinks rule out is flagged with those beats" {
   watch(tab, "Dev", "Ada")
   tab.click("Dev, beat 4: blank")
   tab.click("Dev, beat 7: blank")
-  expect remark_on(tab)[0] == "Dev can't be watching Ada"
+  expect remark_on(tab)[0] == "Dev → Ada clashes with your blinks"
   tab.click("Cleo's tent")
-  expect remark_on(tab)[0] == "Cleo can't be watching Dev"
+  expect remark_on(tab)[0] == "Cleo → Dev clashes with your blinks"
   expect marked(tab, "same") == ["Cleo, beat 5: lit", "Dev, beat 4: lit"]
   expect tab.count(css("[data-kind=clashing]")) == 2
 }
