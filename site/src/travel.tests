@@ -36,6 +36,14 @@ test "a link that was shared long ago opens the camp that it did then" {
   ]
 }
 
+test "a damaged link says that it named no camp, and a reload doesn't say it again" {
+  tab = open_tab(each("/?level=scout&camp=77.", "/?level=owl&camp=3"))
+  expect chart_on(tab) == first_clues
+  expect tab.is_visible("That link named no camp, so Cub 1 is open instead.")
+  tab.reload()
+  expect chart_on(tab) == first_clues and not tab.screen().contains("named no camp")
+}
+
 // This is in the form that players' browsers already hold, so it mustn't be edited.
 const saved_long_ago: Str = embed "samples/progress.json"
 
