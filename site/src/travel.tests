@@ -44,6 +44,21 @@ test "a damaged link says that it named no camp, and a reload doesn't say it aga
   expect chart_on(tab) == first_clues and not tab.screen().contains("named no camp")
 }
 
+test "an address with a level or a camp in it opens that camp, or else says which one it opened" {
+  set_time_limit(120s)
+  level = each("", "&level", "&level=owl", "&level=scout")
+  camp = each("", "&camp=", "&camp=0", "&camp=100000", "&camp=77)", "&camp=77")
+  tab = open_tab("/?level=cub&camp=1234")
+  tab.visit("/?from=chat{level}{camp}")
+  is_whole = (level, camp) == ("&level=scout", "&camp=77")
+  expect tab.address() == if is_whole { "/?level=scout&camp=77" } else { "/?level=cub&camp=1234" }
+  if is_whole or (level, camp) == ("", "") {
+    expect not tab.screen().contains("named no camp")
+  } else {
+    expect tab.is_visible("That link named no camp, so Cub 1234 is open instead.")
+  }
+}
+
 // This is in the form that players' browsers already hold, so it mustn't be edited.
 const saved_long_ago: Str = embed "samples/progress.json"
 
