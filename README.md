@@ -16,12 +16,6 @@ There are three levels of 99,999 camps each. The address names the camp, so a li
 
 It's written in Stet, whose pages are experimental. This one has been tried only in Chromium.
 
-## Questions for the owner
-
-- **Should Start over ask first?** Today it's one press, next to Redo. Undo brings the notes back, but not after a reload or a visit to another camp.
-- **Should a damaged link say so?** Today `?level=scout&camp=77.`, with its full stop, opens the player's latest camp without a word. Saved notes that don't fit their camp are set aside as quietly, and the next move replaces them.
-- **Should the gate pin every camp?** It pins 600 of the 299,997. A change to the generator that touched only others would get through, and break their links and saved notes. Pinning them all would add minutes to each run.
-
 ## Where the spec is silent
 
 - **What does a watcher show on the first beat?** The eight-beat message repeats all night, so beat 1 follows beat 8. Only the closing ripple starts from darkness.
@@ -30,6 +24,9 @@ It's written in Stet, whose pages are experimental. This one has been tried only
 - **When does the counselor say "can't be watching"?** Only when a tree, the clues alone or being the sender rules the arrow out. If her reason rests on the player's own arrows or blinks, the heading says so, for a rejected arrow, a red one or a mischief mark. Carried blinks count as the player's.
 - **When is Carry blinks refused?** While the notes *disagree*: two filled squares can't both be so, given the arrows that join their tents and those watchers' marks. Red arrows are left out. It then writes nothing, and is no step to undo. The counselor names two such squares with the fewest arrows between them, and lists those arrows, without guessing what's wrong. They stand out in yellow until the next move, hint or change of tent. She says this only when the player tries to carry, and never by a look at the answer.
 - **When is a camp solved?** When every arrow, mischief maker and blink is right. The number of mischief makers is shown, but is never needed.
+- **Does Start over ask first?** No. It's one press, since Undo brings the notes back. Undo lasts until a reload or a visit to another camp.
+- **What does a damaged link open?** The player's latest camp. If the address has a level or a camp in it, a notice says that the link named no camp, and which one is open. It stays until it's dismissed, the page is reloaded or another camp is opened.
+- **What if saved notes don't fit their camp?** They're set aside quietly, and the next move replaces them.
 - **When does the map move by itself?** It plays as the page opens, unless the device asks for less motion. Once it's still, only the player starts it, which the move that solves a camp does too.
 
 ## The rules, and how each is kept
@@ -54,7 +51,7 @@ It's written in Stet, whose pages are experimental. This one has been tried only
 
 **Only tested:**
 
-- That a link or saved notes go on naming the same camp. The tests have fingerprints of 200 camps of each level, and the page opens a fixed link and fixed saved notes. A change that touched only other camps would get through.
+- That a link or saved notes go on naming the same camp. The tests have fingerprints of 200 camps of each level, and the page opens a fixed link and fixed saved notes. A change that touched only other camps would get through, and the owner accepts that limit.
 - That every seed gives a puzzle. The tests sample seeds. All 299,997 camps were once generated by hand, checked by the separate solver, and solved by following the hints.
 - That there's always a hint until the camp is solved, so that hints lead to the answer from any mess, and that their explanations are true.
 - That a saved entry that can't be read costs no other camp its notes.

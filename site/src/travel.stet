@@ -5,19 +5,38 @@ import ./game
 import ./places { Place }
 import ./progress
 
-// An address that names no camp goes back to where the player left off.
-pub fn wanted_place() -> Place {
-  Place.read(router.query("level") else "", router.query("camp") else "")
-    else progress.latest_place()
+fn named_place() -> Place? {
+  Place.read(try router.query("level"), try router.query("camp"))
 }
+
+fn is_address_damaged() -> Bool {
+  named_place() is none and (router.query("level") is not none or router.query("camp") is not none)
+}
+
+// An address that names no camp goes back to where the player left off.
+pub fn wanted_place() -> Place { named_place() else progress.latest_place() }
 
 task follow_address {
   restart on router.url
 
   place = wanted_place()
-  if place != game.place { game.open(place) }
+  if place != game.place {
+    report_damaged_link.stop()
+    game.open(place)
+  }
+
+  if is_address_damaged() { report_damaged_link(place) }
   progress.note_visit(place)
   router.replace(place.address())
+}
+
+// A link may be opened in a tab that's only looked at later. So this stays until it's dismissed, or
+// another camp is opened.
+action report_damaged_link(opened: Place) {
+  restart if running
+
+  notice = "That link named no camp, so {opened.level.title} {opened.number} is open instead."
+  _ = await toasts.show_with_button(notice, "OK", kind: :warning, duration: 0s)
 }
 
 pub fn go_to(place: Place?) {

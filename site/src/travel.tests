@@ -59,6 +59,27 @@ test "an address with a level or a camp in it opens that camp, or else says whic
   }
 }
 
+test "the notice of a damaged link waits to be read, and goes for good with a press or its camp" {
+  tab = open_tab("/?level=scout&camp=77.")
+  tab.hide()
+  wait(1m)
+  tab.show()
+  expect tab.screen().contains("named no camp")
+  if each(true, false) {
+    tab.click("OK")
+  } else {
+    tab.click("Next camp")
+    expect not tab.screen().contains("named no camp")
+    tab.back()
+  }
+
+  expect tab.address() == "/?level=cub&camp=1" and not tab.screen().contains("named no camp")
+}
+
+test "the bare address and a whole link say nothing" {
+  expect not open_tab(each("/", "/?level=scout&camp=77")).screen().contains("named no camp")
+}
+
 // This is in the form that players' browsers already hold, so it mustn't be edited.
 const saved_long_ago: Str = embed "samples/progress.json"
 
