@@ -80,3 +80,17 @@ test "an arrow that later blinks rule out is flagged with those beats" {
   expect marked(tab, "same") == ["Cleo, beat 5: lit", "Dev, beat 4: lit"]
   expect tab.count(css("[data-kind=clashing]")) == 2
 }
+
+test "the numbers of the squares that a hint marks are clear of the marks" {
+  tab = open_tab("/?level=ranger&camp=7")
+  tab.resize(each(390, 1280), 800)
+  tab.click("Hint")
+  tab.click("Show me")
+  blips = ":is(.own, #strip-1) .blip:has([data-mark])"
+  expect tab.is_visible("Who is Dev watching?")
+  expect tab.texts(css("{blips} small")) == ["1", "6", "8", "8"]
+  marks = tab.bounding_boxes(css("{blips} .bulb"))
+  for number in tab.bounding_boxes(css("{blips} small")) {
+    expect not marks.any(mark => mark.overlaps(number))
+  }
+}
