@@ -1,4 +1,4 @@
-import test_tabs { BrowserTab, css, open_tab }
+import test_tabs { BrowserTab, css, open_blank_tab, open_tab }
 import ../playing { chart_on, first_clues, marked, remark_on, tally_on, watch }
 
 with test_tabs
@@ -92,5 +92,27 @@ test "the numbers of the squares that a hint marks are clear of the marks" {
   marks = tab.bounding_boxes(css("{blips} .bulb"))
   for number in tab.bounding_boxes(css("{blips} small")) {
     expect not marks.any(mark => mark.overlaps(number))
+  }
+}
+
+test "at any width, each number is large, in sight and clear of every square, for any tent" {
+  set_time_limit(120s)
+  tab = open_blank_tab()
+  tab.add_touch_screen()
+  tab.resize(each(320, 390, 700, 1280), 800)
+  tab.visit("/?level=ranger&camp=7")
+  for tent in 1..10 {
+    tab.click("{name_of(tent)}'s tent")
+    panel = tab.bounding_box(css(".study"))
+    squares = tab.bounding_boxes(css(".blip .bulb"))
+    numbers = tab.bounding_boxes(css(".blip small"))
+    expect numbers.size == squares.size and numbers.size >= 24
+    for at, number in numbers {
+      square = squares[at]
+      expect number.height >= 13.0 and number.width >= 7.0
+      expect not squares.any(other => other.overlaps(number))
+      expect square.x <= number.x and number.x + number.width <= square.x + square.width
+      expect max(number.y + number.height, square.y + square.height) <= panel.y + panel.height
+    }
   }
 }
