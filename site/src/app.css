@@ -1,6 +1,7 @@
 .page {
   --name-width: 4rem;
   --arrow-width: 5rem;
+  --number-height: 1.125rem;
 
   /* The map shrinks in a low window, so that the counselor stays in sight below it. */
   max-width: clamp(61rem, (100dvh - 16.5rem) * 4 / 3 + 34.5rem, 92rem);
@@ -31,7 +32,7 @@ main {
   .picker { order: 1; flex-basis: 100% }
 
   /* The chart is below this, and mustn't move. So there's always room for the tallest lookout. */
-  .study { display: grid; height: calc(8.75rem + var(--most-in-view) * (1.75rem + 3px)); overflow-y: auto }
+  .study { display: grid; height: calc(8.75rem + var(--number-height) + var(--most-in-view) * (1.75rem + var(--number-height) + 3px)); overflow-y: auto }
 }
 
 @media (max-width: 30rem) {

@@ -15,15 +15,17 @@ input { --primary: var(--mischief) }
   display: grid;
   grid-template-columns: calc(var(--name-width) - 1.5px) repeat(8, minmax(0, 1fr)) calc(var(--arrow-width) - 1.5px);
   gap: 3px;
-  align-items: center;
+  align-items: end;
 }
 
-.name { padding-left: 0.4rem; font-size: 0.875rem; font-weight: 600 }
+.name { padding-left: 0.4rem; font-size: 0.875rem; font-weight: 600; line-height: var(--row-height) }
 .own .name { color: var(--chosen) }
 .caption { margin: 0; padding-left: 0.4rem; color: var(--faint); font-size: 0.78rem }
 
-.blip { position: relative }
-.blip small { position: absolute; bottom: 1px; left: 3px; color: #b4bedb; font-size: 0.58rem; line-height: 1 }
+/* A phone's square has no room for a number as well as a blink and a mark, so it goes above. */
+.blip { display: grid; justify-items: center }
+.blip small { margin-top: 2px; color: var(--faint); font-size: 0.875rem; line-height: calc(var(--number-height) - 2px) }
+.blip:has(:global([data-mark])) small { color: var(--ink); font-weight: 700 }
 
 button { height: var(--row-height); min-height: 0; margin-left: 3px; padding: 0 }
 button[aria-pressed="true"] { border-color: var(--same); background: var(--same); color: var(--night) }

@@ -75,11 +75,11 @@ view Blip(tent: Tent, beat: Beat) {
   live blink = game.board.notes.chart[tent][beat]
 
   <span class="blip" role="img" aria-label="Beat {beat + 1}: {@blink?.name else "blank"}">
+    <small>"{beat + 1}"</small>
     <Bulb
       blink={@blink}
       is_clue={game.board.is_clue(tent, beat)}
       mark={game.remark.mark_at(tent, beat)}
     />
-    <small>"{beat + 1}"</small>
   </span>
 }
