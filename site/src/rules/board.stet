@@ -11,7 +11,7 @@ import ./chart {
 import ./deduction { carry }
 import ./night { Night, Watch }
 import ./puzzle { Puzzle }
-import ./trails { Disagreement, find_disagreement }
+import ./trails { Disagreement, disagreement_lists_a_mistake, find_disagreement }
 
 // Each list has an entry for each tent. The chart has the clues too.
 pub data Notes { arrows: List<Tent?>, habits: List<Habit>, chart: List<Row> }
@@ -270,7 +270,17 @@ pub fn Board.carry_blinks(edit self) -> Disagreement? {
   claim terminates
   claim identical(@puzzle, old @puzzle)
   claim identical(@notes, Notes { ..old @notes, chart: @notes.chart })
-  claim if result is not none { identical(self, old self) }
+
+  // It's refused just when no night fits the notes, and then changes nothing.
+  claim (result is none) == any night: Night { (old self).leaves_open(night) }
+  claim if result is some(found) { identical(self, old self) and found.is_real(self) }
+
+  // The player really has made a mistake, in one of the squares, arrows or marks that it lists.
+  claim if result is some(found) {
+    not found.first.is_so_in(@puzzle.answer)
+      or not found.second.is_so_in(@puzzle.answer)
+      or any tent in found.watchers { @watch_of(tent) != @puzzle.answer.campers[tent].watch }
+  }
 
   // No blink is written over, and right notes stay right.
   claim keeps_all(@notes.chart, old @notes.chart)
@@ -283,7 +293,7 @@ pub fn Board.carry_blinks(edit self) -> Disagreement? {
 
   // Even if the arrows are wrong, each new blink follows from those that don't clash.
   claim every night: Night {
-    if (old self).leaves_open(night) { result is none and night.matches(@notes.chart) }
+    if (old self).leaves_open(night) { night.matches(@notes.chart) }
   }
 
   // Nothing is left to carry, and if there was nothing then nothing changes.
@@ -295,9 +305,31 @@ pub fn Board.carry_blinks(edit self) -> Disagreement? {
     @notes.chart == old @notes.chart
   }
 
-  if find_disagreement(self) is some(disagreement) { return disagreement }
+  if find_disagreement(self) is some(disagreement) {
+    proof disagreement_lists_a_mistake(self, disagreement)
+    return disagreement
+  }
+
+  spec before = self
   @fill_blanks()
+  prove every tent in 0..@notes.chart.size {
+    @has_fitting_arrow(tent) == before.has_fitting_arrow(tent)
+  } by {
+    possible_blinks_clash_with_nothing(before, self, tent)
+  }
+
   none
+}
+
+// A night that the old notes left open bears out each arrow that fitted, and each new blink too.
+proof fn possible_blinks_clash_with_nothing(before: Board, after: Board, tent: Tent) {
+  require after.notes.arrows == before.notes.arrows and after.notes.habits == before.notes.habits
+  require keeps_all(after.notes.chart, before.notes.chart) and before.puzzle.camp.has(tent)
+  require any night: Night {
+    before.leaves_open(night) and night.matches(after.notes.chart)
+  }
+
+  claim after.has_fitting_arrow(tent) == before.has_fitting_arrow(tent)
 }
 
 fn Board.fill_blanks(edit self) {
@@ -305,6 +337,7 @@ fn Board.fill_blanks(edit self) {
   claim identical(@puzzle, old @puzzle)
   claim identical(@notes, Notes { ..old @notes, chart: @notes.chart })
   claim keeps_all(@notes.chart, old @notes.chart)
+  claim if (old self).is_right_so_far() { @is_right_so_far() }
   claim every night: Night {
     if (old self).leaves_open(night) { night.matches(@notes.chart) }
   }
