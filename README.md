@@ -38,8 +38,9 @@ It's written in Stet, whose pages are experimental. This one has been tried only
 - **Deduction** never rules out anything that could be true. So once it has fixed a puzzle, which is also checked on each one, no other arrows, mischief makers or blinks keep the rules and fit the clues. The tests check this again on a sample of camps, with a separate solver that tries every set of arrows and mischief makers.
 - **The board** never has an arrow through a tree, a loop of arrows or a changed clue, even after saved notes are loaded. The first two are checked as each arrow is drawn. A board's notes are always accepted back, unchanged, for the same puzzle.
 - **A move** changes just the arrow, mark or square that it names, and a rejected arrow changes nothing.
-- **A rejection is true.** Its beats do rule the arrow out, a tree is in the way, or the listed chain is on the board and runs from the target to the watcher. No arrow is accepted while such beats are on the chart. While the player's blinks are right, a right arrow can be rejected only for closing a loop, and if their arrows and marks are right too, it never is.
-- **Carry blinks** changes only blank squares, and writes only what follows from the arrows that don't clash. Right notes stay right. It always ends, and leaves nothing to carry along an arrow that doesn't clash.
+- **A rejection is true.** Its beats do rule the arrow out, a tree is in the way, or the listed chain is on the board and runs from the target to the watcher. No arrow is accepted while such beats are on the chart. While the player's blinks are right, a right arrow can be rejected only for closing a loop, and if their arrows and marks are right too, it never is. A right arrow that's rejected or ruled out is always put down to the player's own notes, and never to a tree, the clues or being the sender.
+- **Carry blinks** changes only blank squares, and writes only what follows from the arrows that don't clash. It never turns an arrow red, and right notes stay right. It always ends, and unless it's refused, leaves nothing to carry along an arrow that doesn't clash.
+- **A refusal to carry** comes exactly when no blinks could fit both the chart and the arrows that aren't red, and it changes nothing. Its two squares are on the chart, none of its arrows is red, and one of those squares, arrows or watchers' marks really is wrong.
 - **Solved** means exactly that every arrow, mischief maker and blink is right.
 - **A hint** never calls something wrong that's right, and points out a wrong arrow, a wrong mark or a wrong blink before it suggests a move. It calls a mark missing only on a tent that has an arrow. An arrow that it suggests is right, and is the only one that the chart leaves.
 
@@ -47,15 +48,16 @@ It's written in Stet, whose pages are experimental. This one has been tried only
 
 - They're about the rules' functions, on calls that return. None covers the page that calls them, or puts their answers into words.
 - They don't say that deduction ever succeeds. One that fixed nothing would pass, and no camp would open.
-- If the player's notes contradict each other, it's only tested that each carried blink follows from them.
 
 **Only tested:**
 
 - That a link or saved notes go on naming the same camp. The tests have fingerprints of 200 camps of each level, and the page opens a fixed link and fixed saved notes. A change that touched only other camps would get through, and the owner accepts that limit.
 - That every seed gives a puzzle. The tests sample seeds. All 299,997 camps were once generated by hand, checked by the separate solver, and solved by following the hints.
 - That there's always a hint until the camp is solved, so that hints lead to the answer from any mess, and that their explanations are true.
+- That a refusal to carry takes a pair with the fewest arrows, and lists just the arrows between them. It's compared with a slow search of every path.
+- That a heading says "can't be watching" just when the puzzle itself rules the arrow out, and otherwise names the notes that it rests on.
 - That a saved entry that can't be read costs no other camp its notes.
-- That no press moves the chart or a panel from under a finger, at four widths.
+- That no press moves the chart or a panel from under a finger, and that the lookout's beat numbers are large and clear of the squares, at four widths.
 - All that the page draws and says, including the beats that a rejection names and marks, and dragging, undo, saving and the address. The tests turn the sound on, but nobody has listened to it.
 
 ## The code
@@ -67,6 +69,7 @@ It's written in Stet, whose pages are experimental. This one has been tried only
 | rules/deduction, hints | What can be worked out without guessing |
 | rules/level, pitching, planting, puzzle | From a seed to a puzzle. A change here, or to what deduction can find, changes the camps that links and saved notes refer to, and fails puzzle.tests |
 | rules/board | The player's moves |
+| rules/trails | Finding two squares that disagree |
 | rules/*_proofs | The lemmas behind the claims |
 | game, playback, travel, progress | The page's state |
 | remarks, advice, code_book | What the page says |
