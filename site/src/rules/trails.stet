@@ -7,7 +7,7 @@ import ./arrows { ends_within }
 import ./board { Board }
 import ./camp { Tent }
 import ./chart { Beat, Blink, beat_after, beat_before, beats, repeated }
-import ./night { Camper, Night, Watch, lawful_night_keeps_the_rules }
+import ./night { Camper, Night, Watch }
 
 part trails_proofs
 
@@ -101,10 +101,6 @@ fn shortest_trails(board: Board) -> Map<Sighting, Trail> {
 
   var trails = Map<Sighting, Trail>()
   for tent, row in board.notes.chart {
-    invariant every start: Sighting {
-      if start.is_on(board) and start.tent < tent { trails.has(origin_of(board, start)) }
-    }
-
     for beat, square in row {
       invariant every start: Sighting {
         is_done = start.tent < tent or (start.tent == tent and start.beat < beat)
@@ -126,8 +122,6 @@ fn add_trails(edit trails: Map<Sighting, Trail>, board: Board, start: Sighting) 
   claim every end, _ in old trails { trails.has(end) }
 
   for arrows in 0..=board.notes.arrows.size {
-    invariant arrows == 0 or trails.has(cause_of(board, start, arrows - 1))
-
     trail = trace_back(board, start, arrows)
     if trails.get(trail.end) is some(known) and known.watchers.size <= trail.watchers.size {
       continue

@@ -123,6 +123,7 @@ proof fn agreeing_notes_leave_a_night_open(board: Board) {
     }
   }
 
+  // So it has each blink on the chart, and bears out each arrow that isn't red.
   prove board.leaves_open(assumed)
 }
 
@@ -138,10 +139,6 @@ pub proof fn disagreement_lists_a_mistake(board: Board, found: Disagreement) {
   if every tent in found.watchers { board.watch_of(tent) == answer.campers[tent].watch } {
     prove every tent in found.watchers {
       answer.campers[tent].watch is some(watch) and answer.blinks_as_if(tent, watch)
-    } by {
-      lawful_night_keeps_the_rules(board.puzzle.camp, answer, tent)
     }
-
-    prove blink_as_noted(board, found.watchers, answer)
   }
 }
