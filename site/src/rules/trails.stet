@@ -2,7 +2,6 @@
 //
 // A tent has at most one arrow, so the trails from two joined tents run together. Two blinks
 // disagree if one is traced to a square's being lit, and the other to its being dark.
-import arrays
 import ./arrows { ends_within }
 import ./board { Board }
 import ./camp { Tent }

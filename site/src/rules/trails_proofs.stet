@@ -58,7 +58,16 @@ spec fn assumed_night(board: Board) -> Night {
     Camper {
       watch: none,
       hops: 0,
-      blinks: arrays.filled_by(beat => assumed_blink(board, tent, beat)),
+      blinks: [
+        assumed_blink(board, tent, 0),
+        assumed_blink(board, tent, 1),
+        assumed_blink(board, tent, 2),
+        assumed_blink(board, tent, 3),
+        assumed_blink(board, tent, 4),
+        assumed_blink(board, tent, 5),
+        assumed_blink(board, tent, 6),
+        assumed_blink(board, tent, 7),
+      ],
     }
   })
 
