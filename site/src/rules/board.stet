@@ -13,17 +13,28 @@ import ./night { Night, Watch }
 import ./puzzle { Puzzle }
 import ./trails { Disagreement, disagreement_lists_a_mistake, find_disagreement }
 
-// Each list has an entry for each tent. The chart has the clues too.
-pub data Notes { arrows: List<Tent?>, habits: List<Habit>, chart: List<Row> }
+// Each list has an entry for each tent. The chart has the clues too. A cross is a watcher, and a
+// neighbor that the player has ruled out for them.
+pub data Notes {
+  arrows: List<Tent?>,
+  habits: List<Habit>,
+  chart: List<Row>,
+  crosses: Set<(Tent, Tent)> = Set(),
+}
+
 pub Notes is Json
 
-// No arrow passes through a tree or goes round in a loop, and no clue is written over.
+// No arrow passes through a tree, goes round in a loop or is crossed off, and no clue is written
+// over.
 fn Notes.are_allowed(self, puzzle: Puzzle) -> Bool {
   size = puzzle.camp.tents.size
   @arrows.size == size
     and @habits.size == size
     and @chart.size == size
     and has_no_loop(@arrows)
+    and @crosses.all(((watcher, target)) => {
+      watcher != sender and puzzle.camp.can_see(watcher, target) and @arrows[watcher] != target
+    })
     and every tent in 0..size {
       keeps(@chart[tent], puzzle.clues[tent])
         and (tent != sender or (@arrows[tent] is none and @habits[tent] == :copies))
@@ -41,6 +52,12 @@ pub type Board { pub readonly puzzle: Puzzle, pub readonly notes: Notes }
   }
   claim every tent, habit in @notes.habits { tent != sender or habit == :copies }
   claim has_no_loop(@notes.arrows)
+  claim every (watcher, target) in @notes.crosses {
+    watcher != sender and @puzzle.camp.can_see(watcher, target)
+  }
+  claim every tent, arrow in @notes.arrows {
+    if arrow is some(target) { not @notes.crosses.has((tent, target)) }
+  }
   claim every tent, row in @puzzle.clues {
     every beat in 0..beats { row[beat] is none or @notes.chart[tent][beat] == row[beat] }
   }
@@ -55,6 +72,7 @@ pub fn Board.new(take puzzle: Puzzle) -> Board {
   claim identical(result.puzzle, old puzzle) and result.notes.chart == result.puzzle.clues
   claim every arrow in result.notes.arrows { arrow is none }
   claim every habit in result.notes.habits { habit == :copies }
+  claim result.notes.crosses.is_empty()
 
   size = puzzle.clues.size
   notes = Notes {
@@ -85,6 +103,15 @@ pub fn Board.watch_of(self, tent: Tent) -> Watch? {
 }
 
 pub fn Board.is_clue(self, tent: Tent, beat: Beat) -> Bool { @puzzle.clues[tent][beat] is not none }
+
+pub fn Board.is_crossed_off(self, watcher: Tent, target: Tent) -> Bool {
+  @notes.crosses.has((watcher, target))
+}
+
+// The neighbors that aren't crossed off.
+pub fn Board.neighbors_left(self, watcher: Tent) -> List<Tent> {
+  @puzzle.camp.views[watcher].filter(target => not @is_crossed_off(watcher, target))
+}
 
 // Clues are preferred to the player's own blinks, which may be wrong.
 pub fn Board.evidence_against(self, watcher: Tent, target: Tent) -> Evidence? {
@@ -133,9 +160,13 @@ pub fn Board.draw_arrow(edit self, watcher: Tent, target: Tent) -> Rejection? {
   spec chart = old @notes.chart
   spec is_right = (old @puzzle).answer.campers[watcher].watch?.target == target
   claim identical(@puzzle, old @puzzle)
-  claim identical(@notes, Notes { ..old @notes, arrows: @notes.arrows })
+  claim identical(@notes, Notes { ..old @notes, arrows: @notes.arrows, crosses: @notes.crosses })
   claim if result is none {
     @notes.arrows == (old @notes.arrows).with_item_at(watcher, some(target))
+      and every cross: (Tent, Tent) {
+        @notes.crosses.has(cross)
+          == (cross != (watcher, target) and (old @notes.crosses).has(cross))
+      }
   } else {
     identical(self, old self)
   }
@@ -185,6 +216,7 @@ pub fn Board.draw_arrow(edit self, watcher: Tent, target: Tent) -> Rejection? {
     return :makes_loop(tents)
   }
 
+  @lift_cross(watcher, target)
   @notes.arrows = arrows
   none
 }
@@ -208,6 +240,33 @@ pub fn Board.erase_arrow(edit self, watcher: Tent) {
   prove every tent in 0..before.size { ends_within(@notes.arrows, tent, before.size) } by {
     fewer_arrows_end_sooner(before, @notes.arrows, tent, before.size)
   }
+}
+
+// A cross isn't judged, so it's accepted whether it's right or wrong.
+pub fn Board.cross_off(edit self, watcher: Tent, target: Tent) {
+  require watcher != sender and @puzzle.camp.can_see(watcher, target)
+  claim identical(@puzzle, old @puzzle)
+  claim identical(@notes, Notes { ..old @notes, arrows: @notes.arrows, crosses: @notes.crosses })
+  claim every cross: (Tent, Tent) {
+    @notes.crosses.has(cross) == (cross == (watcher, target) or (old @notes.crosses).has(cross))
+  }
+
+  claim every tent, arrow in old @notes.arrows {
+    @notes.arrows[tent] == if tent == watcher and arrow == target { none } else { arrow }
+  }
+
+  if @notes.arrows[watcher] == target { @erase_arrow(watcher) }
+  @notes.crosses.add((watcher, target))
+}
+
+pub fn Board.lift_cross(edit self, watcher: Tent, target: Tent) {
+  claim identical(@puzzle, old @puzzle)
+  claim identical(@notes, Notes { ..old @notes, crosses: @notes.crosses })
+  claim every cross: (Tent, Tent) {
+    @notes.crosses.has(cross) == (cross != (watcher, target) and (old @notes.crosses).has(cross))
+  }
+
+  _ = @notes.crosses.swap_remove((watcher, target))
 }
 
 pub fn Board.set_habit(edit self, tent: Tent, habit: Habit) {

@@ -189,3 +189,62 @@ test "saved notes are refused if they break a rule or are for another camp" {
   expect Board.restore(puzzle, Notes { ..notes, chart: List.filled(4, row("")) }) is none
   expect Board.restore(generate(:cub, 1), notes) is none
 }
+
+test "a cross goes one way, is accepted right or wrong, and can be lifted" {
+  var board = square_board()
+  board.cross_off(2, 1)
+  expect board.neighbors_left(2) == [3] and board.neighbors_left(1) == [0, 2]
+  board.cross_off(2, 3)
+  expect board.neighbors_left(2) == [] and board.notes.arrows == [none, none, none, none]
+  board.lift_cross(2, 1)
+  board.lift_cross(2, 3)
+  expect board == square_board()
+}
+
+test "a cross erases its own arrow alone, and only an accepted arrow lifts its cross" {
+  var board = square_board()
+  _ = board.draw_arrow(2, 1)
+  board.set_habit(2, :swaps)
+  for (watcher, target) in [(2, 3), (1, 2), (3, 0)] { board.cross_off(watcher, target) }
+
+  crossed = copy board
+  expect board.draw_arrow(1, 2) is :makes_loop(_) and board.draw_arrow(3, 0) is :ruled_out(_)
+  expect board == crossed and board.notes.arrows[2] == 1
+  board.cross_off(2, 1)
+  expect board.notes.arrows[2] is none and board.notes.habits[2] == :swaps
+  expect board.draw_arrow(2, 1) is none and board == crossed
+}
+
+test "crosses make no difference to rejections, red arrows, carrying or solving" (
+  level: Level,
+  seed: u16,
+  slips: List<Slip>,
+) {
+  var plain = board_with_slips(level, seed, slips)
+  var crossed = copy plain
+  for watcher in 1..level.tents {
+    for target in plain.puzzle.camp.views[watcher] {
+      if plain.notes.arrows[watcher] != target { crossed.cross_off(watcher, target) }
+    }
+  }
+
+  expect red_arrows(crossed) == red_arrows(plain)
+  expect crossed.carry_blinks() == plain.carry_blinks() and crossed.is_solved() == plain.is_solved()
+  for watcher, view in copy plain.puzzle.camp.views {
+    for target in view {
+      expect crossed.draw_arrow(watcher, target) == plain.draw_arrow(watcher, target)
+    }
+  }
+
+  expect Notes { ..crossed.notes, crosses: plain.notes.crosses } == plain.notes
+}
+
+test "saved notes are refused if a cross is on an arrow, or isn't on a watcher's view" {
+  var board = square_board()
+  _ = board.draw_arrow(2, 1)
+  board.cross_off(1, 2)
+  expect Board.restore(board.puzzle, board.notes) == board
+  var notes = copy board.notes
+  notes.crosses.add(each((2, 1), (2, 0), (2, 2), (0, 1), (2, 9), (9, 2), (-1, 2)))
+  expect Board.restore(board.puzzle, notes) is none
+}
