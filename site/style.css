@@ -19,6 +19,7 @@
   --same: #7fe6b4;
   --mischief: #d9a6ff;
   --trouble: #ff8d7e;
+  --crossed: #c9d1e8;
 }
 
 body {

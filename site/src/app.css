@@ -1,6 +1,6 @@
 .page {
   --name-width: 4rem;
-  --arrow-width: 5rem;
+  --arrow-width: 7rem;
   --number-height: 1.125rem;
 
   /* The map shrinks in a low window, so that the counselor stays in sight below it. */
@@ -26,7 +26,7 @@ main {
 
 /* On a narrow screen it's one column, with the lookout near the map that it belongs to. */
 @media (max-width: 60rem) {
-  .page { max-width: 44rem }
+  .page { max-width: 44rem; --arrow-width: 7.75rem }
   main { grid-template-columns: minmax(0, 1fr); gap: 0.75rem }
   .notebook { display: flex; flex-direction: column-reverse }
   .picker { order: 1; flex-basis: 100% }

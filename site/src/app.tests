@@ -161,7 +161,7 @@ test "a small phone shows the whole of a rejection, and of the tallest lookout, 
   tab.visit("/")
   watch(tab, "Dev", "Ada")
   tab.click("Dev, beat 1: blank")
-  expect remark_on(tab).size == 4 and tab.count(css(".strip button")) == 3
+  expect remark_on(tab).size == 4 and tab.count(css(".strip .watch")) == 3
   expect bottom_of(tab, ".words > :last-child") <= bottom_of(tab, ".words")
   expect bottom_of(tab, ".study > section") <= bottom_of(tab, ".study")
 }

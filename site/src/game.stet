@@ -67,6 +67,14 @@ pub fn draw_arrow(watcher: Tent, target: Tent) {
 
 pub fn erase_arrow(watcher: Tent) { make_move((edit board) => board.erase_arrow(watcher)) }
 
+pub fn cross_off(watcher: Tent, targets: [Tent]) {
+  make_move((edit board) => for target in targets { board.cross_off(watcher, target) })
+}
+
+pub fn lift_cross(watcher: Tent, target: Tent) {
+  make_move((edit board) => board.lift_cross(watcher, target))
+}
+
 pub fn set_habit(tent: Tent, habit: Habit) {
   make_move((edit board) => board.set_habit(tent, habit))
 }

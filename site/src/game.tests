@@ -16,7 +16,7 @@ test "while the notes disagree, Carry blinks writes nothing anywhere, and is no 
   tab.click("Carry blinks")
   expect tab.count(css("[data-kind=clashing]")) == 0 and chart_on(tab) == first_clues
   tab.click("Undo")
-  expect tab.texts(css(".watched")) == ["sender", "Dev", "Dev", "Ada", "?", "?"]
+  expect tab.texts(css(".watched")) == ["sender", "Dev", "Dev", "Ada", "2 left", "2 left"]
 }
 
 fn arrow_kinds(tab: BrowserTab) -> List<Text> {

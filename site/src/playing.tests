@@ -62,6 +62,14 @@ pub fn watch(tab: BrowserTab, watcher: Str, target: Str) {
   tab.click("Watch {target}")
 }
 
+pub fn cross_off(tab: BrowserTab, watcher: Str, target: Str) {
+  tab.click("{watcher}'s tent")
+  tab.click("Cross off {target}")
+}
+
+// The chart's last column, for everyone but the sender.
+pub fn watches_on(tab: BrowserTab) -> Text { tab.texts(css(".watched"))[1..].join(", ") }
+
 pub fn tally_on(tab: BrowserTab) -> List<Text> { tab.texts(css(".tally dd")) }
 
 pub fn solve_first_camp(tab: BrowserTab) {

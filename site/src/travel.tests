@@ -1,5 +1,7 @@
 import test_tabs { css, open_blank_tab, open_tab, wait }
-import ./playing { chart_on, first_clues, remark_on, solve_first_camp, tally_on, watch }
+import ./playing {
+  chart_on, cross_off, first_clues, remark_on, solve_first_camp, tally_on, watch, watches_on,
+}
 
 with test_tabs
 
@@ -88,7 +90,7 @@ test "notes that were saved long ago come back, in the camp that they were made 
   tab.store(:local, "who-watches-which-tent", saved_long_ago, is_heard: false)
   tab.visit("/")
   expect tab.address().ends_with("?level=ranger&camp=4242")
-  expect tab.texts(css(".watched")) == ["sender", "?", "Dev", "?", "?", "?", "?", "Juno", "?", "?"]
+  expect watches_on(tab) == "2 left, Dev, 3 left, 3 left, 4 left, 3 left, Juno, 3 left, 5 left"
   expect chart_on(tab)[2..4] == [".o..oo**", "o..oo**."]
   expect tally_on(tab) == ["2 of 9", "1 of 3", "26 of 80"]
   tab.click("Scout")
@@ -134,7 +136,7 @@ test "two tabs on one camp keep each other's moves, and a tab on another is left
   wait(1s)
   watch(second, "Finn", "Ada")
   wait(1s)
-  expect first.texts(css(".watched")) == ["sender", "?", "?", "Ada", "?", "Ada"]
+  expect first.texts(css(".watched")) == ["sender", "2 left", "2 left", "Ada", "2 left", "Ada"]
     and first.is_disabled("Undo")
   expect tally_on(elsewhere)[0] == "0 of 5"
 }
@@ -152,6 +154,17 @@ test "saved notes that are damaged, or that have an arrow through a tree, are se
   )
   tab.reload()
   expect chart_on(tab) == first_clues and tally_on(tab)[0] == "0 of 5"
+}
+
+test "saved notes that have an arrow both drawn and crossed off are set aside" {
+  tab = open_tab("/")
+  watch(tab, "Ben", "Dev")
+  cross_off(tab, "Ben", "Cleo")
+  saved = tab.stored(:local, "who-watches-which-tent") else ""
+  expect saved.contains(`"crosses":[[1,2]]`)
+  tab.store(:local, "who-watches-which-tent", saved.replace("[[1,2]]", "[[1,3]]"), is_heard: false)
+  tab.reload()
+  expect watches_on(tab) == "2 left, 2 left, 3 left, 2 left, 2 left"
 }
 
 // The pinned camps can't change, so a new version's way to offer others is to add a level.

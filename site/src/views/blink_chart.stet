@@ -61,7 +61,7 @@ view Watched(tent: Tent) {
     match game.board.notes.arrows[tent] {
       some(target) => "{name_of(target)}"
       none => <span class="muted">
-        if tent == sender { "sender" } else { "?" }
+        if tent == sender { "sender" } else { "{game.board.neighbors_left(tent).size} left" }
       </span>
     }
   </span>

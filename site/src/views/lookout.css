@@ -1,4 +1,4 @@
-.panel { display: grid; gap: 3px; align-content: start; --row-height: 1.75rem }
+.panel { display: grid; gap: 3px; align-content: start; --row-height: 1.75rem; --cross-width: 2rem }
 
 .prompt { display: flex; gap: 0.7rem; align-items: center; margin: 0.5rem 0; color: var(--faint) }
 .prompt :global(svg) { flex: none; font-size: 1.4rem; color: var(--chosen) }
@@ -13,7 +13,7 @@ input { --primary: var(--mischief) }
 /* The columns are the chart's, so the selected tent's row lines up with its row there. */
 .strip {
   display: grid;
-  grid-template-columns: calc(var(--name-width) - 1.5px) repeat(8, minmax(0, 1fr)) calc(var(--arrow-width) - 1.5px);
+  grid-template-columns: calc(var(--name-width) - 1.5px) repeat(8, minmax(0, 1fr)) calc(var(--arrow-width) - var(--cross-width) - 4.5px) var(--cross-width);
   gap: 3px;
   align-items: end;
 }
@@ -27,5 +27,27 @@ input { --primary: var(--mischief) }
 .blip small { margin-top: 2px; color: var(--faint); font-size: 0.875rem; line-height: calc(var(--number-height) - 2px) }
 .blip:has(:global([data-mark])) small { color: var(--ink); font-weight: 700 }
 
-button { height: var(--row-height); min-height: 0; margin-left: 3px; padding: 0 }
-button[aria-pressed="true"] { border-color: var(--same); background: var(--same); color: var(--night) }
+button { height: var(--row-height); min-width: 0; min-height: 0; padding: 0 }
+.watch { margin-left: 3px }
+.watch[aria-pressed="true"] { border-color: var(--same); background: var(--same); color: var(--night) }
+.cross-off[aria-pressed="true"] { border-color: var(--crossed); background: var(--crossed); color: var(--night) }
+
+.crossed-off .name { color: var(--faint); font-weight: 400 }
+.crossed-off small { opacity: 0.8 }
+
+/* A blink that the counselor points at isn't dimmed. */
+.crossed-off :global(.bulb:not([data-mark])) { opacity: 0.6 }
+
+/* Each button is as large as a fingertip. */
+@media (max-width: 60rem) {
+  .panel { --cross-width: 2.75rem }
+  button { height: 2.75rem }
+}
+
+/* A phone's chart needs its width for squares to press, so the lookout has its own columns. */
+@media (max-width: 30rem) {
+  .strip { grid-template-columns: 2.5rem repeat(8, minmax(0, 1fr)) calc(2.75rem + 3px) 2.75rem; gap: 2px }
+  .name, .caption { padding-left: 0 }
+  .watch { font-size: 0.75rem }
+  .roomy { display: none }
+}

@@ -54,19 +54,35 @@ view Comparison(watcher: Tent) {
 
 view Neighbor(watcher: Tent, target: Tent) {
   live is_watched = game.board.notes.arrows[watcher] == target
+  live is_crossed_off = game.board.is_crossed_off(watcher, target)
 
-  <div class="strip" id="strip-{target}">
+  <div class="strip" id="strip-{target}" class.crossed-off={@is_crossed_off}>
     <span class="name">{name_of(target)}</span>
     for beat in 0..beats { <Blip tent={target} beat={beat_before(beat)}/> }
     <button
-      class="small"
+      class="small watch"
       aria-label="Watch {name_of(target)}"
       aria-pressed={@is_watched}
       on.click={
         if @is_watched { game.erase_arrow(watcher) } else { game.draw_arrow(watcher, target) }
       }
     >
-      if @is_watched { "Watching" } else { "Watch" }
+      if @is_watched { <span>"Watch"<span class="roomy">"ing"</span></span> } else { "Watch" }
+    </button>
+    <button
+      class="small cross-off"
+      aria-label="Cross off {name_of(target)}"
+      aria-pressed={@is_crossed_off}
+      data-tip={if @is_crossed_off { "Lift the cross" } else { "Cross off" }}
+      on.click={
+        if @is_crossed_off {
+          game.lift_cross(watcher, target)
+        } else {
+          game.cross_off(watcher, [target])
+        }
+      }
+    >
+      <Icon name={icons.x}/>
     </button>
   </div>
 }

@@ -1,5 +1,7 @@
 import test_tabs { BrowserTab, css, open_blank_tab, open_tab }
-import ../playing { chart_on, first_clues, marked, remark_on, tally_on, watch }
+import ../playing {
+  chart_on, cross_off, first_clues, marked, remark_on, tally_on, watch, watches_on,
+}
 
 with test_tabs
 
@@ -20,7 +22,7 @@ test "the lookout lists the tents in view, each slid along by a beat" {
 test "Watch draws an arrow, and pressing it again erases that" {
   tab = open_tab("/")
   watch(tab, "Edie", "Finn")
-  expect tab.texts(css(".watched")) == ["sender", "?", "?", "?", "Finn", "?"]
+  expect tab.texts(css(".watched")) == ["sender", "2 left", "2 left", "3 left", "Finn", "2 left"]
   expect tally_on(tab) == ["1 of 5", "0 of 1", "15 of 48"]
   tab.click("Watch Finn")
   expect tab.count(css(".arrow")) == 0 and tally_on(tab)[0] == "0 of 5"
@@ -33,7 +35,7 @@ test "moving or erasing an arrow leaves the tent's mark, and the other notes, al
   watch(tab, "Cleo", "Dev")
   tab.click("Mischief maker")
   tab.click("Watch Ben")
-  expect tab.texts(css(".watched")) == ["sender", "?", "Ben", "?", "Finn", "?"]
+  expect tab.texts(css(".watched")) == ["sender", "2 left", "Ben", "3 left", "Finn", "2 left"]
   expect tab.is_checked("Mischief maker") and tally_on(tab) == ["2 of 5", "1 of 1", "16 of 48"]
   tab.click("Watch Ben")
   expect tab.is_checked("Mischief maker") and tally_on(tab) == ["1 of 5", "1 of 1", "16 of 48"]
@@ -115,4 +117,65 @@ test "at any width, each number is large, in sight and clear of every square, fo
       expect max(number.y + number.height, square.y + square.height) <= panel.y + panel.height
     }
   }
+}
+
+test "a cross goes one way, and is undone, saved and cleared like other notes" {
+  tab = open_tab("/")
+  (uncrossed, crossed) =
+    ("2 left, 2 left, 3 left, 2 left, 2 left", "2 left, 2 left, 2 left, 2 left, 2 left")
+  expect watches_on(tab) == uncrossed
+  cross_off(tab, "Dev", "Ben")
+  expect watches_on(tab) == crossed and tab.texts(css(".crossed-off .name")) == ["Ben"]
+  tab.click("Undo")
+  expect watches_on(tab) == uncrossed and tab.count(css(".crossed-off")) == 0
+  tab.click("Redo")
+  tab.reload()
+  tab.click("Ben's tent")
+  expect watches_on(tab) == crossed and tab.count(css(".crossed-off")) == 0
+  if each(true, false) { tab.click("Start over") } else { cross_off(tab, "Dev", "Ben") }
+  tab.reload()
+  expect watches_on(tab) == uncrossed
+}
+
+test "a cross erases its arrow and an arrow lifts its cross, each in one step that keeps the blinks" {
+  tab = open_tab("/")
+  watch(tab, "Dev", "Ada")
+  tab.click("Carry blinks")
+  for (label, shown) in [
+    ("Cross off Ada", "2 left"), ("Undo", "Ada"), ("Redo", "2 left"), ("Watch Ada", "Ada"),
+    ("Undo", "2 left"),
+  ] {
+    tab.click(label)
+    expect tab.texts(css(".watched"))[3] == shown and tally_on(tab)[2] == "22 of 48"
+    expect tab.count(css(".crossed-off")) == if shown == "Ada" { 0 } else { 1 }
+  }
+}
+
+test "on a phone, a finger can watch or cross off each of five neighbors, and the chart stays put" {
+  set_time_limit(120s)
+  tab = open_blank_tab()
+  tab.add_touch_screen()
+  tab.resize(each(320, 390), 800)
+  tab.visit("/?level=ranger&camp=7")
+  tab.tap("Ivo's tent")
+  place = chart_place(tab)
+  buttons = tab.bounding_boxes(css(".strip button"))
+  for button in buttons {
+    expect button.width >= 44.0 and button.height >= 44.0
+    expect buttons.count(other => other.overlaps(button)) == 1
+  }
+
+  for at, name in ["Ada", "Dev", "Finn", "Gus", "Juno"] {
+    tab.tap("Watch {name}")
+    is_drawn = tab.texts(css(".watched"))[8] == name
+    expect is_drawn or remark_on(tab)[0] == "Ivo can't be watching {name}"
+    expect chart_place(tab) == place
+    tab.tap("Cross off {name}")
+    expect tab.texts(css(".watched"))[8] == "{4 - at} left" and chart_place(tab) == place
+    expect not tab.overflows_horizontally(css("html, .study, .strip button"))
+  }
+}
+
+fn chart_place(tab: BrowserTab) -> F64 {
+  (tab.bounding_box(css("table")).y - tab.bounding_box(css("h1")).y).round()
 }
