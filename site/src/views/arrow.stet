@@ -9,6 +9,10 @@ pub type Kind = copies | swaps | clashing | disputed | held | rejected
 const tent_gap = 44.0
 const name_gap = 14.0
 
+// An arrow stops this far from the middle of a cross that's in its way, but keeps room for its head.
+const cross_clearance = 14.0
+const least_length = 24.0
+
 // It's drawn along the x axis, and then turned to face its target. A spark is the target's light on
 // its way to the watcher, so it runs against the arrow.
 pub view Arrow(
@@ -16,13 +20,19 @@ pub view Arrow(
   to: Point,
   kind: Kind,
   ends_at_tent: Bool = true,
+  ends_at_cross: Bool = false,
   has_spark: Bool = false,
   ...g,
 ) {
   (dx, dy) = (F64(to.x - from.x), F64(to.y - from.y))
   (length, angle) = ((dx * dx + dy * dy).sqrt(), dy.atan2(dx))
   tail = gap_toward(angle).round()
-  tip = (length - (if ends_at_tent { gap_toward(angle + pi) } else { 0.0 })).round()
+  tip = if ends_at_cross {
+    max(length - cross_gap_toward(angle + pi) - cross_clearance, tail + least_length).round()
+  } else {
+    (length - (if ends_at_tent { gap_toward(angle + pi) } else { 0.0 })).round()
+  }
+
   if tip < tail + 16.0 { return }
 
   <g
@@ -47,3 +57,6 @@ pub view Arrow(
 }
 
 fn gap_toward(angle: F64) -> F64 { tent_gap + name_gap * max(angle.sin(), 0.0) }
+
+// How far a cross is from the middle of its tent. Any nearer, and those on two lines would overlap.
+pub fn cross_gap_toward(angle: F64) -> F64 { gap_toward(angle) + 12.0 }

@@ -6,6 +6,7 @@ import ../rules/camp { Tent, sender }
 import ../rules/geometry { Point }
 import ../rules/pitching { field_height, field_width }
 import ./arrow { Arrow, Kind }
+import ./cross { Cross }
 import ./dragging
 import ./mask { Mask }
 import ./scenery { Glow, Meadow, TentShape, Tree }
@@ -32,6 +33,7 @@ pub view CampMap() {
       <Arrows/>
     </svg>
     for tent, at in game.camp.tents key tent { <TentButton tent={tent} at={at}/> }
+    if not game.is_solved { <Crosses/> }
   </div>
 }
 
@@ -47,6 +49,18 @@ view Views() {
         y1={from.y}
         x2={to.x}
         y2={to.y}
+      />
+    }
+  }
+}
+
+view Crosses() {
+  for watcher, from in game.camp.tents key watcher {
+    for target in game.camp.views[watcher] if game.board.is_crossed_off(watcher, target) {
+      <Cross
+        from={from}
+        to={game.camp.tents[target]}
+        aria-label="{name_of(watcher)} → {name_of(target)} is crossed off"
       />
     }
   }
@@ -72,11 +86,17 @@ view Arrows() {
       from={from}
       to={@tents[watch.target]}
       kind={kind}
+      ends_at_cross={not game.is_solved and game.board.is_crossed_off(watch.target, watcher)}
       has_spark={has_spark}
     />
   }
   if game.remark.rejected is some((watcher, target)) {
-    <Arrow from={@tents[watcher]} to={@tents[target]} kind={:rejected}/>
+    <Arrow
+      from={@tents[watcher]}
+      to={@tents[target]}
+      kind={:rejected}
+      ends_at_cross={game.board.is_crossed_off(target, watcher)}
+    />
   }
   if dragging.drag is some(drag) {
     <Arrow

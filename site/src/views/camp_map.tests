@@ -1,5 +1,5 @@
-import test_tabs { css, open_blank_tab, open_tab }
-import ../playing { drag_arrow, marked, remark_on }
+import test_tabs { BrowserTab, css, open_blank_tab, open_tab }
+import ../playing { cross_off, drag_arrow, marked, remark_on, solve_first_camp }
 import ../rules/puzzle { generate }
 
 with test_tabs
@@ -107,4 +107,32 @@ test "going Back to a smaller camp in the middle of a drag lets go of the arrow"
   tab.back()
   tab.pointer_up()
   expect tab.count(css(".arrow")) == 0 and tab.count(css(".tent")) == 6
+}
+
+fn middle_of(tab: BrowserTab, target: Str) -> (F64, F64) {
+  box = tab.bounding_box(target)
+  (box.x + box.width / 2.0, box.y + box.height / 2.0)
+}
+
+test "a cross is on its line, at the watcher's end only, and an arrow the other way stops short of it" {
+  tab = open_tab("/")
+  tab.resize(each(390, 1280), 800)
+  cross_off(tab, "Dev", "Ben")
+  expect tab.name_of(css(".cross")) == "Dev → Ben is crossed off"
+  (dev, ben) = (middle_of(tab, "Dev's tent"), middle_of(tab, "Ben's tent"))
+  cross = middle_of(tab, css(".cross"))
+  (across, down) = ((cross.0 - dev.0) / (ben.0 - dev.0), (cross.1 - dev.1) / (ben.1 - dev.1))
+  expect 0.1 < across < 0.35 and (across - down).abs() < 0.02
+  drag_arrow(tab, "Ben", "Dev")
+  head = middle_of(tab, css("#arrow-1 .head"))
+  expect (head.0 - dev.0) / (ben.0 - dev.0) > across + 0.05
+}
+
+test "crosses leave the map with its lines, once the camp is solved" {
+  tab = open_tab("/")
+  cross_off(tab, "Dev", "Ben")
+  solve_first_camp(tab)
+  expect remark_on(tab)[0].starts_with("Solved!") and tab.count(css(".cross")) == 0
+  tab.click("Undo")
+  expect tab.count(css(".cross")) == 1
 }
