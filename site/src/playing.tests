@@ -42,6 +42,8 @@ pub fn drag_arrow(tab: BrowserTab, watcher: Str, target: Str) {
 // The counselor's title, and then each of her lines.
 pub fn remark_on(tab: BrowserTab) -> List<Text> { tab.texts(css(".words > *")) }
 
+pub fn offers_on(tab: BrowserTab) -> List<Text> { tab.texts(css(".counselor .primary")) }
+
 // The squares of the chart that have this mark, as "Ada, beat 4: dark".
 pub fn marked(tab: BrowserTab, mark: Str) -> List<Text> {
   var squares = List<Text>()

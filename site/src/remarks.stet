@@ -20,6 +20,7 @@ pub data Pair { watcher: Tent, target: Tent, beat: Beat, likeness: Likeness }
 pub type Offer =
   | set_habit(Tent, Habit)
   | erase_arrow(Tent)
+  | cross_off(Tent, List<Tent>)
   | rub_out(List<(Tent, Beat)>)
   | explain(Tent, Watch)
   | draw(Tent, Watch)
@@ -108,6 +109,7 @@ pub fn on_rejection(board: Board, watcher: Tent, target: Tent, rejection: Reject
       remark.pairs = pairs_in(evidence, watcher, target)
       remark.lines =
         remark.pairs.map(pair => describe(board, pair)) + ["Nobody both copies and swaps."]
+      if not board.is_crossed_off(watcher, target) { remark.offer = :cross_off(watcher, [target]) }
     }
     :makes_loop(tents) => remark.lines = [
       "Your arrows already run {tents.map(name_of).join(" → ")}.",
@@ -207,7 +209,7 @@ fn on_clash(board: Board, watcher: Tent) -> Remark {
   if board.evidence_against(watcher, watch.target) is some(evidence) {
     var remark = on_rejection(board, watcher, watch.target, :ruled_out(evidence))
     remark.lines[2] += " Change the arrow, or your blinks."
-    return Remark { ..remark, rejected: none }
+    return Remark { ..remark, rejected: none, offer: none }
   }
 
   beat = board.clash_of(watcher) else panic("this arrow doesn't clash")

@@ -34,6 +34,7 @@ fn label_of(offer: Offer) -> Text {
     :set_habit(tent, :swaps) => "Mark {name_of(tent)}"
     :set_habit(tent, :copies) => "Unmark {name_of(tent)}"
     :erase_arrow(_) => "Erase it"
+    :cross_off(_, targets) => if targets.size == 1 { "Cross it off" } else { "Cross them off" }
     :rub_out(_) => "Rub out"
     :explain(_, _) => "Show me"
     :draw(_, _) => "Draw it"
@@ -46,6 +47,7 @@ fn accept(offer: Offer) {
   match offer {
     :set_habit(tent, habit) => game.set_habit(tent, habit)
     :erase_arrow(tent) => game.erase_arrow(tent)
+    :cross_off(watcher, targets) => game.cross_off(watcher, targets)
     :rub_out(squares) => game.rub_out(squares)
     :explain(tent, watch) => game.explain(tent, watch)
     :draw(tent, watch) => game.draw_watch(tent, watch)

@@ -1,5 +1,7 @@
 import test_tabs { css, open_tab }
-import ../playing { chart_on, first_clues, marked, remark_on, tally_on, watch }
+import ../playing {
+  chart_on, drag_arrow, first_clues, marked, offers_on, remark_on, tally_on, watch, watches_on,
+}
 
 with test_tabs
 
@@ -131,4 +133,30 @@ test "a heading about a mischief maker says when it rests on the player's blink"
   tab.click("Undo")
   tab.click("Mischief maker")
   expect remark_on(tab)[0] == "If that arrow and your blink are right, Ben isn't a mischief maker"
+}
+
+test "an arrow that beats reject comes with an offer to cross it off, unless it already is" {
+  tab = open_tab("/")
+  watch(tab, "Edie", "Ada")
+  rejection = remark_on(tab)
+  expect rejection.size == 4 and watches_on(tab) == "2 left, 2 left, 3 left, 2 left, 2 left"
+  tab.click("Cross it off")
+  expect watches_on(tab) == "2 left, 2 left, 3 left, 1 left, 2 left"
+  expect tab.count(css(".arrow")) == 0
+  tab.click("Watch Ada")
+  expect remark_on(tab) == rejection and offers_on(tab) == []
+  expect tab.name_of(css(".cross")) == "Edie → Ada is crossed off"
+}
+
+test "no cross is offered for a tree, the sender, a loop or an arrow that has turned red" {
+  tab = open_tab("/")
+  watch(tab, "Ben", "Cleo")
+  for (watcher, target) in [("Ben", "Ada"), ("Ada", "Edie"), ("Cleo", "Ben")] {
+    drag_arrow(tab, watcher, target)
+    expect tab.count(css("[data-kind=rejected]")) == 1 and offers_on(tab) == []
+  }
+
+  watch(tab, "Dev", "Ada")
+  tab.click("Dev, beat 1: blank")
+  expect remark_on(tab)[0] == "Dev → Ada clashes with your blinks" and offers_on(tab) == []
 }
