@@ -35,6 +35,16 @@ pub fn tents_on(tab: BrowserTab) -> Text {
   blinks.map(blink => Text(mark_for(blink else ""))).join("")
 }
 
+// The names of the tents that are shaded on the map.
+pub fn shaded_on(tab: BrowserTab) -> List<Text> {
+  var shaded = List<Text>()
+  for tent, name in tab.texts(css(".name-tag")) {
+    if tab.count(css("#shading-{tent}")) == 1 { shaded.push(name) }
+  }
+
+  shaded
+}
+
 pub fn drag_arrow(tab: BrowserTab, watcher: Str, target: Str) {
   tab.drag("{watcher}'s tent", "{target}'s tent")
 }

@@ -7,6 +7,7 @@ import ./rules/chart { Beat, Evidence, Habit, beat_after }
 import ./rules/geometry { Circle }
 import ./rules/night { Watch }
 import ./rules/trails { Disagreement }
+import ./rules/ways { cut_off_tents }
 
 pub type Tone = calm | hint | trouble | triumph
 
@@ -35,6 +36,7 @@ pub data Remark {
   wrong_squares: List<(Tent, Beat)> = [],
   disputed_squares: List<(Tent, Beat)> = [],
   disputed_watchers: List<Tent> = [],
+  shaded_tents: List<Tent> = [],
   trees: List<Circle> = [],
   rejected: (Tent, Tent)? = none,
   offer: Offer? = none,
@@ -151,12 +153,35 @@ fn arrow_in_words(board: Board, watcher: Tent) -> Text {
   "{name_of(watcher)} → {name_of(target)}"
 }
 
-// What's said when there's no news: a clash if there is one, or else how the game stands.
+// What's said when there's no news: a clash, or else who's cut off, or else how the game stands.
 pub fn on_board(board: Board, selected: Tent?) -> Remark {
   if board.is_solved() { return on_solving(board) }
   clashing = board.puzzle.camp.tents_where(tent => board.clash_of(tent) is not none)
   if clashing.min_by(tent => tent != selected) is some(tent) { return on_clash(board, tent) }
+  if on_cut_off(board) is some(remark) { return remark }
   if board.notes.arrows.all(arrow => arrow is none) { on_start() } else { on_progress(board) }
+}
+
+// It's none if everyone has a way back.
+fn on_cut_off(board: Board) -> Remark? {
+  tents = cut_off_tents(board)
+  if tents.is_empty() { return none }
+  who = names_of(tents)
+  (verb, whom, whose) = if tents.size == 1 {
+    ("is", who, "{who}'s")
+  } else {
+    ("are", Text("them"), Text("one of them"))
+  }
+
+  Remark {
+    tone: :trouble,
+    title: "{who} {verb} cut off",
+    lines: [
+      "Your arrows and crosses leave {whom} no way back to {name_of(sender)}.",
+      "An arrow or cross of {whose} must be wrong.",
+    ],
+    shaded_tents: tents,
+  }
 }
 
 fn on_start() -> Remark {

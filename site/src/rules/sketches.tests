@@ -1,6 +1,6 @@
 // Short ways for tests to write charts and camps.
 import ./board { Board }
-import ./camp { Camp }
+import ./camp { Camp, Tent, sender }
 import ./chart { Beat, Blink, Row, blank_row }
 import ./geometry { Circle, Point }
 import ./level { Level }
@@ -52,7 +52,12 @@ pub fn square_board() -> Board {
   Board(Puzzle.of(square_camp(), square_night(), clues) else panic("the clues are unfair"))
 }
 
-pub type Slip = arrow(tent: u8, pick: u8) | no_arrow(u8) | mark(u8) | blink(u8, Beat, Blink)
+pub type Slip =
+  | arrow(tent: u8, pick: u8)
+  | no_arrow(u8)
+  | cross(tent: u8, pick: u8)
+  | mark(u8)
+  | blink(u8, Beat, Blink)
 
 // A camp with the right arrows and marks and nothing carried, to which the slips are then made.
 pub fn board_with_slips(level: Level, seed: Int, slips: [Slip]) -> Board {
@@ -71,10 +76,29 @@ pub fn board_with_slips(level: Level, seed: Int, slips: [Slip]) -> Board {
         _ = board.draw_arrow(tent % size, view[pick % view.size])
       }
       :no_arrow(tent) => board.erase_arrow(tent % size)
+      :cross(tent, pick) => cross_off_any(edit board, tent, pick)
       :mark(tent) => board.set_habit(tent % size, board.notes.habits[tent % size].other())
       :blink(tent, beat, blink) => board.set_blink(tent % size, beat, blink)
     }
   }
 
   board
+}
+
+// Any two numbers pick a watcher and one of their neighbors.
+pub fn cross_off_any(edit board: Board, tent: Int, pick: Int) {
+  watcher = 1 + tent % (board.notes.arrows.size - 1)
+  view = board.puzzle.camp.views[watcher]
+  board.cross_off(watcher, view[pick % view.size])
+}
+
+// A slow search, which tries every path from a tent that keeps clear of the avoided ones.
+pub fn can_get_back(board: Board, tent: Tent, avoided: [Tent]) -> Bool {
+  if avoided.has(tent) { return false }
+  if tent == sender { return true }
+  passed = avoided + [tent]
+  if board.notes.arrows[tent] is some(target) { return can_get_back(board, target, passed) }
+  board.puzzle.camp.views[tent].any(target => {
+    not board.notes.crosses.has((tent, target)) and can_get_back(board, target, passed)
+  })
 }

@@ -9,7 +9,7 @@ import ./arrow { Arrow, Kind }
 import ./cross { Cross }
 import ./dragging
 import ./mask { Mask }
-import ./scenery { Glow, Meadow, TentShape, Tree }
+import ./scenery { Glow, Meadow, Shading, TentShape, Tree }
 
 pub view CampMap() {
   <div
@@ -20,6 +20,9 @@ pub view CampMap() {
   >
     <svg viewBox="0 0 {field_width} {field_height}" role="img" aria-label="A map of the camp">
       <Meadow/>
+      for tent in game.remark.shaded_tents {
+        <Shading id="shading-{tent}" at={game.camp.tents[tent]}/>
+      }
       if not game.is_solved { <Views/> }
       for i, tree in game.camp.trees key i {
         <Tree tree={tree} is_in_the_way={game.remark.trees.has(tree)}/>

@@ -1,6 +1,7 @@
 import test_tabs { css, open_tab }
 import ../playing {
-  chart_on, drag_arrow, first_clues, marked, offers_on, remark_on, tally_on, watch, watches_on,
+  chart_on, cross_off, drag_arrow, first_clues, marked, offers_on, remark_on, shaded_on, tally_on,
+  watch, watches_on,
 }
 
 with test_tabs
@@ -159,4 +160,45 @@ test "no cross is offered for a tree, the sender, a loop or an arrow that has tu
   watch(tab, "Dev", "Ada")
   tab.click("Dev, beat 1: blank")
   expect remark_on(tab)[0] == "Dev → Ada clashes with your blinks" and offers_on(tab) == []
+}
+
+test "tents that are cut off are named and shaded unasked, until they have a way back" {
+  tab = open_tab("/")
+  watch(tab, "Dev", "Ada")
+  tab.click("Carry blinks")
+  tab.click("Cross off Ada")
+  expect remark_on(tab) == [
+    "Ben, Cleo and Dev are cut off",
+    "Your arrows and crosses leave them no way back to Ada.",
+    "An arrow or cross of one of them must be wrong.",
+  ]
+  expect shaded_on(tab) == ["Ben", "Cleo", "Dev"]
+  tab.click("Watch Ada")
+  expect remark_on(tab)[0] == "Nothing clashes so far" and shaded_on(tab) == []
+}
+
+test "one tent can be cut off alone" {
+  tab = open_tab("/")
+  cross_off(tab, "Edie", "Ada")
+  tab.click("Cross off Finn")
+  expect remark_on(tab) == [
+    "Edie is cut off",
+    "Your arrows and crosses leave Edie no way back to Ada.",
+    "An arrow or cross of Edie's must be wrong.",
+  ]
+  expect shaded_on(tab) == ["Edie"]
+}
+
+test "an arrow that isn't red can cut tents off, but replies and red arrows come first" {
+  tab = open_tab("/")
+  watch(tab, "Dev", "Ben")
+  expect tab.attribute(css("#arrow-3"), "data-kind") == "copies"
+  expect remark_on(tab)[0] == "Ben, Cleo and Dev are cut off"
+  watch(tab, "Edie", "Ada")
+  expect remark_on(tab)[0] == "Edie can't be watching Ada" and shaded_on(tab) == []
+  watch(tab, "Finn", "Ada")
+  expect shaded_on(tab) == ["Ben", "Cleo", "Dev"]
+  tab.click("Mischief maker")
+  expect remark_on(tab)[0] == "If that arrow is right, Finn isn't a mischief maker"
+  expect shaded_on(tab) == []
 }

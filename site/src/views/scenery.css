@@ -12,6 +12,10 @@
 .glow { opacity: 0; transition: opacity 0.25s }
 .glow.lit { opacity: 1 }
 
+.shading { stroke: #aab4f0; stroke-width: 2 }
+.dusk { fill: #10122e; opacity: 0.75 }
+.stripe { fill: #aab4f0; opacity: 0.5 }
+
 .tent path { stroke-linejoin: round; transition: fill 0.25s }
 .ropes { fill: none; stroke: #8894b5; opacity: 0.6 }
 .front, .roof { stroke: hsl(var(--hue) 45% 72%); stroke-width: 1.5 }

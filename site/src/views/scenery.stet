@@ -18,6 +18,10 @@ pub view Meadow() {
     <pattern id="grass" width="170" height="130" patternUnits="userSpaceOnUse">
       <path class="grass" d="M20 30l-3-7m6 7v-9m3 9l3-6M118 58l-3-6m6 6l1-8M66 112l-2-7m5 7l3-8"/>
     </pattern>
+    <pattern id="hatching" width="12" height="12" patternUnits="userSpaceOnUse" patternTransform="rotate(45)">
+      <rect class="dusk" width="12" height="12"/>
+      <rect class="stripe" width="4" height="12"/>
+    </pattern>
   </defs>
   <rect width={field_width} height={field_height} fill="url(#meadow)"/>
   <rect width={field_width} height={field_height} fill="url(#grass)"/>
@@ -45,6 +49,11 @@ pub view Tree(tree: Circle, is_in_the_way: Bool) {
 
 pub view Glow(at: Point, is_lit: Bool) {
   <circle class="glow" class.lit={is_lit} cx={at.x} cy={at.y} r="105" fill="url(#glow)"/>
+}
+
+// The ground is dark already, so a shaded tent stands on stripes.
+pub view Shading(at: Point, ...circle) {
+  <circle class="shading" cx={at.x} cy={at.y} r="62" fill="url(#hatching)" .../>
 }
 
 pub view TentShape(tent: Tent, at: Point, blink: Blink?) {
