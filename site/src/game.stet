@@ -101,6 +101,8 @@ pub fn rub_out(squares: [(Tent, Beat)]) {
   make_move((edit board) => for (tent, beat) in squares { board.set_blink(tent, beat, none) })
 }
 
+pub fn trace_back(picked: Tent) { @reply = remarks.on_trace(@board, picked) }
+
 pub fn ask_for_hint() {
   hint = next_hint(@board) else return
   if hint is :wrong_arrow(tent) | :wrong_habit(tent) | :only_choice(tent, _) { @selected = tent }

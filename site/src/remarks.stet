@@ -7,7 +7,7 @@ import ./rules/chart { Beat, Evidence, Habit, beat_after }
 import ./rules/geometry { Circle }
 import ./rules/night { Watch }
 import ./rules/trails { Disagreement }
-import ./rules/ways { cut_off_tents }
+import ./rules/ways { cut_off_tents, trace_through }
 
 pub type Tone = calm | hint | trouble | triumph
 
@@ -151,6 +151,40 @@ pub fn on_disagreement(board: Board, disagreement: Disagreement) -> Remark {
 fn arrow_in_words(board: Board, watcher: Tent) -> Text {
   target = board.notes.arrows[watcher] else panic("a watcher has an arrow")
   "{name_of(watcher)} → {name_of(target)}"
+}
+
+pub fn on_trace(board: Board, picked: Tent) -> Remark {
+  traced = trace_through(board, picked) else {
+    return on_cut_off(board) else panic("only a tent that's cut off stops a trace")
+  }
+
+  (who, named) = (name_of(picked), traced.neighbors)
+  no_way = "no way back to {name_of(sender)} except through {who}"
+  var remark = Remark {
+    tone: :hint,
+    title: "Nothing to cross off for {who}",
+    lines: ["No neighbor that {who} has left needs {who} for a way back to {name_of(sender)}."],
+    shaded_tents: traced.dependents,
+  }
+
+  if not named.is_empty() {
+    whom = listed(named.map(name_of), "or")
+    remark.title = if traced.rests_on_notes {
+      "If your notes are right, {who} isn't watching {whom}"
+    } else {
+      "{who} can't be watching {whom}"
+    }
+
+    remark.lines = ["{names_of(named)} {if named.size == 1 { "has" } else { "have" }} {no_way}."]
+    remark.offer = :cross_off(picked, named)
+  }
+
+  // The heading speaks only for the neighbors that she names.
+  if traced.dependents.size > named.size {
+    remark.lines.push("As your notes stand, each shaded tent has {no_way}.")
+  }
+
+  remark
 }
 
 // What's said when there's no news: a clash, or else who's cut off, or else how the game stands.

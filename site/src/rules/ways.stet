@@ -52,3 +52,22 @@ pub fn cut_off_tents(board: Board) -> List<Tent> {
   ways = ways_back(board, none)
   board.puzzle.camp.tents_where(tent => not ways.has(tent))
 }
+
+// The other tents that have no way back except through one. `neighbors` has those that it can see
+// and hasn't crossed off.
+pub data Trace { dependents: List<Tent>, neighbors: List<Tent>, rests_on_notes: Bool }
+
+// It's none while anyone is cut off, since they would seem to depend on every tent.
+pub fn trace_through(board: Board, picked: Tent) -> Trace? {
+  require picked != sender and board.puzzle.camp.has(picked)
+
+  if not cut_off_tents(board).is_empty() { return none }
+  ways = ways_back(board, picked)
+  neighbors = board.neighbors_left(picked).filter(tent => not ways.has(tent))
+  ways_without_notes = ways_back(Board(board.puzzle), picked)
+  Trace {
+    dependents: board.puzzle.camp.tents_where(tent => tent != picked and not ways.has(tent)),
+    neighbors,
+    rests_on_notes: neighbors.any(tent => ways_without_notes.has(tent)),
+  }
+}

@@ -21,3 +21,22 @@ test "the tents that are cut off are those from which a slow search can't get ba
   expect cut_off_tents(board)
     == board.puzzle.camp.tents_where(tent => not can_get_back(board, tent, []))
 }
+
+test "a trace finds what a slow search does, and rests on the notes if trees alone leave a way" (
+  level: Level,
+  seed: u16,
+  slips: List<Slip>,
+) {
+  board = board_with_slips(level, seed, slips)
+  (camp, bare) = (board.puzzle.camp, Board(board.puzzle))
+  for picked in 1..level.tents {
+    found = trace_through(board, picked)
+    expect (found is none) == any tent in 0..level.tents { not can_get_back(board, tent, []) }
+    traced = found else continue
+    stuck = camp.tents_where(tent => tent != picked and not can_get_back(board, tent, [picked]))
+    named =
+      stuck.filter(tent => camp.can_see(picked, tent) and not board.is_crossed_off(picked, tent))
+    expect traced.dependents == stuck and traced.neighbors == named
+    expect traced.rests_on_notes == named.any(tent => can_get_back(bare, tent, [picked]))
+  }
+}

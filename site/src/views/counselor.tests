@@ -202,3 +202,63 @@ test "an arrow that isn't red can cut tents off, but replies and red arrows come
   expect remark_on(tab)[0] == "If that arrow is right, Finn isn't a mischief maker"
   expect shaded_on(tab) == []
 }
+
+test "Trace back changes no notes, and its offer crosses off the neighbors in one step" {
+  tab = open_tab("/")
+  tab.click("Ada's tent")
+  expect not tab.is_visible("Trace back")
+  tab.click("Dev's tent")
+  tab.click("Trace back")
+  expect remark_on(tab) == [
+    "Dev can't be watching Ben or Cleo",
+    "Ben and Cleo have no way back to Ada except through Dev.",
+  ]
+  expect shaded_on(tab) == ["Ben", "Cleo"] and tab.is_disabled("Undo")
+  tab.click("Cross them off")
+  expect watches_on(tab) == "2 left, 2 left, 1 left, 2 left, 2 left" and shaded_on(tab) == []
+  tab.click("Trace back")
+  expect remark_on(tab) == [
+    "Nothing to cross off for Dev",
+    "No neighbor that Dev has left needs Dev for a way back to Ada.",
+    "As your notes stand, each shaded tent has no way back to Ada except through Dev.",
+  ]
+  expect shaded_on(tab) == ["Ben", "Cleo"] and offers_on(tab) == []
+  tab.click("Undo")
+  expect watches_on(tab) == "2 left, 2 left, 3 left, 2 left, 2 left" and tab.is_disabled("Undo")
+}
+
+// The clues rule out Edie → Ada.
+test "Trace back goes by crosses and not by blinks, and says when it rests on them" {
+  tab = open_tab("/")
+  tab.click("Finn's tent")
+  tab.click("Trace back")
+  expect remark_on(tab)[0] == "Nothing to cross off for Finn"
+  expect shaded_on(tab) == [] and offers_on(tab) == []
+  cross_off(tab, "Edie", "Ada")
+  tab.click("Finn's tent")
+  tab.click("Trace back")
+  expect remark_on(tab) == [
+    "If your notes are right, Finn isn't watching Edie",
+    "Edie has no way back to Ada except through Finn.",
+  ]
+  expect shaded_on(tab) == ["Edie"] and offers_on(tab) == ["Cross it off"]
+  tab.click(each("Ben's tent", "Hint", "Ben, beat 2: blank"))
+  expect shaded_on(tab) == []
+}
+
+test "while anyone is cut off, Trace back says that instead, even ahead of a red arrow" {
+  tab = open_tab("/")
+  cross_off(tab, "Edie", "Ada")
+  cross_off(tab, "Finn", "Ada")
+  cut_off = remark_on(tab)
+  expect cut_off[0] == "Edie and Finn are cut off"
+  tab.click("Dev's tent")
+  if each(false, true) {
+    for label in ["Watch Ada", "Mischief maker"] { tab.click(label) }
+
+    expect remark_on(tab)[0] == "If that arrow is right, Dev isn't a mischief maker"
+  }
+
+  tab.click("Trace back")
+  expect remark_on(tab) == cut_off and shaded_on(tab) == ["Edie", "Finn"] and offers_on(tab) == []
+}

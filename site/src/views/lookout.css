@@ -28,7 +28,8 @@ input { --primary: var(--mischief) }
 .blip:has(:global([data-mark])) small { color: var(--ink); font-weight: 700 }
 
 button { height: var(--row-height); min-width: 0; min-height: 0; padding: 0 }
-.watch { margin-left: 3px }
+.watch, .trace { margin-left: 3px }
+.trace { grid-column: span 2 }
 .watch[aria-pressed="true"] { border-color: var(--same); background: var(--same); color: var(--night) }
 .cross-off[aria-pressed="true"] { border-color: var(--crossed); background: var(--crossed); color: var(--night) }
 

@@ -47,6 +47,13 @@ view Comparison(watcher: Tent) {
   <div class="strip own">
     <span class="name">{name_of(watcher)}</span>
     for beat in 0..beats { <Blip tent={watcher} beat={beat}/> }
+    <button
+      class="small trace"
+      data-tip="Find the tents that can only get the message through {name_of(watcher)}"
+      on.click={game.trace_back(watcher)}
+    >
+      "Trace back"
+    </button>
   </div>
   <p class="caption">"In view, one beat earlier:"</p>
   for target in game.camp.views[watcher] { <Neighbor watcher={watcher} target={target}/> }

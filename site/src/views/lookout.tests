@@ -151,7 +151,7 @@ test "a cross erases its arrow and an arrow lifts its cross, each in one step th
   }
 }
 
-test "on a phone, a finger can watch or cross off each of five neighbors, and the chart stays put" {
+test "on a phone, a finger can watch or cross off five neighbors or trace back, and the chart stays put" {
   set_time_limit(120s)
   tab = open_blank_tab()
   tab.add_touch_screen()
@@ -172,6 +172,8 @@ test "on a phone, a finger can watch or cross off each of five neighbors, and th
     expect chart_place(tab) == place
     tab.tap("Cross off {name}")
     expect tab.texts(css(".watched"))[8] == "{4 - at} left" and chart_place(tab) == place
+    tab.tap("Trace back")
+    expect tab.count(css(".counselor[data-tone=calm]")) == 0 and chart_place(tab) == place
     expect not tab.overflows_horizontally(css("html, .study, .strip button"))
   }
 }
