@@ -15,9 +15,14 @@ pub fn on_hint(board: Board, hint: Hint) -> Remark {
       offer: :erase_arrow(tent),
     }
     :wrong_habit(tent) => on_wrong_habit(tent, board.notes.habits[tent].other())
+    :wrong_cross(tent, target) => Remark {
+      title: "The cross on {name_of(tent)} → {name_of(target)} is wrong",
+      lines: ["Anything that you traced back from it may be wrong too."],
+      offer: :lift_cross(tent, target),
+    }
     :wrong_blinks(squares) => Remark {
       title: "{squares.size.with_noun("blink is", "blinks are")} wrong",
-      lines: ["Look for the crosses on the chart."],
+      lines: ["Look for the red rings on the chart."],
       wrong_squares: squares,
       offer: :rub_out(squares),
     }

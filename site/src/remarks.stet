@@ -22,6 +22,7 @@ pub type Offer =
   | set_habit(Tent, Habit)
   | erase_arrow(Tent)
   | cross_off(Tent, List<Tent>)
+  | lift_cross(Tent, Tent)
   | rub_out(List<(Tent, Beat)>)
   | explain(Tent, Watch)
   | draw(Tent, Watch)

@@ -8,6 +8,7 @@ import ./night { Night, Watch }
 pub type Hint =
   | wrong_arrow(Tent)
   | wrong_habit(Tent)
+  | wrong_cross(watcher: Tent, target: Tent)
   | wrong_blinks(List<(Tent, Beat)>)
   | carry
   | only_choice(Tent, Watch)
@@ -32,6 +33,10 @@ pub fn next_hint(board: Board) -> Hint? {
     campers[tent].watch is some(right) and notes.habits[tent] != right.habit
   }
 
+  claim if result is :wrong_cross(tent, target) {
+    notes.crosses.has((tent, target)) and campers[tent].watch?.target == target
+  }
+
   // A mischief maker isn't given away before the player has drawn their arrow.
   claim if result is :wrong_habit(tent) {
     notes.arrows[tent] is not none or notes.habits[tent] == :swaps
@@ -46,7 +51,20 @@ pub fn next_hint(board: Board) -> Hint? {
   }
 
   // The player is never sent on from a mistake.
-  claim board.is_right_so_far() or result is :wrong_arrow(_) | :wrong_habit(_) | :wrong_blinks(_)
+  claim board.is_right_so_far()
+    or result is :wrong_arrow(_) | :wrong_habit(_) | :wrong_cross(_, _) | :wrong_blinks(_)
+  claim every tent, camper in campers {
+    if notes.arrows[tent] is not none and board.watch_of(tent) != camper.watch {
+      result is :wrong_arrow(_) | :wrong_habit(_)
+    }
+  }
+
+  claim every (tent, target) in notes.crosses {
+    if campers[tent].watch?.target == target {
+      result is :wrong_arrow(_) | :wrong_habit(_) | :wrong_cross(_, _)
+    }
+  }
+
   claim every tent, camper in campers {
     if notes.habits[tent] == :swaps and camper.watch?.habit != :swaps {
       result is :wrong_arrow(_) | :wrong_habit(_)
@@ -65,6 +83,7 @@ pub fn next_hint(board: Board) -> Hint? {
   }
 
   if find_wrong_watch(board) is some(hint) { return hint }
+  if find_wrong_cross(board) is some(hint) { return hint }
   wrong = wrong_blinks(board)
   if not wrong.is_empty() { return :wrong_blinks(wrong) }
   if board.can_carry() { return :carry }
@@ -80,6 +99,15 @@ fn find_wrong_watch(board: Board) -> Hint? {
 
     // A tent that has no arrow and no mark hasn't been decided yet.
     if habit != right.habit and (arrow is not none or habit == :swaps) { return :wrong_habit(tent) }
+  }
+
+  none
+}
+
+fn find_wrong_cross(board: Board) -> Hint? {
+  for tent, camper in board.puzzle.answer.campers {
+    right = camper.watch else continue
+    if board.is_crossed_off(tent, right.target) { return :wrong_cross(tent, right.target) }
   }
 
   none

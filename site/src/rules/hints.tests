@@ -1,15 +1,22 @@
 import ./chart { Blink }
 import ./level { Level }
 import ./puzzle { generate }
-import ./sketches { square_board }
+import ./sketches { cross_off_any, square_board }
 
 type SomeTent = Int where 0 <= it < 10
-type Scribble = arrow(SomeTent, SomeTent) | mark(SomeTent) | blink(SomeTent, Beat, Blink) | carry
+
+type Scribble =
+  | arrow(SomeTent, SomeTent)
+  | cross(SomeTent, u8)
+  | mark(SomeTent)
+  | blink(SomeTent, Beat, Blink)
+  | carry
 
 fn scribble_on(edit board: Board, scribble: Scribble) {
   size = board.notes.arrows.size
   match scribble {
     :arrow(watcher, target) => _ = board.draw_arrow(watcher % size, target % size)
+    :cross(tent, pick) => cross_off_any(edit board, tent, pick)
     :mark(tent) => board.set_habit(tent % size, :swaps)
     :blink(tent, beat, blink) => board.set_blink(tent % size, beat, blink)
     :carry => _ = board.carry_blinks()
@@ -20,6 +27,7 @@ fn follow(edit board: Board, hint: Hint) {
   match hint {
     :wrong_arrow(tent) => board.erase_arrow(tent)
     :wrong_habit(tent) => board.set_habit(tent, board.notes.habits[tent].other())
+    :wrong_cross(tent, target) => board.lift_cross(tent, target)
     :wrong_blinks(squares) => for (tent, beat) in squares { board.set_blink(tent, beat, none) }
     :carry => expect board.carry_blinks() is none
     :only_choice(tent, watch) => {
@@ -39,12 +47,15 @@ test "hints lead to the answer from any mess" (level: Level, seed: u32, scribble
   expect board.is_solved() and next_hint(board) is none
 }
 
-test "a wrong arrow is pointed out before a wrong mark or blink" {
+test "a wrong arrow is pointed out before a wrong mark, cross or blink" {
   var board = square_board()
   expect next_hint(board) == :only_choice(1, Watch { target: 0, habit: :copies })
   board.set_blink(2, 7, :dark)
   board.set_blink(2, 6, :lit)
   expect next_hint(board) == :wrong_blinks([(2, 7)])
+  board.cross_off(1, 2)
+  board.cross_off(2, 1)
+  expect next_hint(board) == :wrong_cross(2, 1)
   board.set_habit(3, :swaps)
   expect next_hint(board) == :wrong_habit(3)
   _ = board.draw_arrow(1, 2)

@@ -35,6 +35,7 @@ fn label_of(offer: Offer) -> Text {
     :set_habit(tent, :copies) => "Unmark {name_of(tent)}"
     :erase_arrow(_) => "Erase it"
     :cross_off(_, targets) => if targets.size == 1 { "Cross it off" } else { "Cross them off" }
+    :lift_cross(_, _) => "Lift it"
     :rub_out(_) => "Rub out"
     :explain(_, _) => "Show me"
     :draw(_, _) => "Draw it"
@@ -48,6 +49,7 @@ fn accept(offer: Offer) {
     :set_habit(tent, habit) => game.set_habit(tent, habit)
     :erase_arrow(tent) => game.erase_arrow(tent)
     :cross_off(watcher, targets) => game.cross_off(watcher, targets)
+    :lift_cross(watcher, target) => game.lift_cross(watcher, target)
     :rub_out(squares) => game.rub_out(squares)
     :explain(tent, watch) => game.explain(tent, watch)
     :draw(tent, watch) => game.draw_watch(tent, watch)

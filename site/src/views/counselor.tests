@@ -262,3 +262,30 @@ test "while anyone is cut off, Trace back says that instead, even ahead of a red
   tab.click("Trace back")
   expect remark_on(tab) == cut_off and shaded_on(tab) == ["Edie", "Finn"] and offers_on(tab) == []
 }
+
+test "of two crosses that cut tents off, Hint finds the wrong one, and lifts that alone" {
+  tab = open_tab("/")
+  cross_off(tab, "Finn", "Ada")
+  cross_off(tab, "Edie", "Ada")
+  tab.click("Hint")
+  expect remark_on(tab)[0] == "The cross on Finn → Ada is wrong"
+  expect tab.is_visible("Who is Finn watching?")
+  tab.click("Lift it")
+  expect tab.name_of(css(".cross")) == "Edie → Ada is crossed off" and shaded_on(tab) == []
+}
+
+test "only Hint says that a cross is wrong, and it does so before a wrong blink" {
+  tab = open_tab("/")
+  cross_off(tab, "Ben", "Dev")
+  expect remark_on(tab)[0] == "Ada is blinking a message" and shaded_on(tab) == []
+  tab.click("Cleo's tent")
+  tab.click("Trace back")
+  expect remark_on(tab)[0] == "If your notes are right, Cleo isn't watching Ben"
+  tab.click("Dev, beat 1: blank")
+  tab.click("Hint")
+  expect remark_on(tab)[0] == "The cross on Ben → Dev is wrong"
+  tab.click("Lift it")
+  tab.click("Hint")
+  expect remark_on(tab) == ["1 blink is wrong", "Look for the red rings on the chart."]
+  expect marked(tab, "wrong") == ["Dev, beat 1: lit"]
+}
