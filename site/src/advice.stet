@@ -1,6 +1,6 @@
 // Hints, put into words.
 import ./names { name_of }
-import ./remarks { Likeness, Pair, Remark, describe, pairs_in }
+import ./remarks { Likeness, Pair, Remark, describe, on_rejection, pairs_in }
 import ./rules/board { Board }
 import ./rules/camp { Tent, sender }
 import ./rules/chart { Habit, beat_after, find_clash }
@@ -30,6 +30,11 @@ pub fn on_hint(board: Board, hint: Hint) -> Remark {
       title: "Your arrows have more to tell",
       lines: ["A watcher's row and the watched row fill each other in, one beat apart."],
       offer: :carry,
+    }
+    :ruled_out(watcher, target, evidence) => Remark {
+      ..on_rejection(board, watcher, target, :ruled_out(evidence)),
+      title: "The chart rules out {name_of(watcher)} → {name_of(target)}",
+      rejected: none,
     }
     :only_choice(tent, watch) => Remark {
       title: "Take a look at {name_of(tent)}",

@@ -1,7 +1,8 @@
+import ./rules/deduction { open_choices }
 import ./rules/hints { next_hint }
 import ./rules/level { Level }
 import ./rules/puzzle { generate }
-import ./rules/sketches { square_board }
+import ./rules/sketches { can_get_back, square_board }
 
 // Whether the message can get from the sender to `tent` without going through `avoided`, along
 // views that the chart hasn't ruled out.
@@ -35,9 +36,50 @@ fn expect_true_beats(board: Board, watcher: Tent, other: Tent, line: Str, remark
   expect remark.mark_at(other, (opposite + 6) % 8) == :opposite
 }
 
+// The first tent without an arrow that the chart leaves one choice, whatever is crossed off.
+fn next_tent(board: Board) -> Tent? {
+  choices = open_choices(board.puzzle.camp, board.notes.chart)
+  board.puzzle.camp
+    .tents_where(it => board.notes.arrows[it] is none and choices[it].size == 1)
+    .first()
+}
+
+// Whether a path of open views gets from `from` to `to`, keeping clear of the avoided tents.
+fn leads_to(board: Board, from: Tent, to: Tent, avoided: [Tent]) -> Bool {
+  if avoided.has(from) { return false }
+  if from == to or from == sender { return from == to }
+  arrow = board.notes.arrows[from]
+  board.neighbors_left(from).any(next => {
+    (arrow is none or arrow == next) and leads_to(board, next, to, avoided + [from])
+  })
+}
+
+// Takes each cross that's offered, and gives the hint that comes after them.
+fn hint_after_crosses(edit board: Board) -> Hint? {
+  tent = next_tent(board) else return next_hint(board)
+  loop {
+    hint = try next_hint(board)
+    :ruled_out(watcher, target, _) = hint else {
+      expect hint is :only_choice(named, _) and named == tent
+      return hint
+    }
+
+    // It's on a way back, from a neighbor that the explanation will say has none.
+    expect can_get_back(board, target, [tent]) and board.notes.arrows[watcher] is none
+    expect board.puzzle.camp.views[tent].any(other => {
+      board.evidence_against(tent, other) is none
+        and not can_get_round(board, tent, other)
+        and leads_to(board, other, watcher, [tent])
+    })
+
+    expect on_hint(board, hint).offer == :cross_off(watcher, [target])
+    board.cross_off(watcher, target)
+  }
+}
+
 test "every explanation accounts for each tent in view, truthfully" (level: Level, seed: u32) {
   var board = Board(generate(level, seed))
-  while next_hint(board) is :only_choice(tent, watch) {
+  while hint_after_crosses(edit board) is :only_choice(tent, watch) {
     others = board.puzzle.camp.views[tent].filter(other => other != watch.target)
     remark = on_only_choice(board, tent, watch)
     lines = remark.lines
@@ -45,7 +87,7 @@ test "every explanation accounts for each tent in view, truthfully" (level: Leve
     for at, other in others {
       expect lines[at].starts_with("Not {name_of(other)}: ")
       if lines[at].contains("no way back") {
-        expect not can_get_round(board, tent, other)
+        expect not can_get_round(board, tent, other) and not can_get_back(board, other, [tent])
       } else {
         expect_true_beats(board, tent, other, lines[at], remark)
       }

@@ -1,5 +1,5 @@
 import test_tabs { BrowserTab, css, open_blank_tab, open_tab, role }
-import ./playing { chart_on, first_clues, remark_on, tally_on, watch }
+import ./playing { chart_on, first_clues, offers_on, remark_on, tally_on, watch }
 import ./rules/puzzle { generate }
 
 with test_tabs
@@ -126,6 +126,13 @@ fn places_on(tab: BrowserTab) -> List<F64> {
   boxes.map(box => (box.y - top).round())
 }
 
+fn press_in_place(tab: BrowserTab, labels: [Str], places: [F64]) {
+  for label in labels {
+    if tab.is_enabled(label) { tab.click(label) }
+    expect places_on(tab) == places
+  }
+}
+
 // A player presses a square, Watch or Undo several times without looking for it again.
 test "at any width, no press moves the chart or a panel, from the first to the ending and back" {
   set_time_limit(120s)
@@ -136,14 +143,18 @@ test "at any width, no press moves the chart or a panel, from the first to the e
   tab.click("Pause")
   places = places_on(tab)
   for _ in 1..tents {
-    for label in ["Hint", "Show me", "Draw it", "Carry blinks"] {
-      if tab.is_enabled(label) { tab.click(label) }
-      expect places_on(tab) == places
+    press_in_place(tab, ["Hint"], places)
+    while offers_on(tab) == ["Cross it off"] {
+      press_in_place(tab, ["Cross it off", "Hint"], places)
     }
+
+    press_in_place(tab, ["Show me", "Draw it", "Carry blinks"], places)
   }
 
   expect remark_on(tab)[0].starts_with("Solved!")
-  for label in ["Undo", "Ben's tent", "Mischief maker", "Hint", "Ada's tent", "Start over"] {
+  for label in [
+    "Undo", "Ben's tent", "Mischief maker", "Trace back", "Hint", "Ada's tent", "Start over",
+  ] {
     tab.click(label)
     expect places_on(tab) == places
   }

@@ -105,7 +105,14 @@ pub fn trace_back(picked: Tent) { @reply = remarks.on_trace(@board, picked) }
 
 pub fn ask_for_hint() {
   hint = next_hint(@board) else return
-  if hint is :wrong_arrow(tent) | :wrong_habit(tent) | :wrong_cross(tent, _) | :only_choice(tent, _) { @selected = tent }
+  if hint is :wrong_arrow(tent)
+      | :wrong_habit(tent)
+      | :wrong_cross(tent, _)
+      | :ruled_out(tent, _, _)
+      | :only_choice(tent, _) {
+    @selected = tent
+  }
+
   @reply = advice.on_hint(@board, hint)
 }
 

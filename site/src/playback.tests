@@ -1,5 +1,5 @@
 import test_tabs { BrowserTab, becomes_true, css, open_blank_tab, open_tab, wait }
-import ./playing { chart_on, remark_on, solve_first_camp, tents_on }
+import ./playing { chart_on, offers_on, remark_on, solve_first_camp, tents_on }
 
 with test_tabs
 
@@ -123,7 +123,12 @@ test "however a solved camp comes up, short of a move, it neither plays nor scro
 test "a second mischief maker in a chain puts the message right again" {
   tab = open_tab("/?level=scout&camp=1")
   for _ in 0..7 {
-    for label in ["Hint", "Show me", "Draw it"] { tab.click(label) }
+    tab.click("Hint")
+    while offers_on(tab) == ["Cross it off"] {
+      for label in ["Cross it off", "Hint"] { tab.click(label) }
+    }
+
+    for label in ["Show me", "Draw it"] { tab.click(label) }
 
     tab.press("c")
   }

@@ -1,9 +1,10 @@
 // The next thing for a stuck player to do. Mistakes come first, since nothing follows from them.
 import ./board { Board }
 import ./camp { Tent }
-import ./chart { Beat }
+import ./chart { Beat, Evidence }
 import ./deduction { open_choices }
 import ./night { Night, Watch }
+import ./ways { ways_back }
 
 pub type Hint =
   | wrong_arrow(Tent)
@@ -11,6 +12,7 @@ pub type Hint =
   | wrong_cross(watcher: Tent, target: Tent)
   | wrong_blinks(List<(Tent, Beat)>)
   | carry
+  | ruled_out(watcher: Tent, target: Tent, evidence: Evidence)
   | only_choice(Tent, Watch)
 
 spec fn is_wrong_blink(board: Board, tent: Tent, beat: Beat) -> Bool {
@@ -88,7 +90,7 @@ pub fn next_hint(board: Board) -> Hint? {
   if not wrong.is_empty() { return :wrong_blinks(wrong) }
   if board.can_carry() { return :carry }
   (tent, watch) = try find_only_choice(board)
-  :only_choice(tent, watch)
+  find_missing_cross(board, tent, watch) else :only_choice(tent, watch)
 }
 
 fn find_wrong_watch(board: Board) -> Hint? {
@@ -148,6 +150,25 @@ fn wrong_blinks(board: Board) -> List<(Tent, Beat)> {
 fn find_only_choice(board: Board) -> (Tent, Watch)? {
   for tent, watches in open_choices(board.puzzle.camp, board.notes.chart) {
     if board.notes.arrows[tent] is none and watches is [only] { return (tent, only) }
+  }
+
+  none
+}
+
+// A neighbor that no beats rule out is said to have no way back except through the tent. If the
+// player's notes still leave it one, then the chart rules out some view along that way.
+fn find_missing_cross(board: Board, tent: Tent, watch: Watch) -> Hint? {
+  ways = ways_back(board, tent)
+  for other in board.puzzle.camp.views[tent] {
+    if other == watch.target or board.evidence_against(tent, other) is not none { continue }
+    way = ways.get(other) else continue
+    for at in 1..way.size {
+      (watcher, target) = (way[at - 1], way[at])
+      evidence = board.evidence_against(watcher, target) else continue
+      return :ruled_out(watcher, target, evidence)
+    }
+
+    panic("deduction ruled out a neighbor that has a way back")
   }
 
   none

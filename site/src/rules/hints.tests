@@ -30,6 +30,11 @@ fn follow(edit board: Board, hint: Hint) {
     :wrong_cross(tent, target) => board.lift_cross(tent, target)
     :wrong_blinks(squares) => for (tent, beat) in squares { board.set_blink(tent, beat, none) }
     :carry => expect board.carry_blinks() is none
+    :ruled_out(watcher, target, _) => {
+      expect board.puzzle.answer.campers[watcher].watch?.target != target
+      expect not board.is_crossed_off(watcher, target)
+      board.cross_off(watcher, target)
+    }
     :only_choice(tent, watch) => {
       expect board.puzzle.answer.campers[tent].watch == watch
       expect board.draw_arrow(tent, watch.target) is none
@@ -42,13 +47,17 @@ test "hints lead to the answer from any mess" (level: Level, seed: u32, scribble
   var board = Board(generate(level, seed))
   for scribble in scribbles { scribble_on(edit board, scribble) }
 
-  for _ in 0..50 { follow(edit board, next_hint(board) else break) }
+  // Each view may take one more hint, to cross it off or to lift its cross.
+  views = board.puzzle.camp.views.sum(view => view.size)
+  for _ in 0..50 + views { follow(edit board, next_hint(board) else break) }
 
   expect board.is_solved() and next_hint(board) is none
 }
 
 test "a wrong arrow is pointed out before a wrong mark, cross or blink" {
   var board = square_board()
+  expect next_hint(board) == :ruled_out(3, 0, Evidence { same: 2, opposite: 3 })
+  board.cross_off(3, 0)
   expect next_hint(board) == :only_choice(1, Watch { target: 0, habit: :copies })
   board.set_blink(2, 7, :dark)
   board.set_blink(2, 6, :lit)

@@ -9,7 +9,7 @@ pub type Kind = copies | swaps | clashing | disputed | held | rejected
 const tent_gap = 44.0
 const name_gap = 14.0
 
-// An arrow stops this far from the middle of a cross that's in its way, but keeps room for its head.
+// An arrow stops this far from the middle of a cross that's in its way, if it can spare the length.
 const cross_clearance = 14.0
 const least_length = 24.0
 

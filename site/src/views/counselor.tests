@@ -30,6 +30,7 @@ test "an explanation gives the beats against a neighbor" {
   tab = open_tab("/")
   watch(tab, "Dev", "Ada")
   tab.click("Carry blinks")
+  cross_off(tab, "Cleo", "Dev")
   tab.click("Hint")
   tab.click("Show me")
   expect remark_on(tab) == [
@@ -288,4 +289,34 @@ test "only Hint says that a cross is wrong, and it does so before a wrong blink"
   tab.click("Hint")
   expect remark_on(tab) == ["1 blink is wrong", "Look for the red rings on the chart."]
   expect marked(tab, "wrong") == ["Dev, beat 1: lit"]
+}
+
+test "a hint offers the cross that its explanation needs, and no cross that none does" {
+  tab = open_tab("/")
+  watch(tab, "Dev", "Ada")
+  tab.click("Carry blinks")
+  tab.click("Hint")
+  expect remark_on(tab) == [
+    "The chart rules out Cleo → Dev",
+    "Dev is dark on beat 7 (your blink), then Cleo is dark on beat 8: the same.",
+    "Dev is dark on beat 4 (your blink), then Cleo is lit on beat 5: the opposite.",
+    "Nobody both copies and swaps.",
+  ]
+  expect marked(tab, "same") == ["Cleo, beat 8: dark", "Dev, beat 7: dark"]
+  expect marked(tab, "opposite") == ["Cleo, beat 5: lit", "Dev, beat 4: dark"]
+  expect tab.is_visible("Who is Cleo watching?")
+  tab.click("Cross it off")
+  tab.click("Hint")
+  expect remark_on(tab)[0] == "Take a look at Ben"
+  tab.click("Show me")
+  expect remark_on(tab)[1] == "Not Cleo: Cleo has no way back to Ada except through Ben."
+  var crosses = List<Text>()
+  for _ in 0..20 {
+    if tab.is_visible("Another camp") { break }
+    if offers_on(tab).is_empty() { tab.click("Hint") }
+    if offers_on(tab) == ["Cross it off"] { crosses.push(remark_on(tab)[0]) }
+    tab.click(offers_on(tab)[0])
+  }
+
+  expect remark_on(tab)[0].starts_with("Solved!") and crosses == ["The chart rules out Edie → Ada"]
 }

@@ -18,7 +18,13 @@ pub view Meadow() {
     <pattern id="grass" width="170" height="130" patternUnits="userSpaceOnUse">
       <path class="grass" d="M20 30l-3-7m6 7v-9m3 9l3-6M118 58l-3-6m6 6l1-8M66 112l-2-7m5 7l3-8"/>
     </pattern>
-    <pattern id="hatching" width="12" height="12" patternUnits="userSpaceOnUse" patternTransform="rotate(45)">
+    <pattern
+      id="hatching"
+      width="12"
+      height="12"
+      patternUnits="userSpaceOnUse"
+      patternTransform="rotate(45)"
+    >
       <rect class="dusk" width="12" height="12"/>
       <rect class="stripe" width="4" height="12"/>
     </pattern>
