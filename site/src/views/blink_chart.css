@@ -16,8 +16,12 @@ tr.chosen .name button { color: var(--chosen) }
 .square[aria-disabled="true"] { cursor: default }
 .square:not([aria-disabled="true"]):hover { background: #8fd8ff33 }
 
-.tools { --gap: 0.25rem; margin-top: 0.5rem }
+.tools { --gap: 0.25rem; flex-wrap: nowrap; margin-top: 0.5rem }
+.tools button { flex: none }
 .tools .primary:disabled { background: var(--secondary); color: var(--faint) }
+
+/* Two lines of it are no taller than the buttons, so nothing moves when it appears. */
+.refusal { margin: 0 0 0 0.4rem; color: var(--trouble); font-size: 0.8rem; font-weight: 600; line-height: 0.95rem }
 
 .watches { width: var(--arrow-width); padding-left: 0.5rem; text-align: left }
 td.watches { color: var(--same) }
@@ -35,4 +39,12 @@ td.now { background: #ffcf5c44 }
 
 @media (max-width: 30rem) {
   .tally { gap: 0 0.4rem; padding-inline: 0.2rem; font-size: 0.74rem }
+  .tools { --gap: 0px }
+  .tools .primary { padding-inline: 0.5rem }
+}
+
+/* The smallest phones have to make more room for a refusal. */
+@media (max-width: 24rem) {
+  .tools .primary :global(svg) { display: none }
+  .tools .icon { width: 2.25rem; min-width: 0 }
 }

@@ -129,6 +129,8 @@ view Tools() {
     >
       <Icon name={icons.flashlight}/>"Carry blinks"
     </button>
+    // On a phone the counselor is out of sight from here, so the button would look dead.
+    if not game.remark.disputed_squares.is_empty() { <p class="refusal">{game.remark.title}</p> }
     <button
       class="ghost icon end"
       aria-label="Undo"
