@@ -94,6 +94,22 @@ test "the rules open and close, and their example is a beat late" {
   expect not tab.is_visible(role(:dialog)) and remark_on(tab)[0] == "Ada is blinking a message"
 }
 
+test "the rules teach crosses, ways back and hints, and fit a phone" {
+  tab = open_tab("/")
+  tab.resize(390, 800)
+  tab.click("How to play")
+  for words in [
+    "cross a neighbor off",
+    "Trace back shades",
+    "no way back at all",
+    "a wrong cross",
+  ] {
+    expect tab.has_text(role(:dialog), words)
+  }
+
+  expect not tab.overflows_horizontally(role(:dialog))
+}
+
 test "each shortcut does what the rules say" {
   tab = open_tab("/")
   watch(tab, "Cleo", "Ben")

@@ -69,18 +69,32 @@ view Method() {
     </li>
     <li>
       <strong>"Rule neighbors out."</strong>
-      " Nobody copies on one beat and swaps on another. And every chain leads back to Ada, so "
-      "nobody watches a tent that could only get the message through them."
+      " Nobody copies on one beat and swaps on another. Press × beside Watch to cross a neighbor "
+      "off, and again to lift the cross. A cross goes one way, and is accepted right or wrong. The "
+      "chart counts the neighbors that are left."
+    </li>
+    <li>
+      <strong>"Trace back."</strong>
+      " Every chain leads back to Ada, so nobody watches a tent that could only get the message "
+      "through them. Trace back shades those tents, and offers to cross them off. A way back "
+      "follows a tent's arrow, or if it has none, any neighbor that isn't crossed off. If tents are "
+      "cut off, with no way back at all, one of their arrows or crosses is wrong."
     </li>
     <li>
       <strong>"Draw the arrow"</strong>
       " by dragging from the watcher, or by pressing Watch. If the blinks are opposite, turn on "
-      "Mischief maker. An arrow stays unless something rules it out, so it may still be wrong."
+      "Mischief maker. An arrow stays unless something rules it out, so it may still be wrong. "
+      "Drawing it lifts its cross, and crossing it off erases it."
     </li>
     <li>
       <strong>"Fill in the blinks."</strong>
       " Press a square for lit, again for dark and again for blank. Carry blinks fills in all "
       "that follow from your arrows, unless your notes disagree."
+    </li>
+    <li>
+      <strong>"Ask for a hint"</strong>
+      " if you're stuck. It finds mistakes first, including a wrong cross. Then it names the next "
+      "tent to look at, or a view that you need to cross off before that."
     </li>
   </ol>
 }
