@@ -110,6 +110,11 @@ pub fn Board.is_crossed_off(self, watcher: Tent, target: Tent) -> Bool {
 
 // The neighbors that aren't crossed off.
 pub fn Board.neighbors_left(self, watcher: Tent) -> List<Tent> {
+  claim every target: Tent {
+    result.has(target)
+      == (@puzzle.camp.can_see(watcher, target) and not @notes.crosses.has((watcher, target)))
+  }
+
   @puzzle.camp.views[watcher].filter(target => not @is_crossed_off(watcher, target))
 }
 

@@ -1,10 +1,10 @@
 // The next thing for a stuck player to do. Mistakes come first, since nothing follows from them.
 import ./board { Board }
-import ./camp { Tent }
+import ./camp { Tent, sender }
 import ./chart { Beat, Evidence }
 import ./deduction { open_choices }
 import ./night { Night, Watch }
-import ./ways { ways_back }
+import ./ways { has_way_back, is_open, ways_back }
 
 pub type Hint =
   | wrong_arrow(Tent)
@@ -19,6 +19,14 @@ spec fn is_wrong_blink(board: Board, tent: Tent, beat: Beat) -> Bool {
   board.puzzle.camp.has(tent)
     and board.notes.chart[tent][beat] is some(blink)
     and blink != board.puzzle.answer.campers[tent].blinks[beat]
+}
+
+// Whether beats on the chart rule a neighbor out, or the player's own arrows and crosses leave it
+// no way back that avoids the tent.
+spec fn is_seen_to_be_out(board: Board, tent: Tent, other: Tent) -> Bool {
+  not has_way_back(board, other, tent) or any evidence: Evidence {
+    evidence.rules_out(board.notes.chart[tent], board.notes.chart[other])
+  }
 }
 
 // It's none once the board is solved.
@@ -77,6 +85,22 @@ pub fn next_hint(board: Board) -> Hint? {
     any tent in 0..campers.size { board.has_blinks_to_carry(tent) }
   }
 
+  // A cross that it offers is new and right, and its beats do rule that view out.
+  claim if result is :ruled_out(tent, target, evidence) {
+    tent != sender
+      and is_open(board, tent, target)
+      and not notes.crosses.has((tent, target))
+      and campers[tent].watch?.target != target
+      and evidence.rules_out(notes.chart[tent], notes.chart[target])
+  }
+
+  // When it names a tent, the player can see what's wrong with each of its other neighbors.
+  claim if result is :only_choice(tent, watch) {
+    every other in board.puzzle.camp.views[tent] {
+      other == watch.target or is_seen_to_be_out(board, tent, other)
+    }
+  }
+
   // An arrow that it suggests is new and right, and the chart leaves no other.
   claim if result is :only_choice(tent, watch) {
     notes.arrows[tent] is none and campers[tent].watch == watch and every night: Night {
@@ -85,15 +109,32 @@ pub fn next_hint(board: Board) -> Hint? {
   }
 
   if find_wrong_watch(board) is some(hint) { return hint }
-  if find_wrong_cross(board) is some(hint) { return hint }
+  if find_wrong_cross(board) is some((tent, target)) { return :wrong_cross(tent, target) }
   wrong = wrong_blinks(board)
   if not wrong.is_empty() { return :wrong_blinks(wrong) }
+  prove board.is_right_so_far()
   if board.can_carry() { return :carry }
   (tent, watch) = try find_only_choice(board)
   find_missing_cross(board, tent, watch) else :only_choice(tent, watch)
 }
 
 fn find_wrong_watch(board: Board) -> Hint? {
+  spec notes = board.notes
+  spec campers = board.puzzle.answer.campers
+  claim match result {
+    none => every tent, camper in campers {
+      (notes.arrows[tent] is none and notes.habits[tent] == :copies)
+        or (notes.arrows[tent] is none and camper.watch?.habit == :swaps)
+        or board.watch_of(tent) == camper.watch
+    }
+    some(:wrong_arrow(tent)) =>
+      notes.arrows[tent] is some(target) and campers[tent].watch?.target != target
+    some(:wrong_habit(tent)) => campers[tent].watch is some(right)
+      and notes.habits[tent] != right.habit
+      and (notes.arrows[tent] is not none or notes.habits[tent] == :swaps)
+    else => false
+  }
+
   for tent, camper in board.puzzle.answer.campers {
     right = camper.watch else continue
     (arrow, habit) = (board.notes.arrows[tent], board.notes.habits[tent])
@@ -106,10 +147,17 @@ fn find_wrong_watch(board: Board) -> Hint? {
   none
 }
 
-fn find_wrong_cross(board: Board) -> Hint? {
+fn find_wrong_cross(board: Board) -> (Tent, Tent)? {
+  spec campers = board.puzzle.answer.campers
+  claim if result is some((tent, target)) {
+    board.notes.crosses.has((tent, target)) and campers[tent].watch?.target == target
+  } else {
+    every (tent, target) in board.notes.crosses { campers[tent].watch?.target != target }
+  }
+
   for tent, camper in board.puzzle.answer.campers {
     right = camper.watch else continue
-    if board.is_crossed_off(tent, right.target) { return :wrong_cross(tent, right.target) }
+    if board.is_crossed_off(tent, right.target) { return (tent, right.target) }
   }
 
   none
@@ -158,8 +206,26 @@ fn find_only_choice(board: Board) -> (Tent, Watch)? {
 // A neighbor that no beats rule out is said to have no way back except through the tent. If the
 // player's notes still leave it one, then the chart rules out some view along that way.
 fn find_missing_cross(board: Board, tent: Tent, watch: Watch) -> Hint? {
+  spec chart = board.notes.chart
+  claim if result is some(hint) {
+    hint is :ruled_out(watcher, target, evidence)
+      and is_open(board, watcher, target)
+      and evidence.rules_out(chart[watcher], chart[target])
+  }
+
+  claim if result is none {
+    every other in board.puzzle.camp.views[tent] {
+      other == watch.target or is_seen_to_be_out(board, tent, other)
+    }
+  }
+
   ways = ways_back(board, tent)
-  for other in board.puzzle.camp.views[tent] {
+  view = board.puzzle.camp.views[tent]
+  for done, other in view {
+    invariant every earlier in view[..done] {
+      earlier == watch.target or is_seen_to_be_out(board, tent, earlier)
+    }
+
     if other == watch.target or board.evidence_against(tent, other) is not none { continue }
     way = ways.get(other) else continue
     for at in 1..way.size {
