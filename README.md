@@ -42,13 +42,15 @@ It's written in Stet, whose pages are experimental. This one has been tried only
 - **Views.** Two tents can see each other exactly when no point of the straight line between them touches a tree.
 - **The answer.** Everyone but the sender repeats one tent in view, a beat late, and every chain leads back to the sender. The clues agree with that answer, and fill less than half of the chart. This is checked on each puzzle that's made, and one that fails is thrown away.
 - **Deduction** never rules out anything that could be true. So once it has fixed a puzzle, which is also checked on each one, no other arrows, mischief makers or blinks keep the rules and fit the clues. The tests check this again on a sample of camps, with a separate solver that tries every set of arrows and mischief makers.
-- **The board** never has an arrow through a tree, a loop of arrows or a changed clue, even after saved notes are loaded. The first two are checked as each arrow is drawn. A board's notes are always accepted back, unchanged, for the same puzzle.
-- **A move** changes just the arrow, mark or square that it names, and a rejected arrow changes nothing.
+- **The board** never has an arrow through a tree, a loop of arrows, a changed clue or an arrow that's also crossed off, even after saved notes are loaded. The first two are checked as each arrow is drawn. A board's notes are always accepted back, unchanged, for the same puzzle.
+- **A move** changes just the arrow, cross, mark or square that it names, except that a cross erases its own arrow, and an accepted arrow lifts its own cross. A rejected arrow changes nothing.
 - **A rejection is true.** Its beats do rule the arrow out, a tree is in the way, or the listed chain is on the board and runs from the target to the watcher. No arrow is accepted while such beats are on the chart. While the player's blinks are right, a right arrow can be rejected only for closing a loop, and if their arrows and marks are right too, it never is. A right arrow that's rejected or ruled out is always put down to the player's own notes, and never to a tree, the clues or being the sender.
 - **Carry blinks** changes only blank squares, and writes only what follows from the arrows that don't clash. It never turns an arrow red, and right notes stay right. It always ends, and unless it's refused, leaves nothing to carry along an arrow that doesn't clash.
 - **A refusal to carry** comes exactly when no blinks could fit both the chart and the arrows that aren't red, and it changes nothing. Its two squares are on the chart, none of its arrows is red, and one of those squares, arrows or watchers' marks really is wrong.
-- **Solved** means exactly that every arrow, mischief maker and blink is right.
-- **A hint** never calls something wrong that's right, and points out a wrong arrow, a wrong mark or a wrong blink before it suggests a move. It calls a mark missing only on a tent that has an arrow. An arrow that it suggests is right, and is the only one that the chart leaves.
+- **Cut off** means exactly that a tent has no way back. If any are, one of them really has a wrong arrow or cross, so right arrows and crosses cut nobody off.
+- **Trace back** finds exactly the other tents whose every way back goes through the picked one, and which of those are neighbors that aren't crossed off. It gives no answer just when someone is cut off. It never names the true arrow while the arrows and crosses are right, nor ever when it finds that trees alone are the reason.
+- **Solved** means exactly that every arrow, mischief maker and blink is right, whatever is crossed off.
+- **A hint** never calls something wrong that's right, and points out a wrong arrow or mark, then a wrong cross, then a wrong blink, before it suggests a move. It calls a mark missing only on a tent that has an arrow. An arrow that it suggests is right, and is the only one that the chart leaves. Each of that tent's other neighbors is ruled out by beats on the chart, or has no way back that avoids the tent. A cross that it offers is new and right, and its beats do rule that view out.
 
 **Where the proofs stop:**
 
@@ -59,11 +61,15 @@ It's written in Stet, whose pages are experimental. This one has been tried only
 
 - That a link or saved notes go on naming the same camp. The tests have fingerprints of 200 camps of each level, and the page opens a fixed link and fixed saved notes. A change that touched only other camps would get through, and the owner accepts that limit.
 - That every seed gives a puzzle. The tests sample seeds. All 299,997 camps were once generated by hand, checked by the separate solver, and solved by following the hints.
-- That there's always a hint until the camp is solved, so that hints lead to the answer from any mess, and that their explanations are true.
+- That there's always a hint until the camp is solved, so that hints lead to the answer from any mess, and that their explanations are true. That includes there being a cross to offer whenever one is needed, which is checked on every call. All 299,997 camps were solved again by hand with these hints, from no notes.
+- That crosses don't change which tent a hint goes on to, and that a cross that it offers is on a way back that the explanation will deny.
+- That crosses make no difference to which arrows are rejected or red.
+- That Trace back speaks of the player's notes only when trees alone don't show it. It's compared with a slow search of every path.
 - That a refusal to carry takes a pair with the fewest arrows, and lists just the arrows between them. It's compared with a slow search of every path.
 - That a heading says "can't be watching" just when the puzzle itself rules the arrow out, and otherwise names the notes that it rests on.
 - That a saved entry that can't be read costs no other camp its notes.
 - That no press moves the chart or a panel from under a finger, and that the lookout's beat numbers are large and clear of the squares, at four widths.
+- That on a phone Watch, the crosses and Trace back are each at least 44 pixels square, and a refusal to carry can be read beside its button.
 - All that the page draws and says, including the beats that a rejection names and marks, and dragging, undo, saving and the address. The tests turn the sound on, but nobody has listened to it.
 
 ## The code
@@ -76,6 +82,7 @@ It's written in Stet, whose pages are experimental. This one has been tried only
 | rules/level, pitching, planting, puzzle | From a seed to a puzzle. A change here, or to what deduction can find, changes the camps that links and saved notes refer to, and fails puzzle.tests |
 | rules/board | The player's moves |
 | rules/trails | Finding two squares that disagree |
+| rules/ways | Ways back to Ada, who's cut off, and Trace back |
 | rules/*_proofs | The lemmas behind the claims |
 | game, playback, travel, progress | The page's state |
 | remarks, advice, code_book | What the page says |
