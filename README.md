@@ -6,6 +6,7 @@ A campsite puzzle. After lights out, Ada blinks a message, and every other child
 - **Cross off** a neighbor that you've ruled out, with the × beside Watch. A cross goes one way, and is always accepted. It erases that arrow, and drawing the arrow lifts it.
 - **Trace back** to shade the tents whose every way back to Ada goes through the picked one, which can't be watching them. A *way back* follows each tent's arrow, or if it has none, any neighbor that isn't crossed off. A tent that has no way back is *cut off*, and the counselor says so unasked.
 - **Draw an arrow** by dragging from the watcher to the watched, or by pressing Watch.
+- **Draw last arrows,** or press D, to draw every *last arrow* in one step: from each tent that has no arrow, to its only neighbor that isn't crossed off. It sets no marks and carries no blinks.
 - **Fill in blinks** by pressing the chart's squares, or let Carry blinks fill in all that follow from your arrows.
 - **Hint** finds a mistake, or names the next tent to look at, and explains it if you ask. If the explanation needs a cross that you haven't made, it gives you that first.
 
@@ -24,10 +25,12 @@ It's written in Stet, whose pages are experimental. This one has been tried only
 - **When is an arrow rejected?** Only when what's on the page rules it out, and never by a look at the answer. So a wrong arrow can stay, and turns red once the chart clashes with it.
 - **Does every rejection have beats?** One for the chart has two: a beat that's copied and a beat that's swapped. It says if they rest on your own blinks. One for a tree lights up the tree, one for a loop lists the chain, and one from the sender says that she watches nobody.
 - **When does the counselor say "can't be watching"?** Only when trees, the clues alone or being the sender rule the arrow out. If her reason rests on the player's own arrows, crosses or blinks, the heading says so, for a rejected arrow, a red one, a mischief mark or Trace back. Carried blinks count as the player's.
-- **Which rejections offer a cross?** Any that has beats, even if they're the player's own blinks, so that cross can be wrong. An arrow that turns red later wasn't rejected, and gets no such offer.
+- **Which rejections offer a cross?** Any that has beats, even if they're the player's own blinks, so that cross can be wrong. An arrow that turns red later wasn't rejected, and gets no such offer. After Draw last arrows, only a rejection that has her heading does.
 - **What if Trace back names nobody?** Her heading says that there's nothing to cross off, and doesn't speak of the notes. Tents that aren't neighbors, or are already crossed off, are still shaded.
 - **Are cut-off tents always shaded?** Only while the counselor is naming them, so not while she speaks of a red arrow or replies to something else.
 - **Which cross does Hint offer?** The first view that the chart rules out, on a shortest way back from the neighbor. It does so even if that neighbor is already crossed off, since the explanation still speaks of its way back.
+- **What if a last arrow would be rejected?** It's rejected, just as if you'd pressed Watch, and the others are still drawn. They're tried in the chart's order, so of those that would make a loop, the last is left out. The button stays enabled for a rejected one, and a press that draws nothing is no step to undo. On a narrow screen, a notice beside the button says how many were rejected.
+- **What does the counselor say after Draw last arrows?** If an arrow that it drew is red, she speaks of that: the picked tent's, or else the first. Otherwise she lists what it drew, even if an older arrow is red or someone is cut off. She also gives the reason for each rejected arrow. Unless a new arrow is red, the first of those has the heading.
 - **When is Carry blinks refused?** While the notes *disagree*: two filled squares can't both be so, given the arrows that join their tents and those watchers' marks. Red arrows are left out. It then writes nothing, and is no step to undo. The counselor names two such squares with the fewest arrows between them, and lists those arrows, without guessing what's wrong. They stand out in yellow until the next move, hint or change of tent. For as long, "Your notes disagree" stands beside the button. She says this only when the player tries to carry, and never by a look at the answer.
 - **When is a camp solved?** When every arrow, mischief maker and blink is right. The number of mischief makers is shown, but is never needed.
 - **Does Start over ask first?** No. It's one press, since Undo brings the notes back. Undo lasts until a reload or a visit to another camp.
