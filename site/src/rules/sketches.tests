@@ -92,6 +92,13 @@ pub fn cross_off_any(edit board: Board, tent: Int, pick: Int) {
   board.cross_off(watcher, view[pick % view.size])
 }
 
+// Crosses off each of a watcher's neighbors but this one.
+pub fn leave_only(edit board: Board, watcher: Tent, target: Tent) {
+  for other in copy board.puzzle.camp.views[watcher] { board.cross_off(watcher, other) }
+
+  board.lift_cross(watcher, target)
+}
+
 // A slow search, which tries every path from a tent that keeps clear of the avoided ones.
 pub fn can_get_back(board: Board, tent: Tent, avoided: [Tent]) -> Bool {
   if avoided.has(tent) { return false }
