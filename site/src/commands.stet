@@ -4,9 +4,10 @@ import ./game
 import ./playback
 import ./views/dragging
 
-pub type Action = carry | mischief | hint | play | undo | redo | let_go
+pub type Action = last_arrows | carry | mischief | hint | play | undo | redo | let_go
 
 pub const all: List<Command<Action>> = [
+  Command { id: Action.last_arrows, label: "Draw last arrows", keys: "d" },
   Command { id: Action.carry, label: "Carry blinks", keys: "c" },
   Command { id: Action.mischief, label: "Mark or unmark the picked tent", keys: "m" },
   Command { id: Action.hint, label: "Hint", keys: "h" },
@@ -21,6 +22,7 @@ var listener = shortcuts.Listener()
 pub fn press(event: KeyEvent) {
   wanted = @listener.press(event, all) else return
   match wanted {
+    :last_arrows => game.draw_last_arrows()
     :carry => game.carry_blinks()
     :mischief => if game.selected is some(tent) {
       game.set_habit(tent, game.board.notes.habits[tent].other())

@@ -8,6 +8,7 @@ import ./rules/board { Board, Rejection }
 import ./rules/camp { Tent }
 import ./rules/chart { Beat, Blink, Habit }
 import ./rules/hints { next_hint }
+import ./rules/last_arrows { Attempt }
 import ./rules/night { Watch }
 import ./rules/trails { Disagreement }
 import ./travel
@@ -63,6 +64,13 @@ pub fn draw_arrow(watcher: Tent, target: Tent) {
   var rejection: Rejection? = none
   make_move((edit board) => rejection = board.draw_arrow(watcher, target))
   @reply = rejection.map(reason => remarks.on_rejection(@board, watcher, target, reason))
+}
+
+pub fn draw_last_arrows() {
+  if not last_arrows.has_last_arrows(@board) { return }
+  var attempts = List<Attempt>()
+  make_move((edit board) => attempts = last_arrows.draw_last_arrows(edit board))
+  if not @is_solved { @reply = remarks.on_last_arrows(@board, attempts, @selected) }
 }
 
 pub fn erase_arrow(watcher: Tent) { make_move((edit board) => board.erase_arrow(watcher)) }

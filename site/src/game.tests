@@ -1,5 +1,8 @@
 import test_tabs { BrowserTab, css, open_tab }
-import ./playing { chart_on, first_clues, marked, remark_on, tally_on, watch }
+import ./playing {
+  chart_on, cross_off_all, crosses_of, first_clues, marked, offers_on, remark_on, tally_on,
+  tents_on, watch, watches_on,
+}
 
 with test_tabs
 
@@ -101,4 +104,108 @@ test "an arrow that's already red doesn't stop the others from carrying" {
   tab.click("Carry blinks")
   expect tally_on(tab)[2] == "22 of 48" and chart_on(tab)[3] == "o*ooo*o*"
   expect arrow_kinds(tab) == ["", "", "", "copies", "", "clashing"]
+}
+
+test "Draw last arrows waits for a tent that has 1 left, and draws its arrow and nothing else" {
+  tab = open_tab("/")
+  for target in ["Ben", "Cleo"] {
+    expect tab.is_disabled("Draw last arrows")
+    playing.cross_off(tab, "Dev", target)
+  }
+
+  expect watches_on(tab) == "2 left, 2 left, 1 left, 2 left, 2 left"
+  tab.click("Draw last arrows")
+  expect watches_on(tab) == "2 left, 2 left, Ada, 2 left, 2 left"
+  expect remark_on(tab) == ["Drew 1 arrow", "Your crosses left only Dev → Ada."]
+  expect tally_on(tab) == ["1 of 5", "0 of 1", "15 of 48"] and tab.is_disabled("Draw last arrows")
+  expect crosses_of(tab, "Dev") == ["Ben", "Cleo"]
+}
+
+test "D draws every last arrow in one step that's saved, and leaves the picked tent picked" {
+  tab = open_tab("/")
+  cross_off_all(tab, [("Finn", "Edie"), ("Edie", "Ada"), ("Dev", "Ben"), ("Dev", "Cleo")])
+  tab.click("Ben's tent")
+  tab.press("d")
+  expect remark_on(tab)
+    == ["Drew 3 arrows", "Your crosses left only Dev → Ada, Edie → Finn and Finn → Ada."]
+  expect tab.is_visible("Who is Ben watching?")
+  if each(true, false) {
+    tab.click("Undo")
+    expect watches_on(tab) == "2 left, 2 left, 1 left, 1 left, 1 left"
+    expect ["Dev", "Edie", "Finn"].flat_map(name => crosses_of(tab, name))
+      == ["Ben", "Cleo", "Ada", "Edie"]
+    tab.click("Redo")
+  }
+
+  tab.reload()
+  expect watches_on(tab) == "2 left, 2 left, Ada, Finn, Ada"
+}
+
+test "a last arrow that needs a mark turns red, and the counselor offers the mark" {
+  tab = open_with_arrows([("Dev", "Ada"), ("Ben", "Dev")])
+  tab.click("Carry blinks")
+  playing.cross_off(tab, "Cleo", "Dev")
+  tab.click("Draw last arrows")
+  expect watches_on(tab) == "Dev, Ben, Ada, 2 left, 2 left" and arrow_kinds(tab)[2] == "clashing"
+  expect tally_on(tab) == ["3 of 5", "0 of 1", "29 of 48"]
+  expect remark_on(tab)[0] == "If that arrow and your blink are right, Cleo is a mischief maker"
+  expect offers_on(tab) == ["Mark Cleo"]
+}
+
+test "an older red arrow doesn't take the place of the list, or of a new red arrow" {
+  tab = open_with_arrows([("Dev", "Ada"), ("Ben", "Dev")])
+  tab.click("Carry blinks")
+  tab.click("Mischief maker")
+  (watcher, target, title) = each(
+    ("Finn", "Edie", "Drew 1 arrow"),
+    ("Cleo", "Dev", "If that arrow and your blink are right, Cleo is a mischief maker"),
+  )
+  playing.cross_off(tab, watcher, target)
+  tab.click("Ben's tent")
+  expect remark_on(tab)[0].ends_with("Ben isn't a mischief maker")
+  tab.press("d")
+  expect remark_on(tab)[0] == title
+}
+
+test "D does nothing for a tent that has an arrow or 0 left, and is then no step to undo" {
+  tab = open_with_arrows([("Ben", "Dev")])
+  for (watcher, target, is_waiting) in [
+    ("Ben", "Cleo", false), ("Edie", "Ada", true), ("Edie", "Finn", false),
+  ] {
+    playing.cross_off(tab, watcher, target)
+    expect tab.is_enabled("Draw last arrows") == is_waiting
+  }
+
+  tab.click("Hint")
+  hint = remark_on(tab)
+  tab.press("d")
+  expect watches_on(tab) == "Dev, 2 left, 3 left, 0 left, 2 left" and remark_on(tab) == hint
+  tab.click("Undo")
+  expect watches_on(tab) == "Dev, 2 left, 3 left, 1 left, 2 left"
+}
+
+test "a wrong cross gives a wrong last arrow, which only Hint points out" {
+  tab = open_tab("/")
+  playing.cross_off(tab, "Finn", "Ada")
+  tab.click("Draw last arrows")
+  expect remark_on(tab) == ["Drew 1 arrow", "Your crosses left only Finn → Edie."]
+  expect arrow_kinds(tab)[5] == "copies" and tab.count(css(".counselor[data-tone=calm]")) == 1
+  tab.click("Hint")
+  expect remark_on(tab)[0] == "Finn's arrow is wrong"
+}
+
+test "a last arrow that solves the camp lets go of the picked tent, and plays the ending" {
+  tab = open_with_arrows([("Dev", "Ada"), ("Finn", "Ada"), ("Ben", "Dev"), ("Cleo", "Ben")])
+  for label in ["Pause", "Mischief maker", "Carry blinks"] { tab.click(label) }
+
+  for beat in [1, 7, 2, 4, 6, 8] { tab.click("Edie, beat {beat}: blank") }
+
+  for beat in [2, 4, 6, 8] { tab.click("Edie, beat {beat}: lit") }
+
+  playing.cross_off(tab, "Edie", "Ada")
+  expect tab.count(css("tr.chosen")) == 1
+  tab.click("Draw last arrows")
+  expect watches_on(tab) == "Dev, Ben, Ada, Finn, Ada" and tab.count(css("tr.chosen")) == 0
+  expect remark_on(tab)[0] == "Solved! Ada said, “One more ghost story”"
+  expect tents_on(tab) == "*ooooo" and tab.is_visible("Pause")
 }

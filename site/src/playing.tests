@@ -79,6 +79,16 @@ pub fn cross_off(tab: BrowserTab, watcher: Str, target: Str) {
   tab.click("Cross off {target}")
 }
 
+pub fn cross_off_all(tab: BrowserTab, crosses: [(Str, Str)]) {
+  for (watcher, target) in crosses { cross_off(tab, watcher, target) }
+}
+
+// The names of the neighbors that are crossed off for this tent, which it picks.
+pub fn crosses_of(tab: BrowserTab, watcher: Str) -> List<Text> {
+  tab.click("{watcher}'s tent")
+  tab.texts(css(".crossed-off .name"))
+}
+
 // The chart's last column, for everyone but the sender.
 pub fn watches_on(tab: BrowserTab) -> Text { tab.texts(css(".watched"))[1..].join(", ") }
 

@@ -5,6 +5,7 @@ import ./rules/board { Board, Rejection }
 import ./rules/camp { Tent, sender }
 import ./rules/chart { Beat, Evidence, Habit, beat_after }
 import ./rules/geometry { Circle }
+import ./rules/last_arrows { Attempt }
 import ./rules/night { Watch }
 import ./rules/trails { Disagreement }
 import ./rules/ways { cut_off_tents, trace_through }
@@ -128,7 +129,6 @@ pub fn on_disagreement(board: Board, disagreement: Disagreement) -> Remark {
   squares = [disagreement.first, disagreement.second].map(square => (square.tent, square.beat))
   blinks = squares.map(((tent, beat)) => blink_in_words(board, tent, beat))
   watchers = disagreement.watchers
-  arrows = watchers.map(watcher => arrow_in_words(board, watcher))
   marks = "a mischief mark (or a missing one) on {listed(watchers.map(name_of), "or")}"
   suspects = match count_own(board, squares) {
     0 => "One of those arrows or {marks}"
@@ -141,7 +141,7 @@ pub fn on_disagreement(board: Board, disagreement: Disagreement) -> Remark {
     title: "Your notes disagree",
     lines: [
       "{blinks.join(", but ")}.",
-      "They can't both be so, given {listed(arrows, "and")}.",
+      "They can't both be so, given {arrows_in_words(board, watchers)}.",
       "{suspects} must be wrong.",
     ],
     disputed_squares: squares,
@@ -149,9 +149,23 @@ pub fn on_disagreement(board: Board, disagreement: Disagreement) -> Remark {
   }
 }
 
-fn arrow_in_words(board: Board, watcher: Tent) -> Text {
-  target = board.notes.arrows[watcher] else panic("a watcher has an arrow")
-  "{name_of(watcher)} → {name_of(target)}"
+fn arrows_in_words(board: Board, watchers: [Tent]) -> Text {
+  arrows = watchers.map(watcher => {
+    target = board.notes.arrows[watcher] else panic("a watcher has an arrow")
+    Text("{name_of(watcher)} → {name_of(target)}")
+  })
+
+  listed(arrows, "and")
+}
+
+// She speaks of a new arrow that's red, or else lists those that were drawn.
+pub fn on_last_arrows(board: Board, attempts: [Attempt], selected: Tent?) -> Remark {
+  drawn = attempts.filter(it => it.rejection is none).map(it => it.watcher)
+  if on_red_arrow(board, drawn, selected) is some(remark) { return remark }
+  Remark {
+    title: "Drew {drawn.size.with_noun("arrow", "arrows")}",
+    lines: ["Your crosses left only {arrows_in_words(board, drawn)}."],
+  }
 }
 
 pub fn on_trace(board: Board, picked: Tent) -> Remark {
@@ -191,10 +205,16 @@ pub fn on_trace(board: Board, picked: Tent) -> Remark {
 // What's said when there's no news: a clash, or else who's cut off, or else how the game stands.
 pub fn on_board(board: Board, selected: Tent?) -> Remark {
   if board.is_solved() { return on_solving(board) }
-  clashing = board.puzzle.camp.tents_where(tent => board.clash_of(tent) is not none)
-  if clashing.min_by(tent => tent != selected) is some(tent) { return on_clash(board, tent) }
+  everyone = board.puzzle.camp.tents_where(_ => true)
+  if on_red_arrow(board, everyone, selected) is some(remark) { return remark }
   if on_cut_off(board) is some(remark) { return remark }
   if board.notes.arrows.all(arrow => arrow is none) { on_start() } else { on_progress(board) }
+}
+
+// It's none if none of these tents has a red arrow. The picked tent comes first.
+fn on_red_arrow(board: Board, tents: [Tent], selected: Tent?) -> Remark? {
+  clashing = tents.filter(tent => board.clash_of(tent) is not none)
+  on_clash(board, try clashing.min_by(tent => tent != selected))
 }
 
 // It's none if everyone has a way back.

@@ -16,8 +16,9 @@ tr.chosen .name button { color: var(--chosen) }
 .square[aria-disabled="true"] { cursor: default }
 .square:not([aria-disabled="true"]):hover { background: #8fd8ff33 }
 
-.tools { --gap: 0.25rem; flex-wrap: nowrap; margin-top: 0.5rem }
-.tools button { flex: none }
+.toolbar { display: grid; grid-template-columns: auto minmax(0, 1fr); gap: 0.5rem 0.25rem; margin-top: 0.5rem }
+.tools, .last-arrows { --gap: 0.25rem; flex-wrap: nowrap }
+.toolbar button { flex: none }
 .tools .primary:disabled { background: var(--secondary); color: var(--faint) }
 
 /* Two lines of it are no taller than the buttons, so nothing moves when it appears. */
@@ -36,6 +37,12 @@ thead th.now { color: var(--flashlight) }
 td { transition: background 0.25s, opacity 0.4s }
 td.now { background: #ffcf5c44 }
 .waiting td { opacity: 0.2 }
+
+/* One row has no room for finger-sized buttons and a refusal, so Draw last arrows has its own. */
+@media (max-width: 60rem), (any-pointer: coarse) {
+  .toolbar { grid-template-columns: minmax(0, 1fr) }
+  .last-arrows button { height: 2.75rem }
+}
 
 @media (max-width: 30rem) {
   .tally { gap: 0 0.4rem; padding-inline: 0.2rem; font-size: 0.74rem }

@@ -5,6 +5,7 @@ import ../names { name_of }
 import ../playback
 import ../rules/camp { Tent, sender }
 import ../rules/chart { Beat, beats, count_known }
+import ../rules/last_arrows { has_last_arrows }
 import ./bulb { Bulb }
 import ./mask { Mask }
 
@@ -28,7 +29,7 @@ pub view BlinkChart() {
         for tent in 0..game.camp.tents.size { <ChartRow tent={tent} cursor={edit @cursor}/> }
       </tbody>
     </table>
-    <Tools/>
+    <div class="toolbar"><LastArrows/><Tools/></div>
   </section>
 }
 
@@ -117,6 +118,18 @@ view Tally() {
       <dt>"Blinks"</dt><dd>"{count_known(@notes.chart)} of {@notes.chart.size * beats}"</dd>
     </div>
   </dl>
+}
+
+view LastArrows() {
+  <div class="row last-arrows">
+    <button
+      data-tip="Draw the arrow of every tent that has 1 left"
+      disabled={not has_last_arrows(game.board)}
+      on.click={game.draw_last_arrows()}
+    >
+      "Draw last arrows"
+    </button>
+  </div>
 }
 
 view Tools() {

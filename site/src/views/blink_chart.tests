@@ -1,5 +1,5 @@
-import test_tabs { css, open_blank_tab, wait }
-import ../playing { chart_on, first_clues, watch }
+import test_tabs { BrowserTab, css, open_blank_tab, wait }
+import ../playing { chart_on, cross_off_all, first_clues, watch, watches_on }
 
 with test_tabs
 
@@ -19,10 +19,16 @@ test "on a phone, two taps on one spot make a square dark, though it clashes whi
   expect chart_on(tab) == first_clues[..5] + [Text("o.....o.")]
 }
 
-test "on a phone, a refused Carry blinks says so beside the button, and moves nothing" {
+fn press(tab: BrowserTab, label: Str, has_touch: Bool) {
+  if has_touch { tab.tap(label) } else { tab.click(label) }
+}
+
+test "at any width, a refused Carry blinks says so beside the button, and moves nothing" {
+  set_time_limit(120s)
   tab = open_blank_tab()
-  tab.add_touch_screen()
-  tab.resize(each(320, 360, 390), 800)
+  (width, has_touch) = each((320, true), (360, true), (390, true), (1280, true), (1280, false))
+  if has_touch { tab.add_touch_screen() }
+  tab.resize(width, 800)
   tab.visit("/")
   for (watcher, target) in [("Dev", "Ada"), ("Ben", "Dev"), ("Cleo", "Dev")] {
     watch(tab, watcher, target)
@@ -31,13 +37,31 @@ test "on a phone, a refused Carry blinks says so beside the button, and moves no
   tab.hover("Carry blinks")
   buttons = tab.bounding_boxes(css(".tools button"))
   expect tab.count(css(".refusal")) == 0
-  tab.tap("Carry blinks")
+  press(tab, "Carry blinks", has_touch)
   expect tab.texts(css(".refusal")) == ["Your notes disagree"]
   expect tab.bounding_boxes(css(".tools button")) == buttons
   (words, carry) = (tab.bounding_box(css(".refusal")), buttons[0])
   expect 0.0 <= carry.y <= words.y and words.y + words.height <= min(carry.y + carry.height, 800.0)
   expect not buttons.any(button => button.overlaps(words))
   expect not tab.overflows_horizontally(css("html, .tools, .refusal"))
-  tab.tap("Undo")
+  press(tab, "Undo", has_touch)
   expect tab.count(css(".refusal")) == 0
+}
+
+test "on a phone, a finger can press Draw last arrows, and the chart stays put" {
+  set_time_limit(120s)
+  tab = open_blank_tab()
+  tab.add_touch_screen()
+  width = each(320, 390)
+  tab.resize(width, 800)
+  tab.visit("/?level=ranger&camp=7")
+  cross_off_all(tab, [("Dev", "Edie"), ("Dev", "Ivo"), ("Gus", "Finn"), ("Gus", "Ivo")])
+  tab.hover("Draw last arrows")
+  (button, chart) = (tab.bounding_box("Draw last arrows"), tab.bounding_box(css("table")))
+  expect button.width >= 44.0 and button.height >= 44.0
+  expect 0.0 <= button.x and button.x + button.width <= F64(width)
+  tab.tap("Draw last arrows")
+  expect watches_on(tab) == "4 left, 3 left, Ben, 4 left, 4 left, Juno, 3 left, 5 left, 3 left"
+  expect tab.bounding_box(css("table")) == chart and tab.bounding_box("Draw last arrows") == button
+  expect not tab.overflows_horizontally(css("html, .toolbar"))
 }
