@@ -209,3 +209,54 @@ test "a last arrow that solves the camp lets go of the picked tent, and plays th
   expect remark_on(tab)[0] == "Solved! Ada said, “One more ghost story”"
   expect tents_on(tab) == "*ooooo" and tab.is_visible("Pause")
 }
+
+test "a last arrow that the clues rule out is rejected with its beats, and the others are drawn" {
+  tab = open_tab("/")
+  cross_off_all(tab, [("Edie", "Finn"), ("Finn", "Edie")])
+  reason: List<Text> = [
+    "Edie can't be watching Ada",
+    "Ada is dark on beat 4, then Edie is dark on beat 5: the same.",
+    "Ada is dark on beat 2, then Edie is lit on beat 3: the opposite.",
+    "Nobody both copies and swaps.",
+  ]
+
+  for outcome in ["Drew Finn → Ada, but not Edie → Ada.", "Didn't draw Edie → Ada."] {
+    tab.click("Draw last arrows")
+    expect remark_on(tab) == reason + [Text(outcome)] and offers_on(tab) == ["Cross it off"]
+    expect marked(tab, "same") == ["Ada, beat 4: dark", "Edie, beat 5: dark"]
+    expect watches_on(tab) == "2 left, 2 left, 3 left, 1 left, Ada"
+    expect tab.is_visible("Who is Finn watching?")
+  }
+
+  // The second press drew nothing, and so was no step.
+  tab.click("Undo")
+  expect watches_on(tab) == "2 left, 2 left, 3 left, 1 left, 1 left"
+}
+
+test "last arrows never close a loop, and each one that's rejected has its reason" {
+  tab = open_tab("/")
+  cross_off_all(tab, [("Edie", "Finn"), ("Cleo", "Dev"), ("Ben", "Dev")])
+  tab.click("Mischief maker")  // Ben → Cleo would be red without it.
+  tab.press("d")
+  expect watches_on(tab) == "Cleo, 1 left, 3 left, 1 left, 2 left"
+  expect remark_on(tab)[..4] == [
+    "Cleo → Ben would make a loop with your arrows",
+    "Your arrows already run Ben → Cleo.",
+    "This one would close a loop, and the chain would never get back to Ada.",
+    "Drew Ben → Cleo, but not Cleo → Ben or Edie → Ada.",
+  ]
+  expect remark_on(tab)[4].starts_with("Edie can't be watching Ada. Ada is dark on beat 4, then")
+  expect marked(tab, "opposite") == ["Ada, beat 2: dark", "Edie, beat 3: lit"]
+  expect offers_on(tab) == []
+}
+
+test "a new red arrow has the heading, and a rejected one is still explained" {
+  tab = open_with_arrows([("Dev", "Ada"), ("Ben", "Dev")])
+  tab.click("Carry blinks")
+  cross_off_all(tab, [("Cleo", "Dev"), ("Edie", "Finn")])
+  tab.press("d")
+  expect remark_on(tab)[0] == "If that arrow and your blink are right, Cleo is a mischief maker"
+  expect remark_on(tab)[2] == "Drew Cleo → Ben, but not Edie → Ada."
+  expect remark_on(tab)[3].starts_with("Edie can't be watching Ada.")
+  expect offers_on(tab) == ["Mark Cleo"]
+}

@@ -41,6 +41,7 @@ pub data Remark {
   shaded_tents: List<Tent> = [],
   trees: List<Circle> = [],
   rejected: (Tent, Tent)? = none,
+  undrawn_arrows: Size = 0,
   offer: Offer? = none,
 }
 
@@ -158,14 +159,37 @@ fn arrows_in_words(board: Board, watchers: [Tent]) -> Text {
   listed(arrows, "and")
 }
 
-// She speaks of a new arrow that's red, or else lists those that were drawn.
+// A new arrow that's red has the heading, or else the first that was rejected. Each rejected arrow
+// comes with its reason.
 pub fn on_last_arrows(board: Board, attempts: [Attempt], selected: Tent?) -> Remark {
   drawn = attempts.filter(it => it.rejection is none).map(it => it.watcher)
-  if on_red_arrow(board, drawn, selected) is some(remark) { return remark }
-  Remark {
-    title: "Drew {drawn.size.with_noun("arrow", "arrows")}",
-    lines: ["Your crosses left only {arrows_in_words(board, drawn)}."],
+  red = on_red_arrow(board, drawn, selected)
+  var reasons =
+    attempts.filter_map(it => on_rejection(board, it.watcher, it.target, try it.rejection))
+  if reasons.is_empty() {
+    return red else Remark {
+      title: "Drew {drawn.size.with_noun("arrow", "arrows")}",
+      lines: ["Your crosses left only {arrows_in_words(board, drawn)}."],
+    }
   }
+
+  undrawn = reasons.filter_map(reason => reason.rejected)
+  left_out = listed(undrawn.map(((from, to)) => Text("{name_of(from)} → {name_of(to)}")), "or")
+  outcome: Text = if drawn.is_empty() {
+    "Didn't draw {left_out}."
+  } else {
+    "Drew {arrows_in_words(board, drawn)}, but not {left_out}."
+  }
+
+  var remark = red else reasons.remove(0)
+  remark.undrawn_arrows = undrawn.size
+  remark.lines.push(outcome)
+  for reason in reasons {
+    remark.lines.push("{reason.title}. {reason.lines.join(" ")}")
+    remark.pairs.extend(reason.pairs)
+  }
+
+  remark
 }
 
 pub fn on_trace(board: Board, picked: Tent) -> Remark {

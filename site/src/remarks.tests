@@ -1,7 +1,8 @@
 import ./rules/chart { Blink }
+import ./rules/last_arrows { draw_last_arrows }
 import ./rules/level { Level }
 import ./rules/puzzle { generate }
-import ./rules/sketches { Slip, board_with_slips, square_board }
+import ./rules/sketches { Slip, board_with_slips, leave_only, square_board }
 
 type Scribbles = List<(u8, Beat, Blink)>
 
@@ -120,4 +121,32 @@ test "a heading that rests on two of the player's blinks says so" {
   board.set_blink(1, 0, :dark)
   expect on_board(board, none).title
     == "If that arrow and your blinks are right, Ben is a mischief maker"
+}
+
+test "whichever neighbors are left, each last arrow is listed, red or rejected with its reason" (
+  level: Level,
+  seed: u16,
+  picks: [u8; 10],
+) {
+  var board = Board(generate(level, seed))
+  for watcher in 1..level.tents {
+    view = copy board.puzzle.camp.views[watcher]
+    leave_only(edit board, watcher, view[picks[watcher] % view.size])
+  }
+
+  attempts = draw_last_arrows(edit board)
+  remark = on_last_arrows(board, attempts, none)
+  speech = "{remark.title}. {remark.lines.join(" ")}"
+  is_red = attempts.any(it => board.clash_of(it.watcher) is not none)
+  expect remark.title.ends_with("a mischief maker") == is_red
+  expect remark.undrawn_arrows == board.notes.arrows[1..].count(arrow => arrow is none)
+  for it in attempts {
+    if it.rejection is some(rejection) {
+      alone = on_rejection(board, it.watcher, it.target, rejection)
+      expect speech.contains("{alone.title}. {alone.lines.join(" ")}")
+      expect alone.pairs.all(pair => remark.pairs.has(pair))
+    } else {
+      expect is_red or speech.contains("{name_of(it.watcher)} → {name_of(it.target)}")
+    }
+  }
 }

@@ -23,6 +23,7 @@ tr.chosen .name button { color: var(--chosen) }
 
 /* Two lines of it are no taller than the buttons, so nothing moves when it appears. */
 .refusal { margin: 0 0 0 0.4rem; color: var(--trouble); font-size: 0.8rem; font-weight: 600; line-height: 0.95rem }
+.last-arrows .refusal { display: none }
 
 .watches { width: var(--arrow-width); padding-left: 0.5rem; text-align: left }
 td.watches { color: var(--same) }
@@ -42,6 +43,7 @@ td.now { background: #ffcf5c44 }
 @media (max-width: 60rem), (any-pointer: coarse) {
   .toolbar { grid-template-columns: minmax(0, 1fr) }
   .last-arrows button { height: 2.75rem }
+  .last-arrows .refusal { display: block }
 }
 
 @media (max-width: 30rem) {

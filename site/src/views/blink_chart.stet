@@ -129,6 +129,12 @@ view LastArrows() {
     >
       "Draw last arrows"
     </button>
+    // On a phone the counselor is out of sight from here, so a rejection would go unseen.
+    if game.remark.undrawn_arrows > 0 {
+      <p class="refusal">
+        "{game.remark.undrawn_arrows.with_noun("arrow was", "arrows were")} rejected"
+      </p>
+    }
   </div>
 }
 

@@ -65,3 +65,21 @@ test "on a phone, a finger can press Draw last arrows, and the chart stays put" 
   expect tab.bounding_box(css("table")) == chart and tab.bounding_box("Draw last arrows") == button
   expect not tab.overflows_horizontally(css("html, .toolbar"))
 }
+
+test "on a phone, rejected last arrows are counted beside the button, and nothing moves" {
+  tab = open_blank_tab()
+  tab.add_touch_screen()
+  tab.resize(each(320, 390), 800)
+  tab.visit("/")
+  cross_off_all(tab, [("Edie", "Finn"), ("Cleo", "Dev"), ("Ben", "Dev")])
+  tab.hover("Draw last arrows")
+  buttons = tab.bounding_boxes(css(".toolbar button"))
+  tab.tap("Draw last arrows")
+  expect tab.texts(css(".refusal")) == ["2 arrows were rejected"]
+  expect tab.bounding_boxes(css(".toolbar button")) == buttons
+  (words, draw) = (tab.bounding_box(css(".refusal")), buttons[0])
+  expect 0.0 <= draw.y <= words.y and words.y + words.height <= min(draw.y + draw.height, 800.0)
+  expect not draw.overlaps(words) and not tab.overflows_horizontally(css("html, .toolbar"))
+  tab.tap("Undo")
+  expect tab.count(css(".refusal")) == 0
+}
