@@ -94,7 +94,7 @@ test "the rules open and close, and their example is a beat late" {
   expect not tab.is_visible(role(:dialog)) and remark_on(tab)[0] == "Ada is blinking a message"
 }
 
-test "the rules teach crosses, ways back and hints, and fit a phone" {
+test "the rules teach crosses, ways back, last arrows and hints, and fit a phone" {
   tab = open_tab("/")
   tab.resize(390, 800)
   tab.click("How to play")
@@ -102,6 +102,7 @@ test "the rules teach crosses, ways back and hints, and fit a phone" {
     "cross a neighbor off",
     "Trace back shades",
     "no way back at all",
+    "Draw last arrows, by the chart",
     "a wrong cross",
   ] {
     expect tab.has_text(role(:dialog), words)

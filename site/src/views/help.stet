@@ -84,7 +84,8 @@ view Method() {
       <strong>"Draw the arrow"</strong>
       " by dragging from the watcher, or by pressing Watch. If the blinks are opposite, turn on "
       "Mischief maker. An arrow stays unless something rules it out, so it may still be wrong. "
-      "Drawing it lifts its cross, and crossing it off erases it."
+      "Drawing it lifts its cross, and crossing it off erases it. Draw last arrows, by the chart, "
+      "draws the arrow of every tent that has 1 left, unless something rules it out."
     </li>
     <li>
       <strong>"Fill in the blinks."</strong>
