@@ -110,6 +110,7 @@ pub fn Board.is_crossed_off(self, watcher: Tent, target: Tent) -> Bool {
 
 // The neighbors that aren't crossed off.
 pub fn Board.neighbors_left(self, watcher: Tent) -> List<Tent> {
+  claim result.all_distinct(it => it)
   claim every target: Tent {
     result.has(target)
       == (@puzzle.camp.can_see(watcher, target) and not @notes.crosses.has((watcher, target)))
@@ -194,6 +195,9 @@ pub fn Board.draw_arrow(edit self, watcher: Tent, target: Tent) -> Rejection? {
   // While the player's blinks are right, only a loop can stand in the way of a right arrow.
   claim if is_right and @puzzle.answer.matches(chart) { result is none or result is :makes_loop(_) }
 
+  // While their arrows are right, a right one closes no loop, whatever marks are missing.
+  claim if is_right and (old self).has_right_arrows() { result is not :makes_loop(_) }
+
   // The puzzle itself is never said to rule out a right arrow.
   claim if is_right and result is some(rejection) {
     @grounds_for(watcher, target, rejection) != :puzzle
@@ -217,7 +221,7 @@ pub fn Board.draw_arrow(edit self, watcher: Tent, target: Tent) -> Rejection? {
       }
     }
 
-    proof if @is_right_so_far() { right_chain_nears_the_sender(self, tents, tents.size - 1) }
+    proof if @has_right_arrows() { right_chain_nears_the_sender(self, tents, tents.size - 1) }
     return :makes_loop(tents)
   }
 
@@ -227,7 +231,7 @@ pub fn Board.draw_arrow(edit self, watcher: Tent, target: Tent) -> Rejection? {
 }
 
 proof fn right_chain_nears_the_sender(board: Board, tents: [Tent], at: Int) {
-  require board.is_right_so_far() and is_chain(board.notes.arrows, tents) and 0 <= at < tents.size
+  require board.has_right_arrows() and is_chain(board.notes.arrows, tents) and 0 <= at < tents.size
 
   spec campers = board.puzzle.answer.campers
   claim campers[tents[at]].hops == campers[tents[0]].hops - at
@@ -316,6 +320,12 @@ pub spec fn Board.leaves_open(self, night: Night) -> Bool {
     if arrow is some(target) and @has_fitting_arrow(tent) {
       night.blinks_as_if(tent, Watch { target, habit: @notes.habits[tent] })
     }
+  }
+}
+
+pub spec fn Board.has_right_arrows(self) -> Bool {
+  every tent, arrow in @notes.arrows {
+    arrow is none or arrow == @puzzle.answer.campers[tent].watch?.target
   }
 }
 

@@ -14,6 +14,7 @@ pub type Camp {
   pub readonly views: List<List<Tent>>,
 }
   claim @views.size == @tents.size
+  claim every view in @views { view.all_distinct(it => it) }
   claim every watcher, view in @views {
     every target: Tent {
       view.has(target) == is_in_view(@tents, @trees, watcher, target)
@@ -28,6 +29,7 @@ pub fn is_in_view(tents: [Point], trees: [Circle], watcher: Tent, target: Tent) 
 }
 
 fn view_from(tents: [Point], trees: [Circle], watcher: Tent) -> List<Tent> {
+  claim result.all_distinct(it => it)
   claim every target: Tent {
     result.has(target) == is_in_view(tents, trees, watcher, target)
   }

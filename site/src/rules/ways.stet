@@ -43,7 +43,7 @@ spec fn has_wrong_note(board: Board, tent: Tent) -> Bool {
     or board.notes.crosses.has((tent, right.target))
 }
 
-spec fn has_right_notes(board: Board) -> Bool {
+pub spec fn has_right_notes(board: Board) -> Bool {
   every tent in 0..board.notes.arrows.size { not has_wrong_note(board, tent) }
 }
 
