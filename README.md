@@ -29,7 +29,7 @@ It's written in Stet, whose pages are experimental. This one has been tried only
 - **What if Trace back names nobody?** Her heading says that there's nothing to cross off, and doesn't speak of the notes. Tents that aren't neighbors, or are already crossed off, are still shaded.
 - **Are cut-off tents always shaded?** Only while the counselor is naming them, so not while she speaks of a red arrow or replies to something else.
 - **Which cross does Hint offer?** The first view that the chart rules out, on a shortest way back from the neighbor. It does so even if that neighbor is already crossed off, since the explanation still speaks of its way back.
-- **What if a last arrow would be rejected?** It's rejected, just as if you'd pressed Watch, and the others are still drawn. They're tried in the chart's order, so of those that would make a loop, the last is left out. The button stays enabled for a rejected one, and a press that draws nothing is no step to undo. On a narrow screen, a notice beside the button says how many were rejected.
+- **What if a last arrow would be rejected?** It's rejected, just as if you'd pressed Watch, and the others are still drawn. They're tried in the chart's order, so of those that would make a loop, the last is left out. The button stays enabled for a rejected one, and a press that draws nothing is no step to undo. On a narrow screen or a touch screen, a notice beside the button says how many were rejected.
 - **What does the counselor say after Draw last arrows?** If an arrow that it drew is red, she speaks of that: the picked tent's, or else the first. Otherwise she lists what it drew, even if an older arrow is red or someone is cut off. She also gives the reason for each rejected arrow. Unless a new arrow is red, the first of those has the heading.
 - **When is Carry blinks refused?** While the notes *disagree*: two filled squares can't both be so, given the arrows that join their tents and those watchers' marks. Red arrows are left out. It then writes nothing, and is no step to undo. The counselor names two such squares with the fewest arrows between them, and lists those arrows, without guessing what's wrong. They stand out in yellow until the next move, hint or change of tent. For as long, "Your notes disagree" stands beside the button. She says this only when the player tries to carry, and never by a look at the answer.
 - **When is a camp solved?** When every arrow, mischief maker and blink is right. The number of mischief makers is shown, but is never needed.
@@ -48,6 +48,7 @@ It's written in Stet, whose pages are experimental. This one has been tried only
 - **The board** never has an arrow through a tree, a loop of arrows, a changed clue or an arrow that's also crossed off, even after saved notes are loaded. The first two are checked as each arrow is drawn. A board's notes are always accepted back, unchanged, for the same puzzle.
 - **A move** changes just the arrow, cross, mark or square that it names, except that a cross erases its own arrow, and an accepted arrow lifts its own cross. A rejected arrow changes nothing.
 - **A rejection is true.** Its beats do rule the arrow out, a tree is in the way, or the listed chain is on the board and runs from the target to the watcher. No arrow is accepted while such beats are on the chart. While the player's blinks are right, a right arrow can be rejected only for closing a loop, and if their arrows and marks are right too, it never is. A right arrow that's rejected or ruled out is always put down to the player's own notes, and never to a tree, the clues or being the sender.
+- **Draw last arrows** tries exactly the last arrows, in the chart's order. Each is drawn, unless beats on the chart rule it out or it would close a loop. It changes no cross, mark or blink, and no arrow that was already drawn. While the arrows and crosses are right, so is each one that it draws, and if the blinks are right too, none is rejected.
 - **Carry blinks** changes only blank squares, and writes only what follows from the arrows that don't clash. It never turns an arrow red, and right notes stay right. It always ends, and unless it's refused, leaves nothing to carry along an arrow that doesn't clash.
 - **A refusal to carry** comes exactly when no blinks could fit both the chart and the arrows that aren't red, and it changes nothing. Its two squares are on the chart, none of its arrows is red, and one of those squares, arrows or watchers' marks really is wrong.
 - **Cut off** means exactly that a tent has no way back. If any are, one of them really has a wrong arrow or cross, so right arrows and crosses cut nobody off.
@@ -68,11 +69,12 @@ It's written in Stet, whose pages are experimental. This one has been tried only
 - That crosses don't change which tent a hint goes on to, and that a cross that it offers is on a way back that the explanation will deny.
 - That crosses make no difference to which arrows are rejected or red.
 - That Trace back speaks of the player's notes only when trees alone don't show it. It's compared with a slow search of every path.
+- That one Undo takes back a press of Draw last arrows, that the picked tent stays picked, and that the counselor lists what it drew and explains each rejection.
 - That a refusal to carry takes a pair with the fewest arrows, and lists just the arrows between them. It's compared with a slow search of every path.
 - That a heading says "can't be watching" just when the puzzle itself rules the arrow out, and otherwise names the notes that it rests on.
 - That a saved entry that can't be read costs no other camp its notes.
 - That no press moves the chart or a panel from under a finger, and that the lookout's beat numbers are large and clear of the squares, at four widths.
-- That on a phone Watch, the crosses and Trace back are each at least 44 pixels square, and a refusal to carry can be read beside its button.
+- That on a phone Watch, the crosses, Trace back and Draw last arrows are each at least 44 pixels square, and a refusal to carry or a count of rejected last arrows can be read beside its button.
 - All that the page draws and says, including the beats that a rejection names and marks, and dragging, undo, saving and the address. The tests turn the sound on, but nobody has listened to it.
 
 ## The code
@@ -84,6 +86,7 @@ It's written in Stet, whose pages are experimental. This one has been tried only
 | rules/deduction, hints | What can be worked out without guessing |
 | rules/level, pitching, planting, puzzle | From a seed to a puzzle. A change here, or to what deduction can find, changes the camps that links and saved notes refer to, and fails puzzle.tests |
 | rules/board | The player's moves |
+| rules/last_arrows | Draw last arrows |
 | rules/trails | Finding two squares that disagree |
 | rules/ways | Ways back to Ada, who's cut off, and Trace back |
 | rules/*_proofs | The lemmas behind the claims |
