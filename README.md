@@ -40,25 +40,29 @@ It's written in Stet, whose pages are experimental. This one has been tried only
 
 ## The rules, and how each is kept
 
+A note is *right* if it matches the answer. Once a mischief maker has an arrow, a missing mark counts as a wrong one. An arrow is *red* if some beat on the chart doesn't fit it, given its watcher's mark.
+
 **Proved,** in site/src/rules:
 
 - **Views.** Two tents can see each other exactly when no point of the straight line between them touches a tree.
 - **The answer.** Everyone but the sender repeats one tent in view, a beat late, and every chain leads back to the sender. The clues agree with that answer, and fill less than half of the chart. This is checked on each puzzle that's made, and one that fails is thrown away.
-- **Deduction** never rules out anything that could be true. So once it has fixed a puzzle, which is also checked on each one, no other arrows, mischief makers or blinks keep the rules and fit the clues. The tests check this again on a sample of camps, with a separate solver that tries every set of arrows and mischief makers.
-- **The board** never has an arrow through a tree, a loop of arrows, a changed clue or an arrow that's also crossed off, even after saved notes are loaded. The first two are checked as each arrow is drawn. A board's notes are always accepted back, unchanged, for the same puzzle.
+- **There's only one answer.** Deduction never rules out anything that could be true, and each puzzle is checked by deduction as it's made. So no other arrows, mischief makers or blinks keep the rules and fit the clues. The tests check this again on a sample of camps, with a separate solver.
+- **The board** never has an arrow through a tree, a loop of arrows, a changed clue or an arrow that's also crossed off, even after saved notes are loaded. Trees and loops are checked as each arrow is drawn. The check on loaded notes never refuses or alters those that were made in that camp.
 - **A move** changes just the arrow, cross, mark or square that it names, except that a cross erases its own arrow, and an accepted arrow lifts its own cross. A rejected arrow changes nothing.
-- **A rejection is true.** Its beats do rule the arrow out, a tree is in the way, or the listed chain is on the board and runs from the target to the watcher. No arrow is accepted while such beats are on the chart. While the player's blinks are right, a right arrow can be rejected only for closing a loop, and if their arrows and marks are right too, it never is. A right arrow that's rejected or ruled out is always put down to the player's own notes, and never to a tree, the clues or being the sender.
+- **A rejection is true.** Its beats do rule the arrow out, a tree is in the way, the listed arrows would make a loop with it, or the watcher is Ada. No arrow is accepted while beats on the chart rule it out.
+- **A right arrow** is never rejected while the player's arrows and blinks are right. If one is rejected or ruled out, that's always put down to the player's own notes, and never to a tree, the clues or being the sender.
 - **Draw last arrows** tries exactly the last arrows, in the chart's order. Each is drawn, unless beats on the chart rule it out or it would close a loop. It changes no cross, mark or blink, and no arrow that was already drawn. While the arrows and crosses are right, so is each one that it draws, and if the blinks are right too, none is rejected.
-- **Carry blinks** changes only blank squares, and writes only what follows from the arrows that don't clash. It never turns an arrow red, and right notes stay right. It always ends, and unless it's refused, leaves nothing to carry along an arrow that doesn't clash.
-- **A refusal to carry** comes exactly when no blinks could fit both the chart and the arrows that aren't red, and it changes nothing. Its two squares are on the chart, none of its arrows is red, and one of those squares, arrows or watchers' marks really is wrong.
+- **Carry blinks** fills in exactly the blank squares that follow from the arrows that aren't red, unless it's refused. It always ends, changes nothing else, and never turns an arrow red. While the arrows, marks and blinks are right, so is all that it writes. A right arrow that lacks its mark can carry wrong blinks.
+- **A refusal to carry** comes exactly when there's no way to fill in the chart that fits the arrows that aren't red, with their marks. It changes nothing. It names two filled squares and lists no red arrow, and one of those squares, arrows or watchers' marks really is wrong.
 - **Cut off** means exactly that a tent has no way back. If any are, one of them really has a wrong arrow or cross, so right arrows and crosses cut nobody off.
-- **Trace back** finds exactly the other tents whose every way back goes through the picked one, and which of those are neighbors that aren't crossed off. It gives no answer just when someone is cut off. It never names the true arrow while the arrows and crosses are right, nor ever when it finds that trees alone are the reason.
+- **Trace back** finds exactly the other tents whose every way back goes through the picked one, and which of those are neighbors that aren't crossed off. It answers unless someone is cut off. While the arrows and crosses are right, it never offers to cross off the true arrow. If it says that trees alone are the reason, its offer is right whatever the notes are.
 - **Solved** means exactly that every arrow, mischief maker and blink is right, whatever is crossed off.
-- **A hint** never calls something wrong that's right, and points out a wrong arrow or mark, then a wrong cross, then a wrong blink, before it suggests a move. It calls a mark missing only on a tent that has an arrow. An arrow that it suggests is right, and is the only one that the chart leaves. Each of that tent's other neighbors is ruled out by beats on the chart, or has no way back that avoids the tent. A cross that it offers is new and right, and its beats do rule that view out.
+- **A hint** never calls something wrong that's right. It points out a wrong arrow or mark, then a wrong cross, then a wrong blink, before it suggests a move. It calls a mark missing only on a tent that has an arrow.
+- **A hint's move is right,** whether it's an arrow with its mark, or a cross. A cross is new, and its beats do rule that view out. For an arrow, each other neighbor is ruled out by beats on the chart, or has no way back except through the watcher, which is checked on every call. That a beat on the chart shows the mark is only tested.
 
 **Where the proofs stop:**
 
-- They're about the rules' functions, on calls that return. None covers the page that calls them, or puts their answers into words.
+- They're about the rules' functions, on calls that return. None covers the page that calls them, saves the notes, or puts their answers into words.
 - They don't say that deduction ever succeeds. One that fixed nothing would pass, and no camp would open.
 
 **Only tested:**
@@ -72,8 +76,9 @@ It's written in Stet, whose pages are experimental. This one has been tried only
 - That one Undo takes back a press of Draw last arrows, that the picked tent stays picked, and that the counselor lists what it drew and explains each rejection.
 - That a refusal to carry takes a pair with the fewest arrows, and lists just the arrows between them. It's compared with a slow search of every path.
 - That a heading says "can't be watching" just when the puzzle itself rules the arrow out, and otherwise names the notes that it rests on.
-- That a saved entry that can't be read costs no other camp its notes.
-- That no press moves the chart or a panel from under a finger, and that the lookout's beat numbers are large and clear of the squares, at four widths.
+- That a saved entry that can't be read costs no other camp its notes. It still can if a tab was already open, which is bug 2 in REVIEWS.md.
+- That no press moves the chart or a panel from under a finger, at four widths. The test leaves out scrolling, and a wide page that's scrolled down can still jump, which is bug 1 in REVIEWS.md.
+- That the lookout's beat numbers are large and clear of the squares, at four widths.
 - That on a phone Watch, the crosses, Trace back and Draw last arrows are each at least 44 pixels square, and a refusal to carry or a count of rejected last arrows can be read beside its button.
 - All that the page draws and says, including the beats that a rejection names and marks, and dragging, undo, saving and the address. The tests turn the sound on, but nobody has listened to it.
 
