@@ -34,3 +34,41 @@ No other browser was tried, and nobody has listened to the sound.
 
 - **Should Undo have limits that README.md doesn't give?** It says that Undo lasts until a reload or a visit to another camp, and Start over relies on Undo. But Undo also stops after 300 steps, and is cleared when another tab makes a move in the same camp. After Start over, one cross in a second tab put the old notes out of reach.
 - **Should a save that can't be read at all get a notice?** With its last character cut off, all the notes are set aside without a word, and kept only under the `.unread` key. Quietly setting notes aside has been accepted only for those that don't fit their own camp.
+
+## 2027-01-09, a second look, of d4fe819
+
+Two more bugs, both in the page, and again none in the puzzles or the proved rules. The code hasn't changed since the review above, so its bugs are still open, and the numbers go on from there.
+
+### What was tried
+
+It was on the built site, in Chromium, except where it says otherwise.
+
+- **Presses that the page moves under:** each tent in 40 Ranger camps after scrolling down, a second tap after the solving move at 18 screen sizes, quick taps on neighboring squares, and buttons next to a tooltip.
+- **The extremes,** found by a search outside the browser: a tent with eight neighbors on a phone (Ranger 651), a chain of nine (Ranger 21), and the slowest of 5,000 Ranger camps to make (3075), which opened in a tenth of a second. In Ranger 21 the ripple lit the right tents on each beat, and started one note for each.
+- **Keys and fingers:** shortcuts after a button disables itself, in the mischief switch and in capitals, two drags at once, and Undo and Hint during a drag.
+- **Getting about:** the site in a subfolder, odd camp numbers, a typed number left without Enter, and 69 quick presses of Next camp. The address lagged after those, and then caught up.
+- **The browser's settings:** storage blocked, storage cleared by another tab, a frozen tab, high contrast, and larger text from 280 to 1280 pixels wide.
+- **The rules as JavaScript.** The tests of puzzle, board, hints, ways, trails and last_arrows pass with `stet test --js`, including the camps' fingerprints.
+
+No other browser, real phone or screen reader was tried, and still nobody has listened to the sound.
+
+### Bugs
+
+**3. One click on a tent, with no drag, can replace its right arrow with a wrong one.** Like bug 1, it takes the two-column layout, scrolled down. But it's on the map, and needs no second press.
+
+- **Input.** Open Ranger 13 with no notes, at 1280 by 800. Draw Hana → Finn, which is right. Pick Dev, and scroll to the bottom to see all five neighbors. Click the middle of Hana's tent, without moving the mouse.
+- **Right answer.** Hana is picked, and the notes don't change. README.md and How to play say that an arrow is drawn by a drag, by Watch or by Draw last arrows.
+- **What it did.** The map dropped 98 pixels, and Hana → Finn became **Hana → Ivo**, which is wrong, and was saved. The counselor said, "If that arrow is right, Hana is a mischief maker".
+- **How often.** In 11 of Ranger 1 to 40, after picking the tent with the most neighbors and scrolling down, a click on some other tent drew an arrow or had one rejected. It can go unnoticed: in Ranger 36, after picking Finn, a click on Ivo draws Ivo → Hana, and she says "Nothing clashes so far".
+- **Also.** On a touch screen of 1024 by 768, in Ranger 10, pick Ben, scroll to the bottom and tap Ada's tent. That opens **Cub 1**. Back returns to Ranger 10, but with nothing to undo, so notes that Start over had just cleared were gone for good.
+
+**4. On an upright tablet, a second tap on Carry blinks rubs out a blink of the camp that the first tap solved.** This is in the one-column layout, and it's minor, since Undo mends it.
+
+- **Input.** Open Cub 1 with no notes, on a touch screen of 800 by 1280. Draw Dev → Ada, Ben → Dev, Finn → Ada, Edie → Finn and Cleo → Ben, and mark Cleo. Scroll to the bottom, tap Carry blinks, and tap the same spot half a second later.
+- **Right answer.** The camp stays solved, with 48 blinks. The player pressed no square, and a second press of Carry blinks has nothing to do.
+- **What it did.** The first tap solved the camp, and the page jumped 182 pixels to show the map. The second made Dev's beat 1 blank, which left 47 blinks. The ending gave way to "Nothing clashes so far". A quick double tap did no harm, and nor did a slow one at 390 by 800.
+
+### For the owner to decide
+
+- **Should Watch say beside the button that it was rejected, as Carry blinks and Draw last arrows do?** In Ranger 7 at 390 by 800, draw Juno → Ivo, pick Ivo, and scroll until the lookout is at the top, with the chart below it. Press Watch beside Juno. It's rejected for a loop, but the counselor is off the screen, so the button looks dead.
+- **Should the page work in high contrast?** With forced colors on, a clue looks just like the player's own blink. Hint says "Look for the red rings on the chart", and there are no rings, only a small × on each wrong blink.
