@@ -5,7 +5,7 @@
 //    |  Dev --- Ada   |       Cleo watches Ben, and swaps.
 //    | /           \  |
 //   Ben              Edie
-import test_tabs { BrowserTab, css }
+import test_tabs { BoundingBox, BrowserTab, css, open_blank_tab }
 
 pub const first_clues: List<Text> = [
   "*ooo*o*o", "*.......", "....*..o", "..o.....", "..*.o...", "......o.",
@@ -103,4 +103,47 @@ pub fn solve_first_camp(tab: BrowserTab) {
 
   tab.click("Mischief maker")
   tab.click("Carry blinks")
+}
+
+pub data Device { width: Int, height: Int, has_touch: Bool }
+
+pub const laptop = Device { width: 1280, height: 800, has_touch: false }
+pub const level_tablet = Device { width: 1024, height: 768, has_touch: true }
+
+pub fn open_on(device: Device, address: Str) -> BrowserTab {
+  tab = open_blank_tab()
+  if device.has_touch { tab.add_touch_screen() }
+  tab.resize(device.width, device.height)
+  tab.visit(address)
+  tab
+}
+
+pub fn scroll_to_bottom(tab: BrowserTab) { tab.scroll_by(css(".page"), 0, 5000) }
+
+// A point of the window, which stays where it is if the page moves.
+pub data Spot { x: F64, y: F64 }
+
+pub fn middle_of(box: BoundingBox) -> Spot {
+  Spot { x: box.x + box.width / 2.0, y: box.y + box.height / 2.0 }
+}
+
+// Unlike `click` and `tap`, this never scrolls to its target, and presses whatever is there.
+pub fn press_at(tab: BrowserTab, device: Device, spot: Spot) {
+  page = tab.bounding_box(css(".page"))
+  (x, y) = (spot.x - page.x, spot.y - page.y)
+  if device.has_touch {
+    tab.finger_down(css(".page"), x, y)
+    tab.finger_up()
+  } else {
+    tab.point_at(css(".page"), x, y)
+    tab.pointer_down()
+    tab.pointer_up()
+  }
+}
+
+// Presses the middle of a target where it stands.
+pub fn press_on(tab: BrowserTab, device: Device, target: Str) {
+  spot = middle_of(tab.bounding_box(target))
+  expect 0.0 <= spot.y < F64(device.height)
+  press_at(tab, device, spot)
 }

@@ -1,0 +1,61 @@
+// Presses on a page that has been scrolled.
+import test_tabs { css, wait }
+import ./playing {
+  chart_on, cross_off_all, drag_arrow, laptop, level_tablet, middle_of, open_on, press_at, press_on,
+  scroll_to_bottom, tally_on, watch,
+}
+
+with test_tabs
+
+test "at the bottom of a wide page, a click on a tent picks it, and leaves its arrow alone" {
+  tab = open_on(laptop, "/?level=ranger&camp=13")
+  watch(tab, "Hana", "Finn")
+  tab.click("Dev's tent")
+  scroll_to_bottom(tab)
+  map = tab.bounding_box(css(".map"))
+  press_on(tab, laptop, "Hana's tent")
+  expect tab.texts(css(".watched"))[7] == "Finn" and tally_on(tab)[0] == "1 of 9"
+  expect tab.is_visible("Who is Hana watching?") and tab.bounding_box(css(".map")) == map
+}
+
+test "at the bottom of a wide page, a click on a tent draws no arrow, but a drag does" {
+  tab = open_on(laptop, "/?level=ranger&camp=36")
+  tab.click("Finn's tent")
+  scroll_to_bottom(tab)
+  press_on(tab, laptop, "Ivo's tent")
+  expect tab.is_visible("Who is Ivo watching?") and tally_on(tab)[0] == "0 of 9"
+  drag_arrow(tab, "Ivo", "Hana")
+  expect tab.texts(css(".watched"))[8] == "Hana"
+}
+
+test "at the bottom of a tablet's page, a tap on a tent opens no other camp" {
+  tab = open_on(level_tablet, "/?level=ranger&camp=10")
+  tab.tap("Ben's tent")
+  scroll_to_bottom(tab)
+  press_on(tab, level_tablet, "Ada's tent")
+  expect tab.address() == "/?level=ranger&camp=10"
+  expect tab.attribute("Ada's tent", "aria-pressed") == "true"
+}
+
+test "below a long speech, two presses on one spot make a square dark" {
+  device = each(laptop, level_tablet)
+  tab = open_on(device, "/")
+  cross_off_all(tab, [("Ben", "Dev"), ("Cleo", "Dev"), ("Edie", "Finn")])
+  tab.click("Draw last arrows")
+  scroll_to_bottom(tab)
+  (chart, spot) = (tab.bounding_box(css("table")), middle_of(tab.bounding_box(css("#square-5-1"))))
+  press_at(tab, device, spot)
+  wait(1s)
+  press_at(tab, device, spot)
+  expect chart_on(tab)[4..] == ["..*.o...", ".o....o."] and tally_on(tab)[2] == "16 of 48"
+  expect tab.bounding_box(css("table")) == chart
+}
+
+test "at the bottom of a wide page, a name on the chart picks its tent, and the chart stays put" {
+  tab = open_on(laptop, "/?level=ranger&camp=7")
+  tab.click("Ivo's tent")
+  scroll_to_bottom(tab)
+  chart = tab.bounding_box(css("table"))
+  press_on(tab, laptop, css("th button", text: "Gus"))
+  expect tab.is_visible("Who is Gus watching?") and tab.bounding_box(css("table")) == chart
+}
