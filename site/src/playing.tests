@@ -109,6 +109,8 @@ pub data Device { width: Int, height: Int, has_touch: Bool }
 
 pub const laptop = Device { width: 1280, height: 800, has_touch: false }
 pub const level_tablet = Device { width: 1024, height: 768, has_touch: true }
+pub const upright_tablet = Device { width: 800, height: 1280, has_touch: true }
+pub const phone = Device { width: 390, height: 800, has_touch: true }
 
 pub fn open_on(device: Device, address: Str) -> BrowserTab {
   tab = open_blank_tab()

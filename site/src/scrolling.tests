@@ -1,8 +1,9 @@
 // Presses on a page that has been scrolled.
-import test_tabs { css, wait }
+import random
+import test_tabs { BrowserTab, css, wait }
 import ./playing {
-  chart_on, cross_off_all, drag_arrow, laptop, level_tablet, middle_of, open_on, press_at, press_on,
-  scroll_to_bottom, tally_on, watch,
+  Device, Spot, phone, upright_tablet, chart_on, cross_off_all, drag_arrow, laptop, level_tablet,
+  middle_of, open_on, press_at, press_on, scroll_to_bottom, tally_on, watch,
 }
 
 with test_tabs
@@ -58,4 +59,52 @@ test "at the bottom of a wide page, a name on the chart picks its tent, and the 
   chart = tab.bounding_box(css("table"))
   press_on(tab, laptop, css("th button", text: "Gus"))
   expect tab.is_visible("Who is Gus watching?") and tab.bounding_box(css("table")) == chart
+}
+
+// Where the map, the chart and the lookout begin in the window.
+fn corners_on(tab: BrowserTab) -> List<(F64, F64)> {
+  tab.bounding_boxes(css(".map, table, .study > section")).map(box => (box.x, box.y))
+}
+
+const kinds_of_control: List<Text> = [
+  ".tent-button", ".player button", ".counselor button", ".name button", ".square",
+  ".toolbar button", ".strip .watch", ".strip .cross-off", ".trace, .study label",
+]
+
+// A spot on each such control that's in the window, even if only partly.
+fn spots_in_sight(tab: BrowserTab, device: Device, selector: Str) -> List<Spot> {
+  if tab.count(css(selector)) == 0 { return [] }
+  tab.bounding_boxes(css(selector)).filter_map(box => {
+    (top, bottom) = (max(box.y, 0.0), min(box.y + box.height, F64(device.height)))
+    if bottom - top > 8.0 { Spot { ..middle_of(box), y: (top + bottom) / 2.0 } } else { none }
+  })
+}
+
+test "however far the page is scrolled, no press moves the map, the chart or the lookout" {
+  set_time_limit(120s)
+  (device, address) = each(
+    (laptop, "/?level=cub&camp=1"),
+    (laptop, "/?level=ranger&camp=651"),
+    (level_tablet, "/?level=ranger&camp=7"),
+    (Device { width: 1100, height: 360, has_touch: false }, "/?level=scout&camp=1"),
+    (upright_tablet, "/?level=ranger&camp=13"),
+    (Device { ..phone, width: 320, height: 500 }, "/?level=ranger&camp=7"),
+  )
+  tab = open_on(device, address)
+  tab.click("Pause")
+  var rng = random.new(device.width), presses = 0
+  while presses < 50 {
+    scroll_to_bottom(tab)
+    if rng.below(2) == 0 {
+      depth = -tab.bounding_box(css(".page")).y
+      tab.scroll_by(css(".page"), 0, -depth * rng.float())
+    }
+
+    spots = spots_in_sight(tab, device, kinds_of_control[rng.below(kinds_of_control.size)])
+    if spots.is_empty() { continue }
+    corners = corners_on(tab)
+    press_at(tab, device, spots[rng.below(spots.size)])
+    expect corners_on(tab) == corners
+    presses += 1
+  }
 }
