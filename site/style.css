@@ -24,6 +24,9 @@
 
 body {
   min-height: 100dvh;
+
+  /* Otherwise the browser scrolls the page to follow a line of the counselor's that has moved. */
+  overflow-anchor: none;
   color: var(--ink);
   background: radial-gradient(70rem 30rem at 25% -8rem, #1e2a55, transparent) no-repeat var(--night);
 }

@@ -3,6 +3,10 @@
   --arrow-width: 7rem;
   --number-height: 1.125rem;
 
+  display: grid;
+  grid-template: auto 1fr / minmax(0, 1fr);
+  min-height: 100dvh;
+
   /* The map shrinks in a low window, so that the counselor stays in sight below it. */
   max-width: clamp(61rem, (100dvh - 16.5rem) * 4 / 3 + 34.5rem, 92rem);
   margin: 0 auto;
@@ -18,21 +22,27 @@ main {
   display: grid;
   grid-template-columns: minmax(0, 1fr) 31rem;
   gap: 1rem;
-  align-items: start;
 }
 
-.outdoors, .notebook { display: grid; gap: 0.75rem; grid-template-columns: minmax(0, 1fr) }
+.outdoors, .notebook { display: grid; gap: 0.75rem; grid-template: auto 1fr / minmax(0, 1fr) }
 .scene { padding: 0; overflow: hidden }
+
+/* A scrolled page that got shorter would drop under the pointer. So its height mustn't depend on
+   what's picked or said. There's always room for the tallest lookout, and the counselor has
+   whatever is left below the map. */
+.study { --strips: calc(var(--number-height) + var(--most-in-view) * (1.75rem + var(--number-height) + 3px)); min-height: calc(7rem + var(--strips)) }
+.speech { min-height: 12rem; contain: size }
 
 /* On a narrow screen it's one column, with the lookout near the map that it belongs to. */
 @media (max-width: 60rem) {
   .page { max-width: 44rem; --arrow-width: 7.75rem }
-  main { grid-template-columns: minmax(0, 1fr); gap: 0.75rem }
+  main { grid-template-columns: minmax(0, 1fr); gap: 0.75rem; align-content: start }
   .notebook { display: flex; flex-direction: column-reverse }
   .picker { order: 1; flex-basis: 100% }
 
-  /* The chart is below this, and mustn't move. So there's always room for the tallest lookout. */
-  .study { display: grid; height: calc(8.75rem + var(--number-height) + var(--most-in-view) * (1.75rem + var(--number-height) + 3px)); overflow-y: auto }
+  /* The chart is below these, and mustn't move. So each has a fixed height. */
+  .study { display: grid; height: calc(8.75rem + var(--strips)); overflow-y: auto }
+  .speech { min-height: 0; contain: none }
 }
 
 @media (max-width: 30rem) {

@@ -39,7 +39,7 @@ view Page() {
     <main key={game.place}>
       <div class="outdoors">
         <section id="scene" class="panel scene" aria-label="Map"><CampMap/><Player/></section>
-        <Counselor/>
+        <div class="speech"><Counselor/></div>
       </div>
       <div class="notebook">
         <BlinkChart/>

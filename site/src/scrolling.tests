@@ -108,3 +108,15 @@ test "however far the page is scrolled, no press moves the map, the chart or the
     presses += 1
   }
 }
+
+test "on a wide page, a speech that's too long for its room can be scrolled to its end" {
+  tab = open_on(laptop, "/")
+  cross_off_all(tab, [("Ben", "Dev"), ("Cleo", "Dev"), ("Edie", "Finn"), ("Dev", "Ben")])
+  for label in ["Cross off Cleo", "Dev, beat 1: blank", "Draw last arrows"] { tab.click(label) }
+
+  scroll_to_bottom(tab)
+  (panel, end) = (tab.bounding_box(css(".counselor")), css(".words > :last-child"))
+  expect panel.y + panel.height <= 800.0 and tab.bounding_box(end).y > panel.y + panel.height - 30.0
+  tab.scroll_by(css(".words"), 0, 5000)
+  expect tab.bounding_box(end).y + tab.bounding_box(end).height <= panel.y + panel.height - 12.0
+}

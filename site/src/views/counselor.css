@@ -1,5 +1,7 @@
-.counselor { display: flex; flex-wrap: wrap; gap: 0.5rem 1rem; align-items: start; min-height: 7.5rem }
-.words { flex: 1 1 18rem }
+.counselor { display: flex; gap: 0.5rem 1rem; min-height: 7.5rem; max-height: 100% }
+
+/* A speech that's too long for her room scrolls, and fades out to show that there's more. */
+.words { flex: 1 1 18rem; margin-bottom: -0.75rem; padding-bottom: 0.75rem; overflow-y: auto; mask-image: linear-gradient(to top, transparent, #000 0.75rem) }
 p { margin: 0.2rem 0 0; color: #cdd5ec }
 
 .counselor[data-tone="trouble"] { border-color: #8a4a4c; background: #261a2c }
@@ -13,11 +15,10 @@ p { margin: 0.2rem 0 0; color: #cdd5ec }
 .counselor[data-tone="hint"] { border-color: #3f7396; background: #12233b }
 [data-tone="hint"] h2 { color: var(--chosen) }
 
-/* In one column she's above the controls, which would move under a finger if she changed size. So
-   a long speech scrolls instead, and fades out to show that there's more. */
+/* In one column she's above the controls, which would move under a finger if she changed size. */
 @media (max-width: 60rem) {
-  .counselor { flex-wrap: nowrap; height: 10.5rem }
-  .words { max-height: 100%; padding-bottom: 0.75rem; overflow-y: auto; mask-image: linear-gradient(to top, transparent, #000 0.75rem) }
+  .counselor { height: 10.5rem }
+  .words { margin-bottom: 0 }
 }
 
 @media (max-width: 30rem) {
