@@ -1,5 +1,8 @@
 import test_tabs { BrowserTab, css, open_blank_tab, open_tab }
-import ../playing { cross_off, drag_arrow, marked, remark_on, solve_first_camp }
+import ../playing {
+  Device, Spot, laptop, phone, open_on, press_at, press_on, tally_on, cross_off, drag_arrow, marked,
+  remark_on, solve_first_camp,
+}
 import ../rules/puzzle { generate }
 
 with test_tabs
@@ -135,4 +138,25 @@ test "crosses leave the map with its lines, once the camp is solved" {
   expect remark_on(tab)[0].starts_with("Solved!") and tab.count(css(".cross")) == 0
   tab.click("Undo")
   expect tab.count(css(".cross")) == 1
+}
+
+test "on a small phone, a tap on the end of a tent's name tries no arrow to the tent beside it" {
+  device = Device { ..phone, width: 320 }
+  tab = open_on(device, "/?level=ranger&camp=32")
+  for label in ["Hana's tent", "Mischief maker", "Ada's tent"] { tab.click(label) }
+
+  tag = tab.bounding_boxes(css(".name-tag"))[7]
+  for x in [tag.x + 3.0, tag.x + tag.width - 3.0] {
+    press_at(tab, device, Spot { x, y: tag.y + tag.height - 3.0 })
+    expect tab.is_visible("Who is Hana watching?") and tab.count(css(".arrow")) == 0
+  }
+}
+
+test "a press on a tent picks it, and drops a camp's number that was typed but not entered" {
+  device = each(laptop, phone)
+  tab = open_on(device, "/")
+  tab.type("Camp number", "25")
+  press_on(tab, device, "Dev's tent")
+  expect tab.address() == "/?level=cub&camp=1" and tab.value("Camp number") == "1"
+  expect tab.is_visible("Who is Dev watching?")
 }
