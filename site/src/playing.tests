@@ -129,16 +129,19 @@ pub fn middle_of(box: BoundingBox) -> Spot {
   Spot { x: box.x + box.width / 2.0, y: box.y + box.height / 2.0 }
 }
 
-// Unlike `click` and `tap`, this never scrolls to its target, and presses whatever is there.
-pub fn press_at(tab: BrowserTab, device: Device, spot: Spot) {
+// Unlike `click` and `tap`, this never scrolls to its target, and presses whatever is there. The
+// pointer moves by `slip` before it's lifted.
+pub fn press_at(tab: BrowserTab, device: Device, spot: Spot, slip: Spot? = none) {
   page = tab.bounding_box(css(".page"))
   (x, y) = (spot.x - page.x, spot.y - page.y)
   if device.has_touch {
     tab.finger_down(css(".page"), x, y)
+    if slip is some(way) { tab.finger_move(css(".page"), x + way.x, y + way.y) }
     tab.finger_up()
   } else {
     tab.point_at(css(".page"), x, y)
     tab.pointer_down()
+    if slip is some(way) { tab.point_at(css(".page"), x + way.x, y + way.y) }
     tab.pointer_up()
   }
 }

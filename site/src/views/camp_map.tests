@@ -1,4 +1,5 @@
 import test_tabs { BrowserTab, css, open_blank_tab, open_tab }
+import ../names { name_of }
 import ../playing {
   Device, Spot, laptop, phone, open_on, press_at, press_on, tally_on, cross_off, drag_arrow, marked,
   remark_on, solve_first_camp,
@@ -159,4 +160,43 @@ test "a press on a tent picks it, and drops a camp's number that was typed but n
   press_on(tab, device, "Dev's tent")
   expect tab.address() == "/?level=cub&camp=1" and tab.value("Camp number") == "1"
   expect tab.is_visible("Who is Dev watching?")
+}
+
+// Spots just inside a tent's rim, and inside the round corners of its name.
+fn edges_of(tab: BrowserTab, tent: Int) -> List<Spot> {
+  button = tab.bounding_boxes(css(".tent-button"))[tent]
+  tag = tab.bounding_boxes(css(".name-tag"))[tent]
+  (x, y, radius) =
+    (button.x + button.width / 2.0, button.y + button.height / 2.0, button.width / 2.0 - 2.0)
+  inset = tag.height / 4.5
+  [
+    Spot { x, y: y - radius },
+    Spot { x: x - radius, y },
+    Spot { x: x + radius, y },
+    Spot { x: tag.x + inset, y: tag.y + tag.height - inset },
+    Spot { x: tag.x + tag.width - inset, y: tag.y + tag.height - inset },
+  ]
+}
+
+test "a press on any part of any tent only picks it, even if the pointer slips" {
+  set_time_limit(120s)
+  (device, camp) = each((Device { ..phone, width: 320 }, 32), (laptop, 55))
+  address = "/?level=ranger&camp={camp}"
+  tab = open_on(device, address)
+  tab.click("Pause")
+  for tent in 0..10 {
+    // A mask makes the name as wide as it gets.
+    tab.click("{name_of(tent)}'s tent")
+    tab.press("m")
+    notes = tab.stored(:local, "who-watches-which-tent")
+    for at, spot in edges_of(tab, tent) {
+      tab.press("escape")
+      if at == tent % 5 { tab.type("Camp number", "7") }
+      press_at(tab, device, spot, slip: Spot { x: if at % 2 == 0 { 4.0 } else { -4.0 }, y: 4.0 })
+      expect tab.texts(css("[aria-pressed=true] .name-tag")) == [name_of(tent)]
+      expect tab.count(css(".arrow")) == 0 and tab.address() == address
+    }
+
+    expect tab.stored(:local, "who-watches-which-tent") == notes
+  }
 }
