@@ -36,6 +36,7 @@ It's written in Stet, whose pages are experimental. This one has been tried only
 - **Does Start over ask first?** No. It's one press, since Undo brings the notes back. Undo lasts until a reload or a visit to another camp.
 - **What does a damaged link open?** The player's latest camp. If the address has a level or a camp in it, a notice says that the link named no camp, and which one is open. It stays until it's dismissed, the page is reloaded or another camp is opened.
 - **What if saved notes don't fit their camp?** They're set aside quietly, and the next move replaces them. That includes notes with an arrow that's also crossed off, or a cross that no button could have made. Notes from before there were crosses open with none.
+- **When is a press on a tent a drag?** Once the pointer has gone 16 pixels. Short of that it only picks the tent, and never changes the notes or opens another camp. So it drops a camp's number that was typed without Enter, which leaving the field in any other way opens.
 - **When does a press move the page?** Only if it solves the camp, takes back a solve or opens another camp. The page always has room for the camp's tallest lookout, and a speech that's too long for the counselor's room scrolls inside her panel. The Tab and arrow keys still scroll to what they reach.
 - **When does the map move by itself?** It plays as the page opens, unless the device asks for less motion. Once it's still, only the player starts it, which the move that solves a camp does too.
 
@@ -79,6 +80,7 @@ A note is *right* if it matches the answer. Once a mischief maker has an arrow, 
 - That a heading says "can't be watching" just when the puzzle itself rules the arrow out, and otherwise names the notes that it rests on.
 - That a saved entry that can't be read costs no other camp its notes. It still can if a tab was already open, which is bug 2 in REVIEWS.md.
 - That no press moves the map, the chart or the lookout, however far the page is scrolled. The tests make random presses at random depths on six screens, and play whole camps at four widths.
+- That a click or a tap on any part of a tent only picks it.
 - That the lookout's beat numbers are large and clear of the squares, at four widths.
 - That on a phone Watch, the crosses, Trace back and Draw last arrows are each at least 44 pixels square, and a refusal to carry or a count of rejected last arrows can be read beside its button.
 - All that the page draws and says, including the beats that a rejection names and marks, and dragging, undo, saving and the address. The tests turn the sound on, but nobody has listened to it.

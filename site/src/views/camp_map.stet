@@ -6,6 +6,7 @@ import ../rules/camp { Tent, sender }
 import ../rules/geometry { Point }
 import ../rules/pitching { field_height, field_width }
 import ./arrow { Arrow, Kind }
+import ./camp_picker { drop_typed_number }
 import ./cross { Cross }
 import ./dragging
 import ./mask { Mask }
@@ -119,7 +120,11 @@ view TentButton(tent: Tent, at: Point) {
     aria-label="{name_of(tent)}'s tent"
     aria-pressed={game.selected == tent}
     on.click={game.select(tent)}
-    on.pointerdown={dragging.start(event, tent)}
+    on.pointerdown={
+      // This press takes the focus, which would otherwise open that camp.
+      drop_typed_number()
+      dragging.start(event, tent)
+    }
     // Having this handler makes the button keep the pointer, even outside the map.
     on.pointermove={}
   >

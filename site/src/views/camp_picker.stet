@@ -39,15 +39,24 @@ view Step(camps: Int, label: Str) {
   </button>
 }
 
-view NumberField() {
-  var typed = "{game.place.number}"
+// A number that's been typed, and will be opened on Enter or when its field loses the focus.
+var typed: Text? = none
 
+pub fn drop_typed_number() { @typed = none }
+
+task drop_on_leaving {
+  restart on game.place
+
+  drop_typed_number()
+}
+
+view NumberField() {
   fn go() {
-    if Place.read(game.place.level.name, @typed.trim()) is some(place) {
+    number = @typed.take() else return
+    if Place.read(game.place.level.name, number.trim()) is some(place) {
       travel.go_to(place)
     } else {
       toasts.show("Camps are numbered from 1 to {last_number.with_commas()}.", kind: :warning)
-      @typed = "{game.place.number}"
     }
   }
 
@@ -57,7 +66,8 @@ view NumberField() {
       inputmode="numeric"
       autocomplete="off"
       aria-label="Camp number"
-      value={edit @typed}
+      value={@typed else "{game.place.number}"}
+      on.input={@typed = value}
       on.change={go()}
     />
   </label>

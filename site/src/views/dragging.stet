@@ -7,7 +7,11 @@ import ../rules/pitching { field_height, field_width }
 // The arrow's tip snaps to a tent that's this near.
 const snap_distance = 60
 
-pub data Drag { pointer: Int, watcher: Tent, target: Tent? = none, tip: Point }
+// Until the pointer has gone this many pixels, it's a click or a tap, whatever tent is near it.
+const least_travel = 16.0
+
+// `origin` is where the press began, in the window.
+pub data Drag { pointer: Int, origin: (F64, F64), watcher: Tent, target: Tent? = none, tip: Point }
 
 pub var drag: Drag? = none
 
@@ -20,12 +24,18 @@ task let_go_on_leaving {
 pub fn start(event: PointerEvent, watcher: Tent) {
   if event.button != 0 { return }
   game.select(watcher)
-  @drag = Drag { pointer: event.id, watcher, tip: game.camp.tents[watcher] }
+  origin = (event.client_x, event.client_y)
+  @drag = Drag { pointer: event.id, origin, watcher, tip: game.camp.tents[watcher] }
 }
 
 pub fn follow(event: PointerEvent) {
   held = @drag else return
   if held.pointer != event.id { return }
+  if (event.client_x - held.origin.0).hypot(event.client_y - held.origin.1) < least_travel {
+    @drag = Drag { ..held, target: none, tip: game.camp.tents[held.watcher] }
+    return
+  }
+
   scale = F64(field_width) / event.width
   spot = Point {
     x: (event.x * scale).to_int_clamped(0, field_width),
