@@ -1,6 +1,6 @@
 import test_tabs { BrowserTab, css, open_blank_tab, open_tab }
 import ../playing {
-  chart_on, cross_off, first_clues, marked, remark_on, tally_on, watch, watches_on,
+  chart_on, cross_off, cross_off_all, first_clues, marked, remark_on, tally_on, watch, watches_on,
 }
 
 with test_tabs
@@ -180,4 +180,62 @@ test "on a phone, a finger can watch or cross off five neighbors or trace back, 
 
 fn chart_place(tab: BrowserTab) -> F64 {
   (tab.bounding_box(css("table")).y - tab.bounding_box(css("h1")).y).round()
+}
+
+// A square of the lookout, as it's drawn.
+data Shown { name: Text, beat: Int, blink: Text, mark: Text? }
+
+// The picked tent's row, and then each neighbor's.
+fn lookout_on(tab: BrowserTab) -> List<List<Shown>> {
+  var rows = List<List<Shown>>()
+  for row, name in tab.texts(css(".strip .name")) {
+    rows.push(List.filled_by(8, column => {
+      bulb = css(".strip:nth-of-type({row + 1}) .blip:nth-of-type({column + 2}) .bulb")
+      Shown {
+        name,
+        beat: if row == 0 { column + 1 } else { (column + 7) % 8 + 1 },
+        blink: tab.attribute(bulb, "data-blink") else "",
+        mark: tab.attribute(bulb, "data-mark"),
+      }
+    }))
+  }
+
+  rows
+}
+
+// The lookout's marked squares, as "Ada 4 same".
+fn marks_on(tab: BrowserTab) -> List<Text> {
+  lookout_on(tab).flat_map(row => row.filter_map(it => Text("{it.name} {it.beat} {try it.mark}")))
+}
+
+test "the signs for another tent's rejected arrow are on the chart, and not in the lookout" {
+  tab = open_tab("/")
+  cross_off_all(tab, [("Edie", "Finn"), ("Dev", "Ben"), ("Dev", "Cleo")])
+  tab.click("Draw last arrows")
+  expect marked(tab, "same") == ["Ada, beat 4: dark", "Edie, beat 5: dark"]
+  expect marked(tab, "opposite") == ["Ada, beat 2: dark", "Edie, beat 3: lit"]
+  expect tab.is_visible("Who is Dev watching?") and marks_on(tab) == []
+  watch(tab, "Edie", "Ada")
+  expect marks_on(tab) == ["Edie 3 opposite", "Edie 5 same", "Ada 2 opposite", "Ada 4 same"]
+}
+
+test "a red arrow's signs are only in its own tent's lookout, but a wrong blink is marked in any" {
+  tab = open_tab("/")
+  watch(tab, "Ben", "Cleo")
+  expect marks_on(tab) == ["Ben 1 opposite", "Cleo 8 opposite"]
+  tab.click(each("Dev's tent", "Cleo's tent"))
+  expect remark_on(tab)[0] == "If that arrow is right, Ben is a mischief maker"
+  expect marked(tab, "opposite") == ["Ben, beat 1: lit", "Cleo, beat 8: dark"]
+  expect marks_on(tab) == []
+  for label in ["Start over", "Dev, beat 1: blank", "Ben's tent", "Hint"] { tab.click(label) }
+
+  expect marked(tab, "wrong") == ["Dev, beat 1: lit"] and marks_on(tab) == ["Dev 1 wrong"]
+}
+
+test "blinks that disagree are marked in the lookout too" {
+  tab = open_tab("/")
+  watch(tab, "Cleo", "Dev")
+  watch(tab, "Dev", "Ada")
+  tab.click("Carry blinks")
+  expect marks_on(tab) == ["Ada 3 disputed", "Cleo 5 disputed"]
 }
