@@ -1,7 +1,10 @@
+import random
 import test_tabs { BrowserTab, css, open_blank_tab, open_tab }
 import ../playing {
-  chart_on, cross_off, cross_off_all, first_clues, marked, remark_on, tally_on, watch, watches_on,
+  chart_on, cross_off, cross_off_all, first_clues, marked, offers_on, remark_on, tally_on, watch,
+  watches_on,
 }
+import ../rules/level { Level }
 
 with test_tabs
 
@@ -238,4 +241,51 @@ test "blinks that disagree are marked in the lookout too" {
   watch(tab, "Dev", "Ada")
   tab.click("Carry blinks")
   expect marks_on(tab) == ["Ada 3 disputed", "Cleo 5 disputed"]
+}
+
+fn is_compared(square: Shown) -> Bool { square.mark is some("same" | "opposite" | "both") }
+
+// Each of a neighbor's signs has to be true of the picked tent's square above it, which has the
+// same sign, or a plain ring if it has earned both.
+fn expect_true_signs(rows: [List<Shown>]) {
+  for column, own in rows[0] {
+    compared = rows[1..].map(row => row[column]).filter(is_compared)
+    expect is_compared(own) == not compared.is_empty()
+    for other in compared {
+      expect own.blink != "blank" and other.blink != "blank"
+      expect other.mark == if other.blink == own.blink { "same" } else { "opposite" }
+      expect own.mark == if compared.all(it => it.mark == other.mark) { other.mark } else { "both" }
+    }
+  }
+}
+
+test "whatever is played, every = and ≠ in a lookout is true of the two squares that it lines up" {
+  set_time_limit(120s)
+  level = each(Level.all)
+  tab = open_tab("/?level={level.name}&camp=7")
+  tab.click("Pause")
+  var rng = random.new(level.tents), signed_lookouts = 0
+  for _ in 0..60 {
+    tent = 1 + rng.below(level.tents - 1)
+    tab.click("{name_of(tent)}'s tent")
+    neighbors = tab.texts(css(".strip:not(.own) .name"))
+    neighbor = neighbors[rng.below(neighbors.size)]
+    match rng.below(6) {
+      0 => tab.click("Watch {neighbor}")
+      1 => tab.click("Cross off {neighbor}")
+      2 => tab.press_in(css("#square-{tent}-{rng.below(8)}"), "enter")
+      3 => tab.press("d")
+      4 => {
+        tab.press("h")
+        if offers_on(tab) == ["Show me"] { tab.click("Show me") }
+      }
+      else => {}
+    }
+
+    if tab.count(css(".strip [data-mark]")) == 0 { continue }
+    expect_true_signs(lookout_on(tab))
+    signed_lookouts += 1
+  }
+
+  expect signed_lookouts >= 5
 }
