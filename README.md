@@ -31,6 +31,7 @@ It's written in Stet, whose pages are experimental. This one has been tried only
 - **Which cross does Hint offer?** The first view that the chart rules out, on a shortest way back from the neighbor. It does so even if that neighbor is already crossed off, since the explanation still speaks of its way back.
 - **What if a last arrow would be rejected?** It's rejected, just as if you'd pressed Watch, and the others are still drawn. They're tried in the chart's order, so of those that would make a loop, the last is left out. The button stays enabled for a rejected one, and a press that draws nothing is no step to undo. On a narrow screen or a touch screen, a notice beside the button says how many were rejected.
 - **What does the counselor say after Draw last arrows?** If an arrow that it drew is red, she speaks of that: the picked tent's, or else the first. Otherwise she lists what it drew, even if an older arrow is red or someone is cut off. She also gives the reason for each rejected arrow. Unless a new arrow is red, the first of those has the heading.
+- **Which signs does a lookout show?** Only each = and ≠ that compares the picked tent with a neighbor that it might watch. The chart has all that the counselor speaks of. Wrong and disagreeing blinks are marked in both.
 - **When is Carry blinks refused?** While the notes *disagree*: two filled squares can't both be so, given the arrows that join their tents and those watchers' marks. Red arrows are left out. It then writes nothing, and is no step to undo. The counselor names two such squares with the fewest arrows between them, and lists those arrows, without guessing what's wrong. They stand out in yellow until the next move, hint or change of tent. For as long, "Your notes disagree" stands beside the button. She says this only when the player tries to carry, and never by a look at the answer.
 - **When is a camp solved?** When every arrow, mischief maker and blink is right. The number of mischief makers is shown, but is never needed.
 - **Does Start over ask first?** No. It's one press, since Undo brings the notes back. Undo lasts until a reload or a visit to another camp.
@@ -81,6 +82,7 @@ A note is *right* if it matches the answer. Once a mischief maker has an arrow, 
 - That a saved entry that can't be read costs no other camp its notes. It still can if a tab was already open, which is bug 2 in REVIEWS.md.
 - That no press moves the map, the chart or the lookout, however far the page is scrolled. The tests make random presses at random depths on six screens, and play whole camps at four widths.
 - That a click or a tap on any part of a tent only picks it.
+- That every = and ≠ in a lookout is true of the two squares that it lines up. The test plays at random at each level.
 - That the lookout's beat numbers are large and clear of the squares, at four widths.
 - That on a phone Watch, the crosses, Trace back and Draw last arrows are each at least 44 pixels square, and a refusal to carry or a count of rejected last arrows can be read beside its button.
 - All that the page draws and says, including the beats that a rejection names and marks, and dragging, undo, saving and the address. The tests turn the sound on, but nobody has listened to it.

@@ -47,11 +47,13 @@ pub data Remark {
 
 pub type Mark = same | opposite | both | wrong | disputed
 
-// How to mark a square of the chart, if the remark is about it.
-pub fn Remark.mark_at(self, tent: Tent, beat: Beat) -> Mark? {
+// How to mark a square, if the remark is about it. A lookout lines up only its own watcher's pairs,
+// so it leaves out the rest.
+pub fn Remark.mark_at(self, tent: Tent, beat: Beat, lookout_of: Tent? = none) -> Mark? {
   if @wrong_squares.has((tent, beat)) { return :wrong }
   if @disputed_squares.has((tent, beat)) { return :disputed }
-  likenesses = @pairs.filter(pair => pair.has(tent, beat)).map(pair => pair.likeness)
+  shown = @pairs.filter(pair => lookout_of is none or lookout_of == pair.watcher)
+  likenesses = shown.filter(pair => pair.has(tent, beat)).map(pair => pair.likeness)
   if likenesses.is_empty() { return none }
   if likenesses.all(it => it == :same) { return :same }
 

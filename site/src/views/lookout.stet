@@ -46,7 +46,7 @@ view Comparison(watcher: Tent) {
   </header>
   <div class="strip own">
     <span class="name">{name_of(watcher)}</span>
-    for beat in 0..beats { <Blip tent={watcher} beat={beat}/> }
+    for beat in 0..beats { <Blip watcher={watcher} tent={watcher} beat={beat}/> }
     <button
       class="small trace"
       data-tip="Find the tents that can only get the message through {name_of(watcher)}"
@@ -65,7 +65,9 @@ view Neighbor(watcher: Tent, target: Tent) {
 
   <div class="strip" id="strip-{target}" class.crossed-off={@is_crossed_off}>
     <span class="name">{name_of(target)}</span>
-    for beat in 0..beats { <Blip tent={target} beat={beat_before(beat)}/> }
+    for beat in 0..beats {
+      <Blip watcher={watcher} tent={target} beat={beat_before(beat)}/>
+    }
     <button
       class="small watch"
       aria-label="Watch {name_of(target)}"
@@ -94,7 +96,7 @@ view Neighbor(watcher: Tent, target: Tent) {
   </div>
 }
 
-view Blip(tent: Tent, beat: Beat) {
+view Blip(watcher: Tent, tent: Tent, beat: Beat) {
   live blink = game.board.notes.chart[tent][beat]
 
   <span class="blip" role="img" aria-label="Beat {beat + 1}: {@blink?.name else "blank"}">
@@ -102,7 +104,7 @@ view Blip(tent: Tent, beat: Beat) {
     <Bulb
       blink={@blink}
       is_clue={game.board.is_clue(tent, beat)}
-      mark={game.remark.mark_at(tent, beat)}
+      mark={game.remark.mark_at(tent, beat, lookout_of: watcher)}
     />
   </span>
 }

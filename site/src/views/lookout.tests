@@ -265,7 +265,9 @@ test "whatever is played, every = and ≠ in a lookout is true of the two square
   tab = open_tab("/?level={level.name}&camp=7")
   tab.click("Pause")
   var rng = random.new(level.tents), signed_lookouts = 0
-  for _ in 0..60 {
+  for step in 0..90 {
+    // Hints explain nothing while there's a mistake.
+    if step % 15 == 0 { tab.click("Start over") }
     tent = 1 + rng.below(level.tents - 1)
     tab.click("{name_of(tent)}'s tent")
     neighbors = tab.texts(css(".strip:not(.own) .name"))
