@@ -1,8 +1,9 @@
 import random
-import test_tabs { BrowserTab, css, open_blank_tab, open_tab }
+import test_tabs { BrowserTab, css, open_blank_tab, open_tab, wait }
 import ../playing {
-  chart_on, cross_off, cross_off_all, first_clues, marked, offers_on, remark_on, tally_on, watch,
-  watches_on,
+  Device, Spot, laptop, level_tablet, middle_of, open_on, phone, press_at, press_on,
+  scroll_to_bottom, chart_on, cross_off, cross_off_all, first_clues, marked, offers_on, remark_on,
+  tally_on, watch, watches_on,
 }
 import ../rules/level { Level }
 
@@ -290,4 +291,46 @@ test "whatever is played, every = and ≠ in a lookout is true of the two square
   }
 
   expect signed_lookouts >= 5
+}
+
+// Scrolls until a target's top is this far down the window, or as near to that as the page goes.
+fn scroll_until(tab: BrowserTab, target: Str, y: F64) {
+  tab.scroll_by(css(".page"), 0, (tab.bounding_box(target).y - y).round())
+}
+
+fn notices_on(tab: BrowserTab) -> List<Text> { tab.texts(css(".rejection")) }
+
+// Presses a Watch that's rejected. The notice has to be whole and in the window, and neither move
+// nor cover a button or a square.
+fn expect_notice(tab: BrowserTab, device: Device, spot: Spot, reason: Str) {
+  things = css(".tent-button, .notebook :is(button, label, .bulb)")
+  boxes = tab.bounding_boxes(things)
+  press_at(tab, device, spot)
+  expect notices_on(tab) == ["Arrow rejected for {reason}"] and tab.bounding_boxes(things) == boxes
+  (notice, panel) = (tab.bounding_box(css(".rejection")), tab.bounding_box(css(".study > section")))
+  expect 0.0 <= notice.y
+    and notice.y + notice.height <= min(F64(device.height), panel.y + panel.height)
+  expect not boxes.any(box => box.overlaps(notice))
+  expect not tab.overflows_horizontally(css("html, .study, .rejection"))
+}
+
+test "on a phone, a Watch that would make a loop says so in sight, until the next move" {
+  tab = open_on(phone, "/?level=ranger&camp=7")
+  watch(tab, "Juno", "Ivo")
+  tab.tap("Ivo's tent")
+  scroll_until(tab, css(".study"), 0.0)
+  expect_notice(tab, phone, middle_of(tab.bounding_box("Watch Juno")), "a loop")
+  wait(1m)
+  expect tally_on(tab)[0] == "1 of 9" and notices_on(tab).size == 1
+  tab.tap("Cross off Gus")
+  expect notices_on(tab) == []
+}
+
+test "on a phone, a Watch that beats rule out says so in sight, and one that's accepted doesn't" {
+  tab = open_on(phone, "/")
+  tab.tap("Edie's tent")
+  scroll_to_bottom(tab)
+  expect_notice(tab, phone, middle_of(tab.bounding_box("Watch Ada")), "its beats")
+  press_on(tab, phone, "Watch Finn")
+  expect tally_on(tab)[0] == "1 of 5" and notices_on(tab) == []
 }
