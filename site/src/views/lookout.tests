@@ -1,5 +1,5 @@
 import random
-import test_tabs { BrowserTab, css, open_blank_tab, open_tab, wait }
+import test_tabs { BoundingBox, BrowserTab, css, open_blank_tab, open_tab, wait }
 import ../playing {
   Device, Spot, laptop, level_tablet, middle_of, open_on, phone, press_at, press_on,
   scroll_to_bottom, chart_on, cross_off, cross_off_all, first_clues, marked, offers_on, remark_on,
@@ -300,18 +300,27 @@ fn scroll_until(tab: BrowserTab, target: Str, y: F64) {
 
 fn notices_on(tab: BrowserTab) -> List<Text> { tab.texts(css(".rejection")) }
 
+// A button shrinks about its middle for a moment as it's pressed.
+fn place_of(box: BoundingBox) -> Text {
+  "{middle_of(box).x.to_fixed(1)}, {middle_of(box).y.to_fixed(1)}"
+}
+
 // Presses a Watch that's rejected. The notice has to be whole and in the window, and neither move
 // nor cover a button or a square.
 fn expect_notice(tab: BrowserTab, device: Device, spot: Spot, reason: Str) {
   things = css(".tent-button, .notebook :is(button, label, .bulb)")
   boxes = tab.bounding_boxes(things)
   press_at(tab, device, spot)
-  expect notices_on(tab) == ["Arrow rejected for {reason}"] and tab.bounding_boxes(things) == boxes
+  expect notices_on(tab) == ["Arrow rejected for {reason}"]
+  expect tab.bounding_boxes(things).map(place_of) == boxes.map(place_of)
   (notice, panel) = (tab.bounding_box(css(".rejection")), tab.bounding_box(css(".study > section")))
   expect 0.0 <= notice.y
     and notice.y + notice.height <= min(F64(device.height), panel.y + panel.height)
   expect not boxes.any(box => box.overlaps(notice))
   expect not tab.overflows_horizontally(css("html, .study, .rejection"))
+
+  // This fails if anything is drawn over it.
+  tab.hover(css(".rejection"))
 }
 
 test "on a phone, a Watch that would make a loop says so in sight, until the next move" {
@@ -333,4 +342,41 @@ test "on a phone, a Watch that beats rule out says so in sight, and one that's a
   expect_notice(tab, phone, middle_of(tab.bounding_box("Watch Ada")), "its beats")
   press_on(tab, phone, "Watch Finn")
   expect tally_on(tab)[0] == "1 of 5" and notices_on(tab) == []
+}
+
+test "wherever a rejected Watch is in the window, even half out of it, its notice can be read" {
+  set_time_limit(120s)
+  device = each(
+    Device { ..phone, width: 320, height: 300 },
+    Device { ..phone, height: 300 },
+    Device { ..laptop, width: 700, height: 300 },
+    Device { ..level_tablet, height: 120 },
+  )
+  tab = open_on(device, "/")
+  watch(tab, "Ben", "Dev")
+  watch(tab, "Cleo", "Dev")
+  tab.click("Dev, beat 1: blank")
+  tab.click("Dev's tent")
+  (bottom, height) = (F64(device.height), tab.bounding_box("Watch Ada").height)
+  for y in [10.0 - height, 0.0, bottom / 2.0, bottom - height, bottom - 22.0, bottom - 10.0] {
+    for (name, reason) in [("Ada", "its beats"), ("Ben", "a loop"), ("Cleo", "a loop")] {
+      scroll_until(tab, "Watch {name}", y)
+      button = tab.bounding_box("Watch {name}")
+      in_sight = (max(button.y, 0.0) + min(button.y + height, bottom)) / 2.0
+      expect_notice(tab, device, Spot { ..middle_of(button), y: in_sight }, reason)
+    }
+  }
+}
+
+test "Watch leaves no notice on a wide screen with a mouse, or for a red arrow or a last arrow" {
+  device = each(laptop, level_tablet)
+  tab = open_on(device, "/")
+  watch(tab, "Edie", "Ada")
+  expect notices_on(tab).size == if device.has_touch { 1 } else { 0 }
+  for label in ["Cross off Finn", "Draw last arrows"] { tab.click(label) }
+
+  expect remark_on(tab)[0] == "Edie can't be watching Ada" and notices_on(tab) == []
+  watch(tab, "Dev", "Ada")
+  tab.click("Dev, beat 1: blank")
+  expect remark_on(tab)[0] == "Dev → Ada clashes with your blinks" and notices_on(tab) == []
 }
