@@ -26,6 +26,7 @@ It's written in Stet, whose pages are experimental. This one has been tried only
 - **Does every rejection have beats?** One for the chart has two: a beat that's copied and a beat that's swapped. It says if they rest on your own blinks. One for a tree lights up the tree, one for a loop lists the chain, and one from the sender says that she watches nobody.
 - **When does the counselor say "can't be watching"?** Only when trees, the clues alone or being the sender rule the arrow out. If her reason rests on the player's own arrows, crosses or blinks, the heading says so, for a rejected arrow, a red one, a mischief mark or Trace back. Carried blinks count as the player's.
 - **Which rejections offer a cross?** Any that has beats, even if they're the player's own blinks, so that cross can be wrong. An arrow that turns red later wasn't rejected, and gets no such offer. After Draw last arrows, only a rejection that has her heading does.
+- **What if the counselor is out of sight when Watch is rejected?** On a narrow screen or a touch screen, a notice by that neighbor's row says that the arrow was rejected, for a loop or for its beats. It lies over a line of beat numbers that's in the window, and lasts as long as her reply. A dragged arrow to a neighbor gets it too.
 - **What if Trace back names nobody?** Her heading says that there's nothing to cross off, and doesn't speak of the notes. Tents that aren't neighbors, or are already crossed off, are still shaded.
 - **Are cut-off tents always shaded?** Only while the counselor is naming them, so not while she speaks of a red arrow or replies to something else.
 - **Which cross does Hint offer?** The first view that the chart rules out, on a shortest way back from the neighbor. It does so even if that neighbor is already crossed off, since the explanation still speaks of its way back.
@@ -85,6 +86,7 @@ A note is *right* if it matches the answer. Once a mischief maker has an arrow, 
 - That every = and ≠ in a lookout is true of the two squares that it lines up. The test plays at random at each level.
 - That the lookout's beat numbers are large and clear of the squares, at four widths.
 - That on a phone Watch, the crosses, Trace back and Draw last arrows are each at least 44 pixels square, and a refusal to carry or a count of rejected last arrows can be read beside its button.
+- That a rejected Watch's notice is in the window, wherever the button is, and neither moves nor covers a button or a square.
 - All that the page draws and says, including the beats that a rejection names and marks, and dragging, undo, saving and the address. The tests turn the sound on, but nobody has listened to it.
 
 ## The code
@@ -104,4 +106,4 @@ A note is *right* if it matches the answer. Once a mischief maker has an arrow, 
 | remarks, advice, code_book | What the page says |
 | views/ | The map, the chart and the panels |
 
-The page uses Stet's look, icons, dialog, toasts, tooltips, shortcuts and undo. It leaves out extra/data_table and its grid, which sort, filter and edit records as text. The chart is a game board, whose rows never move and whose squares each have three states.
+The page uses Stet's look, icons, dialog, toasts, tooltips, shortcuts and undo. A rejected Watch's notice isn't a toast, which would cover the squares in its corner. The page leaves out extra/data_table and its grid, which sort, filter and edit records as text. The chart is a game board, whose rows never move and whose squares each have three states.

@@ -61,6 +61,13 @@ pub fn Remark.mark_at(self, tent: Tent, beat: Beat, lookout_of: Tent? = none) ->
   if likenesses.all(it => it == :opposite) { :opposite } else { :both }
 }
 
+// A few words for a remark that's only about this arrow's rejection. It has to be to a neighbor,
+// so that what beats didn't reject, a loop did.
+pub fn Remark.notice_for(self, watcher: Tent, target: Tent) -> Text? {
+  if @rejected != (watcher, target) or @undrawn_arrows > 0 { return none }
+  if @pairs.is_empty() { "Arrow rejected for a loop" } else { "Arrow rejected for its beats" }
+}
+
 fn Pair.has(self, tent: Tent, beat: Beat) -> Bool {
   (tent, beat) == (@target, @beat) or (tent, beat) == (@watcher, beat_after(@beat))
 }

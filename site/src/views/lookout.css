@@ -12,6 +12,7 @@ input { --primary: var(--mischief) }
 
 /* The columns are the chart's, so the selected tent's row lines up with its row there. */
 .strip {
+  position: relative;
   display: grid;
   grid-template-columns: calc(var(--name-width) - 1.5px) repeat(8, minmax(0, 1fr)) calc(var(--arrow-width) - var(--cross-width) - 4.5px) var(--cross-width);
   gap: 3px;
@@ -38,6 +39,35 @@ button { height: var(--row-height); min-width: 0; min-height: 0; padding: 0 }
 
 /* A blink that the counselor points at isn't dimmed. */
 .crossed-off :global(.bulb:not([data-mark])) { opacity: 0.6 }
+
+/* It lies over a line of beat numbers or the caption, so it moves nothing and hides no square. */
+.rejection {
+  display: none;
+  position: absolute;
+  z-index: 1;
+  grid-column: 1 / 10;
+  inset-inline: 0;
+  margin: 0;
+  border-radius: 0.5rem;
+  background: var(--trouble);
+  color: var(--night);
+  font-size: 0.8rem;
+  font-weight: 700;
+  line-height: calc(var(--number-height) - 2px);
+  text-align: center;
+  white-space: nowrap;
+}
+
+[data-line="next"] { top: calc(100% + 3px) }
+[data-line="own"] { top: 0 }
+[data-line="previous"] { bottom: calc(200% - var(--number-height) + 5px) }
+.caption + .strip [data-line="previous"] { bottom: calc(100% + 3px) }
+
+@media (max-width: 60rem), (any-pointer: coarse) {
+  .panel { padding-bottom: calc(var(--number-height) + 3px) }
+  .rejection { display: block }
+  .strip:has(.rejection) .watch { border-color: var(--trouble); color: var(--trouble) }
+}
 
 /* Each button is as large as a fingertip. */
 @media (max-width: 60rem) {

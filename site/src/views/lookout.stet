@@ -59,7 +59,20 @@ view Comparison(watcher: Tent) {
   for target in game.camp.views[watcher] { <Neighbor watcher={watcher} target={target}/> }
 }
 
+// A notice takes the place of a line of beat numbers: the next row's, its own or the one before.
+type Line = next | own | previous
+
+const notice_height = 22.0
+
+// The lowest of those that's in the window, for the Watch that was pressed.
+fn line_in_sight(press: PointerEvent) -> Line {
+  room = F64(Window.size().1) - (press.client_y - press.y)
+  if room >= press.height + notice_height { return :next }
+  if room >= notice_height { :own } else { :previous }
+}
+
 view Neighbor(watcher: Tent, target: Tent) {
+  var notice_line = Line.next
   live is_watched = game.board.notes.arrows[watcher] == target
   live is_crossed_off = game.board.is_crossed_off(watcher, target)
 
@@ -73,6 +86,7 @@ view Neighbor(watcher: Tent, target: Tent) {
       aria-label="Watch {name_of(target)}"
       aria-pressed={@is_watched}
       on.click={
+        @notice_line = line_in_sight(event)
         if @is_watched { game.erase_arrow(watcher) } else { game.draw_arrow(watcher, target) }
       }
     >
@@ -93,6 +107,10 @@ view Neighbor(watcher: Tent, target: Tent) {
     >
       <Icon name={icons.x}/>
     </button>
+    // On a phone the counselor may be out of sight from here, so Watch would look dead.
+    if game.remark.notice_for(watcher, target) is some(notice) {
+      <p class="rejection" data-line={@notice_line.name}>{notice}</p>
+    }
   </div>
 }
 
