@@ -30,7 +30,7 @@ main {
 /* A scrolled page that got shorter would drop under the pointer. So its height mustn't depend on
    what's picked or said. There's always room for the tallest lookout, and the counselor has
    whatever is left below the map. */
-.study { --strips: calc(var(--number-height) + var(--most-in-view) * (1.75rem + var(--number-height) + 3px)); min-height: calc(7.5rem + var(--strips)) }
+.study { --strips: calc(var(--number-height) + var(--most-in-view) * (1.75rem + var(--number-height) + 3px)); min-height: calc(7.25rem + var(--strips)) }
 .speech { min-height: 12rem; contain: size }
 
 /* On a narrow screen it's one column, with the lookout near the map that it belongs to. */
@@ -41,7 +41,7 @@ main {
   .picker { order: 1; flex-basis: 100% }
 
   /* The chart is below these, and mustn't move. So each has a fixed height. */
-  .study { display: grid; height: calc(9rem + var(--strips)); overflow-y: auto }
+  .study { display: grid; height: calc(8.75rem + var(--strips)); overflow-y: auto }
   .speech { min-height: 0; contain: none }
 }
 

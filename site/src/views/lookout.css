@@ -64,7 +64,7 @@ button { height: var(--row-height); min-width: 0; min-height: 0; padding: 0 }
 .caption + .strip [data-line="previous"] { bottom: calc(100% + 3px) }
 
 @media (max-width: 60rem), (any-pointer: coarse) {
-  .panel { padding-bottom: calc(var(--number-height) + 3px) }
+  .panel { padding-block: 0.5rem calc(var(--number-height) + 3px) }
   .rejection { display: block }
   .strip:has(.rejection) .watch { border-color: var(--trouble); color: var(--trouble) }
 }
