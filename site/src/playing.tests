@@ -94,7 +94,8 @@ pub fn watches_on(tab: BrowserTab) -> Text { tab.texts(css(".watched"))[1..].joi
 
 pub fn tally_on(tab: BrowserTab) -> List<Text> { tab.texts(css(".tally dd")) }
 
-pub fn solve_first_camp(tab: BrowserTab) {
+// After this, Carry blinks solves it.
+pub fn draw_first_answer(tab: BrowserTab) {
   for (watcher, target) in [
     ("Dev", "Ada"), ("Finn", "Ada"), ("Ben", "Dev"), ("Edie", "Finn"), ("Cleo", "Ben"),
   ] {
@@ -102,6 +103,10 @@ pub fn solve_first_camp(tab: BrowserTab) {
   }
 
   tab.click("Mischief maker")
+}
+
+pub fn solve_first_camp(tab: BrowserTab) {
+  draw_first_answer(tab)
   tab.click("Carry blinks")
 }
 
@@ -121,6 +126,11 @@ pub fn open_on(device: Device, address: Str) -> BrowserTab {
 }
 
 pub fn scroll_to_bottom(tab: BrowserTab) { tab.scroll_by(css(".page"), 0, 5000) }
+
+// Scrolls until a target's top is this far down the window, or as near to that as the page goes.
+pub fn scroll_until(tab: BrowserTab, target: Str, y: F64) {
+  tab.scroll_by(css(".page"), 0, (tab.bounding_box(target).y - y).round())
+}
 
 // A point of the window, which stays where it is if the page moves.
 pub data Spot { x: F64, y: F64 }

@@ -2,7 +2,7 @@ import random
 import test_tabs { BoundingBox, BrowserTab, css, open_blank_tab, open_tab, wait }
 import ../playing {
   Device, Spot, laptop, level_tablet, middle_of, open_on, phone, press_at, press_on,
-  scroll_to_bottom, chart_on, cross_off, cross_off_all, first_clues, marked, offers_on, remark_on,
+  scroll_to_bottom, scroll_until, chart_on, cross_off, cross_off_all, first_clues, marked, offers_on, remark_on,
   tally_on, watch, watches_on,
 }
 import ../rules/level { Level }
@@ -291,11 +291,6 @@ test "whatever is played, every = and ≠ in a lookout is true of the two square
   }
 
   expect signed_lookouts >= 5
-}
-
-// Scrolls until a target's top is this far down the window, or as near to that as the page goes.
-fn scroll_until(tab: BrowserTab, target: Str, y: F64) {
-  tab.scroll_by(css(".page"), 0, (tab.bounding_box(target).y - y).round())
 }
 
 fn notices_on(tab: BrowserTab) -> List<Text> { tab.texts(css(".rejection")) }
