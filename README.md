@@ -40,6 +40,7 @@ It's written in Stet, whose pages are experimental. This one has been tried only
 - **What if saved notes don't fit their camp?** They're set aside quietly, and the next move replaces them. That includes notes with an arrow that's also crossed off, or a cross that no button could have made. Notes from before there were crosses open with none.
 - **When is a press on a tent a drag?** Once the pointer has gone 16 pixels. Short of that it only picks the tent, and never changes the notes or opens another camp. So it drops a camp's number that was typed without Enter, which leaving the field in any other way opens.
 - **When does a press move the page?** Only if it solves the camp, takes back a solve or opens another camp. The page always has room for the camp's tallest lookout, and a speech that's too long for the counselor's room scrolls inside her panel. The Tab and arrow keys still scroll to what they reach.
+- **What if the ending moves the page under a finger?** The solving move brings the map into view. If that moves the page, a press within one second and 30 pixels of the one that solved it does nothing. A later press, one elsewhere and the keys all work as usual.
 - **When does the map move by itself?** It plays as the page opens, unless the device asks for less motion. Once it's still, only the player starts it, which the move that solves a camp does too.
 
 ## The rules, and how each is kept
@@ -82,6 +83,7 @@ A note is *right* if it matches the answer. Once a mischief maker has an arrow, 
 - That a heading says "can't be watching" just when the puzzle itself rules the arrow out, and otherwise names the notes that it rests on.
 - That a saved entry that can't be read costs no other camp its notes. It still can if a tab was already open, which is bug 2 in REVIEWS.md.
 - That no press moves the map, the chart or the lookout, however far the page is scrolled. The tests make random presses at random depths on six screens, and play whole camps at four widths.
+- That a second press on the spot that solved the camp does nothing, if the page has moved.
 - That a click or a tap on any part of a tent only picks it.
 - That every = and ≠ in a lookout is true of the two squares that it lines up. The test plays at random at each level.
 - That the lookout's beat numbers are large and clear of the squares, at four widths.
@@ -102,7 +104,7 @@ A note is *right* if it matches the answer. Once a mischief maker has an arrow, 
 | rules/trails | Finding two squares that disagree |
 | rules/ways | Ways back to Ada, who's cut off, and Trace back |
 | rules/*_proofs | The lemmas behind the claims |
-| game, playback, travel, progress | The page's state |
+| game, playback, travel, progress, presses | The page's state |
 | remarks, advice, code_book | What the page says |
 | views/ | The map, the chart and the panels |
 

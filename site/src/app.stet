@@ -1,9 +1,11 @@
+import browser
 import icons { Icon }
 import site
 import widgets/toasts
 import widgets/tooltips
 import ./commands
 import ./game
+import ./presses
 import ./travel
 import ./views/blink_chart { BlinkChart }
 import ./views/camp_map { CampMap }
@@ -20,7 +22,7 @@ const config = site.Config { base: "./" }
 view Page() {
   live most_in_view = game.camp.views.map(view => view.size).max() else 0
 
-  <div class="page dark" on.keydown={commands.press(event)}>
+  <div class="page dark" on.mount={presses.screen(element)} on.keydown={commands.press(event)}>
     <header>
       <h1>"Who Watches Which Tent"</h1>
       <div class="picker"><CampPicker/></div>

@@ -1,6 +1,7 @@
 // Plays the chart on the map, beat by beat. Once the camp is solved, the message sets out afresh
 // from the sender, and ripples through it.
 import ./game
+import ./presses
 import ./rules/camp { Tent }
 import ./rules/chart { Beat, Blink, beat_after }
 
@@ -40,7 +41,10 @@ task celebrate {
   if game.has_moved or @is_playing { start_ripple() } else { hold_at(@beat) }
 
   // On a phone, the last move is made well below the map.
-  if game.has_moved { Window.scroll_into_view("scene") }
+  if game.has_moved {
+    presses.note_solve()
+    Window.scroll_into_view("scene")
+  }
 }
 
 pub fn start_ripple() { (@beat, @ripple_age, @is_playing) = (0, 0, true) }
