@@ -224,3 +224,21 @@ test "a tab that's open when a newer version saves another level loses nobody's 
   tab.reload()
   expect tally_on(tab)[0] == "1 of 5"
 }
+
+test "a tab that's already open keeps another camp's notes from a save with a level it can't read" {
+  tab = open_tab("/?level=cub&camp=1")
+  newer = saved_long_ago.replace(`"level": "scout"`, `"level": "guide"`)
+  tab.store(:local, "who-watches-which-tent", newer)
+  watch(tab, "Dev", "Ada")
+  for _ in 0..2 {
+    tab.click("Ranger")
+    tab.type("Camp number", "4242")
+    tab.press("enter")
+    expect tally_on(tab) == ["2 of 9", "1 of 3", "26 of 80"]
+    tab.click("Cub")
+    expect watches_on(tab) == "2 left, 2 left, Ada, 2 left, 2 left"
+    tab.reload()
+  }
+
+  expect tab.stored(:local, "who-watches-which-tent.unread") == newer
+}
