@@ -189,26 +189,49 @@ fn damaged_forms(entry: Str, parts: [Str]) -> List<Text> {
   })
 }
 
-test "whatever is wrong with one saved entry, the others are kept, and are saved again" {
-  set_time_limit(120s)
+// The notes that were saved long ago, each time along with one damaged entry.
+fn damaged_saves() -> List<Text> {
   notes =
     `{"arrows":[null,3],"habits":["copies"],"chart":[["lit",null,null,null,null,null,null,null]]}`
   bad_notes = damaged_forms(notes, ["3", "[null,3]", `"copies"`, `"lit"`, "null"])
   bad_places = damaged_forms(`{"level":"cub","number":5}`, [`"cub"`, "5"])
-  (list, entries) = each(
+  [
     (`"notes": {`, bad_notes.map(bad => "\"cub 5\":{bad},")),
     (`"latest": [`, bad_places.map(bad => "{bad},")),
-  )
+  ].flat_map(((list, entries)) => {
+    expect saved_long_ago.contains(list)
+    entries.map(entry => saved_long_ago.replace(list, "{list}{entry}"))
+  })
+}
 
-  expect saved_long_ago.contains(list)
-  saved = saved_long_ago.replace(list, "{list}{entries[each(0..entries.size)]}")
+test "whatever is wrong with one saved entry, the others are kept, and are saved again" {
+  set_time_limit(120s)
+  saves = damaged_saves()
   tab = open_blank_tab()
-  tab.store(:local, "who-watches-which-tent", saved, is_heard: false)
+  tab.store(:local, "who-watches-which-tent", saves[each(0..saves.size)], is_heard: false)
   tab.visit("/?level=cub&camp=5")
   tab.visit("/?level=ranger&camp=4242")
   expect tally_on(tab) == ["2 of 9", "1 of 3", "26 of 80"]
   tab.click("Scout")
   expect tab.value("Camp number") == "77"
+}
+
+test "whatever is wrong with one entry, an open tab keeps the others, even if it misses the save" {
+  set_time_limit(120s)
+  (is_heard, moves_first) = (each(true, false), each(true, false))
+  latest = `[{ "level": "scout", "number": 77 }, { "level": "ranger", "number": 4242 }]`
+  bad_lists = damaged_forms(latest, []).map(bad => saved_long_ago.replace(latest, bad))
+  tab = open_tab("/?level=ranger&camp=4241")
+  tab.click("Pause")
+  for saved in damaged_saves() + bad_lists {
+    tab.store(:local, "who-watches-which-tent", "\{\}")
+    tab.store(:local, "who-watches-which-tent", saved, is_heard: is_heard)
+    if moves_first { tab.click(css("#square-0-0")) }
+    tab.click("Next camp")
+    expect tally_on(tab) == ["2 of 9", "1 of 3", "26 of 80"]
+    expect (tab.stored(:local, "who-watches-which-tent") else "").contains(`"ranger 4242":`)
+    tab.click("Previous camp")
+  }
 }
 
 test "a tab that's open when a newer version saves another level loses nobody's notes" {
@@ -241,4 +264,11 @@ test "a tab that's already open keeps another camp's notes from a save with a le
   }
 
   expect tab.stored(:local, "who-watches-which-tent.unread") == newer
+}
+
+test "a tab takes up another's move in its own camp, from a save with an entry that it can't read" {
+  tab = open_tab("/?level=ranger&camp=4242")
+  tab.store(:local, "who-watches-which-tent", saved_long_ago.replace(`"scout"`, `"guide"`))
+  wait(1s)
+  expect tally_on(tab) == ["2 of 9", "1 of 3", "26 of 80"]
 }
