@@ -38,6 +38,7 @@ It's written in Stet, whose pages are experimental. This one has been tried only
 - **Does Start over ask first?** No. It's one press, since Undo brings the notes back. Undo lasts until a reload or a visit to another camp.
 - **What does a damaged link open?** The player's latest camp. If the address has a level or a camp in it, a notice says that the link named no camp, and which one is open. It stays until it's dismissed, the page is reloaded or another camp is opened.
 - **What if saved notes don't fit their camp?** They're set aside quietly, and the next move replaces them. That includes notes with an arrow that's also crossed off, or a cross that no button could have made. Notes from before there were crosses open with none.
+- **What if a saved entry can't be read?** It's left out, and every other is kept, whenever it was written. The next save keeps a copy of the old text under `who-watches-which-tent.unread`, which the page never reads.
 - **When is a press on a tent a drag?** Once the pointer has gone 16 pixels. Short of that it only picks the tent, and never changes the notes or opens another camp. So it drops a camp's number that was typed without Enter, which leaving the field in any other way opens.
 - **When does a press move the page?** Only if it solves the camp, takes back a solve or opens another camp. The page always has room for the camp's tallest lookout, and a speech that's too long for the counselor's room scrolls inside her panel. The Tab and arrow keys still scroll to what they reach.
 - **What if the ending moves the page under a finger?** The solving move brings the map into view. If that moves the page, a press within one second and 30 pixels of the one that solved it does nothing. A later press, one elsewhere and the keys all work as usual.
@@ -81,7 +82,7 @@ A note is *right* if it matches the answer. Once a mischief maker has an arrow, 
 - That one Undo takes back a press of Draw last arrows, that the picked tent stays picked, and that the counselor lists what it drew and explains each rejection.
 - That a refusal to carry takes a pair with the fewest arrows, and lists just the arrows between them. It's compared with a slow search of every path.
 - That a heading says "can't be watching" just when the puzzle itself rules the arrow out, and otherwise names the notes that it rests on.
-- That a saved entry that can't be read costs no other camp its notes. It still can if a tab was already open, which is bug 2 in REVIEWS.md.
+- That a saved entry that can't be read costs no other camp its notes. That's whether it was written before the page opened or after, and even if an open tab missed the write.
 - That no press moves the map, the chart or the lookout, however far the page is scrolled. The tests make random presses at random depths on six screens, and play whole camps at four widths.
 - That a second press on the spot that solved the camp does nothing, if the page has moved.
 - That a click or a tap on any part of a tent only picks it.

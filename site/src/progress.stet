@@ -13,26 +13,43 @@ Progress is Json
 
 const storage_key = "who-watches-which-tent"
 
-// The slot refuses the whole text for one entry that it can't read, such as a level from another
-// version of the page. It then keeps a copy of that text, and starts from this instead.
-var rescued = rescue(Storage.get(:local, storage_key) else "") else Progress {}
+live store = storage.slot(
+  storage_key,
+  Progress {},
+  from_text: read_entries,
+  on.outside_change: game.catch_up(),
+)
 
-live store = storage.slot(storage_key, @rescued, on.outside_change: game.catch_up())
-
-data Entries { notes: Map<Text, RawJson> = Map(), latest: List<RawJson> = [] }
+data Entries { notes: Map<Text, RawJson> = Map(), latest: RawJson? = none }
 Entries is Json
 
-// The entries that can be read, of a text that has some that can't.
-fn rescue(text: Str) -> Progress? {
-  if json.try_decode<Progress>(text) is not none { return none }
+// Leaves out each entry that can't be read, such as a level from another version of the page.
+fn read_entries(text: Str) -> Progress? {
+  if json.try_decode<Progress>(text) is some(whole) { return whole }
   entries = try json.try_decode<Entries>(text)
   var notes = Map<Text, Notes>()
   for camp, entry in entries.notes {
     notes[camp] = json.try_decode<Notes>(entry.text()) else continue
   }
 
-  latest = entries.latest.filter_map(entry => json.try_decode<Place>(entry.text()))
-  Progress { notes, latest }
+  places = json.try_decode<List<RawJson>>(entries.latest?.text() else "") else []
+  Progress { notes, latest: places.filter_map(entry => json.try_decode<Place>(entry.text())) }
+}
+
+// The text that this tab last saved, which needn't be read again to know that it's whole.
+var own_text: Text? = none
+
+// A save drops the entries that were left out. So this keeps a copy of their text, where the slot
+// keeps one that can't be read at all.
+fn save(change: pure fn(edit Progress)) {
+  replaced = Storage.get(:local, storage_key)
+  @store.change(change)
+  if @store.has_failed { return }
+  if replaced is some(text) and text != @own_text and json.try_decode<Progress>(text) is none {
+    _ = Storage.set(:local, "{storage_key}.unread", text)
+  }
+
+  @own_text = Storage.get(:local, storage_key)
 }
 
 fn key_of(place: Place) -> Text { "{place.level.name} {place.number}" }
@@ -44,7 +61,7 @@ pub fn latest_place_at(level: Level) -> Place {
 }
 
 pub fn note_visit(place: Place) {
-  @store.change(progress => {
+  save(progress => {
     progress.latest.retain(other => other.level != place.level)
     progress.latest.push(place)
   })
@@ -59,5 +76,5 @@ pub fn load_board(place: Place) -> Board {
 }
 
 pub fn save_notes(place: Place, notes: Notes) {
-  @store.change(progress => progress.notes[key_of(place)] = copy notes)
+  save(progress => progress.notes[key_of(place)] = copy notes)
 }
