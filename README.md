@@ -17,7 +17,7 @@ There are three levels of 99,999 camps each. The address names the camp, so a li
     stet prove
     stet release        # writes the site to site/dist
 
-It's written in Stet, whose pages are experimental. This one has been tried only in Chromium.
+It's written in Stet, whose pages are experimental. This one has been tried only in Chromium. It isn't made for high contrast, where clues look like the player's own blinks and rings aren't drawn.
 
 ## Where the spec is silent
 
@@ -35,10 +35,10 @@ It's written in Stet, whose pages are experimental. This one has been tried only
 - **Which signs does a lookout show?** Only each = and ≠ that compares the picked tent with a neighbor that it might watch. The chart has all that the counselor speaks of. Wrong and disagreeing blinks are marked in both.
 - **When is Carry blinks refused?** While the notes *disagree*: two filled squares can't both be so, given the arrows that join their tents and those watchers' marks. Red arrows are left out. It then writes nothing, and is no step to undo. The counselor names two such squares with the fewest arrows between them, and lists those arrows, without guessing what's wrong. They stand out in yellow until the next move, hint or change of tent. For as long, "Your notes disagree" stands beside the button. She says this only when the player tries to carry, and never by a look at the answer.
 - **When is a camp solved?** When every arrow, mischief maker and blink is right. The number of mischief makers is shown, but is never needed.
-- **Does Start over ask first?** No. It's one press, since Undo brings the notes back. Undo lasts until a reload or a visit to another camp.
+- **Does Start over ask first?** No. It's one press, since Undo brings the notes back. Undo goes back 300 steps, and lasts until a reload or a visit to another camp. Another tab's move in the same camp clears it.
 - **What does a damaged link open?** The player's latest camp. If the address has a level or a camp in it, a notice says that the link named no camp, and which one is open. It stays until it's dismissed, the page is reloaded or another camp is opened.
 - **What if saved notes don't fit their camp?** They're set aside quietly, and the next move replaces them. That includes notes with an arrow that's also crossed off, or a cross that no button could have made. Notes from before there were crosses open with none.
-- **What if a saved entry can't be read?** It's left out, and every other is kept, whenever it was written. The next save keeps a copy of the old text under `who-watches-which-tent.unread`, which the page never reads.
+- **What if a saved entry can't be read?** It's left out, and every other is kept, whenever it was written. The next save keeps a copy of the old text under `who-watches-which-tent.unread`, which the page never reads. A save that can't be read at all is set aside there too, quietly.
 - **When is a press on a tent a drag?** Once the pointer has gone 16 pixels. Short of that it only picks the tent, and never changes the notes or opens another camp. So it drops a camp's number that was typed without Enter, which leaving the field in any other way opens.
 - **When does a press move the page?** Only if it solves the camp, takes back a solve or opens another camp. The page always has room for the camp's tallest lookout, and a speech that's too long for the counselor's room scrolls inside her panel. The Tab and arrow keys still scroll to what they reach.
 - **What if the ending moves the page under a finger?** The solving move brings the map into view. If that moves the page, a press within one second and 30 pixels of the one that solved it does nothing. A later press, one elsewhere and the keys all work as usual.

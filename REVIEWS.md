@@ -1,5 +1,7 @@
 # Reviews
 
+Bugs 1 to 4 below have been fixed. The owner has answered their questions, and README.md has the answers.
+
 ## 2027-01-09, of af1a4bc
 
 Two bugs, both in the page. None was found in the puzzles or the proved rules.

@@ -65,6 +65,19 @@ test "moves can be undone and redone, and so can starting over" {
   expect chart_on(tab)[3] == "*.o....."
 }
 
+test "Undo goes back 300 steps, and no further" {
+  set_time_limit(120s)
+  tab = open_tab("/")
+  tab.focus("Dev, beat 1: blank")
+  for _ in 0..301 { tab.press("enter") }
+
+  for _ in 0..299 { tab.press("ctrl+z") }
+
+  expect chart_on(tab)[3] == "o.o....." and tab.is_enabled("Undo")
+  tab.press("ctrl+z")
+  expect chart_on(tab)[3] == "*.o....." and tab.is_disabled("Undo")
+}
+
 test "starting over clears arrows, marks and blinks, and what's undone or redone is saved" {
   tab = open_tab("/")
   watch(tab, "Cleo", "Ben")
