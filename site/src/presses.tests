@@ -1,7 +1,7 @@
 import test_tabs { BrowserTab, css, wait }
 import ./playing {
-  Device, Spot, laptop, phone, scroll_until, solve_first_camp, chart_on, draw_first_answer,
-  middle_of, open_on, press_at, press_on, remark_on, scroll_to_bottom, tally_on, upright_tablet,
+  Device, Spot, chart_on, draw_first_answer, laptop, middle_of, open_on, phone, press_at, press_on,
+  remark_on, scroll_to_bottom, scroll_until, solve_first_camp, tally_on, upright_tablet,
 }
 
 with test_tabs

@@ -2,8 +2,8 @@
 import random
 import test_tabs { BrowserTab, css, wait }
 import ./playing {
-  Device, Spot, phone, upright_tablet, chart_on, cross_off_all, drag_arrow, laptop, level_tablet,
-  middle_of, open_on, press_at, press_on, scroll_to_bottom, tally_on, watch,
+  Device, Spot, chart_on, cross_off_all, drag_arrow, laptop, level_tablet, middle_of, open_on,
+  phone, press_at, press_on, scroll_to_bottom, tally_on, upright_tablet, watch,
 }
 
 with test_tabs

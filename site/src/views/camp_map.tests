@@ -1,8 +1,8 @@
 import test_tabs { BrowserTab, css, open_blank_tab, open_tab }
 import ../names { name_of }
 import ../playing {
-  Device, Spot, laptop, phone, open_on, press_at, press_on, tally_on, cross_off, drag_arrow, marked,
-  remark_on, solve_first_camp,
+  Device, Spot, cross_off, drag_arrow, laptop, marked, open_on, phone, press_at, press_on,
+  remark_on, solve_first_camp, tally_on,
 }
 import ../rules/puzzle { generate }
 

@@ -1,9 +1,9 @@
 import random
 import test_tabs { BoundingBox, BrowserTab, css, open_blank_tab, open_tab, wait }
 import ../playing {
-  Device, Spot, laptop, level_tablet, middle_of, open_on, phone, press_at, press_on,
-  scroll_to_bottom, scroll_until, chart_on, cross_off, cross_off_all, first_clues, marked, offers_on, remark_on,
-  tally_on, watch, watches_on,
+  Device, Spot, chart_on, cross_off, cross_off_all, first_clues, laptop, level_tablet, marked,
+  middle_of, offers_on, open_on, phone, press_at, press_on, remark_on, scroll_to_bottom,
+  scroll_until, tally_on, watch, watches_on,
 }
 import ../rules/level { Level }
 
