@@ -1,5 +1,7 @@
-import test_tabs { BrowserTab, css, open_blank_tab, open_tab, role }
-import ./playing { chart_on, first_clues, offers_on, remark_on, tally_on, watch }
+import test_tabs { BrowserTab, css, open_tab, role }
+import ./playing {
+  Device, chart_on, first_clues, layout_on, offers_on, open_on, phone, remark_on, tally_on, watch,
+}
 import ./rules/puzzle { generate }
 
 with test_tabs
@@ -149,17 +151,10 @@ test "the largest camp fits a small phone" {
   expect not tab.overflows_horizontally(css("html"))
 }
 
-// How far down the page each panel begins, and where the chart's last row and its tools are.
-fn places_on(tab: BrowserTab) -> List<F64> {
-  top = tab.bounding_box(css("h1")).y
-  boxes = tab.bounding_boxes(css("main section, tbody tr:last-child, .tools"))
-  boxes.map(box => (box.y - top).round())
-}
-
-fn press_in_place(tab: BrowserTab, labels: [Str], places: [F64]) {
+fn press_in_place(tab: BrowserTab, labels: [Str], places: [(F64, F64)]) {
   for label in labels {
     if tab.is_enabled(label) { tab.click(label) }
-    expect places_on(tab) == places
+    expect layout_on(tab).places == places
   }
 }
 
@@ -171,7 +166,7 @@ test "at any width, no press moves the chart or a panel, from the first to the e
   tab = open_tab("/?level={level}&camp=1")
   tab.resize(width, 800)
   tab.click("Pause")
-  places = places_on(tab)
+  places = layout_on(tab).places
   for _ in 1..tents {
     press_in_place(tab, ["Hint"], places)
     while offers_on(tab) == ["Cross it off"] {
@@ -186,7 +181,7 @@ test "at any width, no press moves the chart or a panel, from the first to the e
     "Undo", "Ben's tent", "Mischief maker", "Trace back", "Hint", "Ada's tent", "Start over",
   ] {
     tab.click(label)
-    expect places_on(tab) == places
+    expect layout_on(tab).places == places
   }
 }
 
@@ -196,10 +191,7 @@ fn bottom_of(tab: BrowserTab, selector: Str) -> F64 {
 }
 
 test "a small phone shows the whole of a rejection, and of the tallest lookout, without scrolling" {
-  tab = open_blank_tab()
-  tab.add_touch_screen()
-  tab.resize(340, 700)
-  tab.visit("/")
+  tab = open_on(Device { ..phone, width: 340, height: 700 }, "/")
   watch(tab, "Dev", "Ada")
   tab.click("Dev, beat 1: blank")
   expect remark_on(tab).size == 4 and tab.count(css(".strip .watch")) == 3

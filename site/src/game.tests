@@ -1,15 +1,14 @@
 import test_tabs { BrowserTab, css, open_tab }
 import ./playing {
   chart_on, cross_off_all, crosses_of, first_clues, marked, offers_on, remark_on, tally_on,
-  tents_on, watch, watches_on,
+  tents_on, watch_all, watches_on,
 }
 
 with test_tabs
 
 fn open_with_arrows(arrows: [(Str, Str)]) -> BrowserTab {
   tab = open_tab("/")
-  for (watcher, target) in arrows { watch(tab, watcher, target) }
-
+  watch_all(tab, arrows)
   tab
 }
 

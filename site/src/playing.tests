@@ -74,6 +74,10 @@ pub fn watch(tab: BrowserTab, watcher: Str, target: Str) {
   tab.click("Watch {target}")
 }
 
+pub fn watch_all(tab: BrowserTab, arrows: [(Str, Str)]) {
+  for (watcher, target) in arrows { watch(tab, watcher, target) }
+}
+
 pub fn cross_off(tab: BrowserTab, watcher: Str, target: Str) {
   tab.click("{watcher}'s tent")
   tab.click("Cross off {target}")
@@ -96,18 +100,29 @@ pub fn tally_on(tab: BrowserTab) -> List<Text> { tab.texts(css(".tally dd")) }
 
 // After this, Carry blinks solves it.
 pub fn draw_first_answer(tab: BrowserTab) {
-  for (watcher, target) in [
+  watch_all(tab, [
     ("Dev", "Ada"), ("Finn", "Ada"), ("Ben", "Dev"), ("Edie", "Finn"), ("Cleo", "Ben"),
-  ] {
-    watch(tab, watcher, target)
-  }
-
+  ])
   tab.click("Mischief maker")
 }
 
 pub fn solve_first_camp(tab: BrowserTab) {
   draw_first_answer(tab)
   tab.click("Carry blinks")
+}
+
+// Players' browsers hold their notes under this key. It isn't imported from the page, so that a
+// change to it there fails the tests.
+const storage_key = "who-watches-which-tent"
+
+pub fn saved_text(tab: BrowserTab) -> Text? { tab.stored(:local, storage_key) }
+
+// The copy of a saved text that the page couldn't read in full.
+pub fn unread_text(tab: BrowserTab) -> Text? { tab.stored(:local, "{storage_key}.unread") }
+
+// Saves as another tab would. A tab that's frozen doesn't hear of it.
+pub fn save_elsewhere(tab: BrowserTab, text: Str, is_heard: Bool = true) {
+  tab.store(:local, storage_key, text, is_heard: is_heard)
 }
 
 pub data Device { width: Int, height: Int, has_touch: Bool }
@@ -137,6 +152,19 @@ pub data Spot { x: F64, y: F64 }
 
 pub fn middle_of(box: BoundingBox) -> Spot {
   Spot { x: box.x + box.width / 2.0, y: box.y + box.height / 2.0 }
+}
+
+// `places` has where on the page each panel begins, and the map, the chart, its last row and its
+// tools. `click` and `tap` may scroll to their targets, so after those compare just the places.
+pub data Layout { scroll: (F64, F64), places: List<(F64, F64)> }
+
+pub fn layout_on(tab: BrowserTab) -> Layout {
+  boxes = tab.bounding_boxes(css(".page, main section, .map, table, tbody tr:last-child, .tools"))
+  page = boxes[0]
+  Layout {
+    scroll: (-page.x, -page.y),
+    places: boxes[1..].map(box => (box.x - page.x, box.y - page.y)),
+  }
 }
 
 // Unlike `click` and `tap`, this never scrolls to its target, and presses whatever is there. The

@@ -1,7 +1,7 @@
 import test_tabs { BrowserTab, css, wait }
 import ./playing {
   Device, Spot, chart_on, draw_first_answer, laptop, middle_of, open_on, phone, press_at, press_on,
-  remark_on, scroll_to_bottom, scroll_until, solve_first_camp, tally_on, upright_tablet,
+  remark_on, saved_text, scroll_to_bottom, scroll_until, solve_first_camp, tally_on, upright_tablet,
 }
 
 with test_tabs
@@ -26,7 +26,7 @@ test "a second tap on Carry blinks leaves the camp solved, though a square is th
 fn state_of(tab: BrowserTab) -> (Text, Text?, Int, Bool, Bool) {
   (
     tab.address(),
-    tab.stored(:local, "who-watches-which-tent"),
+    saved_text(tab),
     tab.count(css("[aria-pressed=true], dialog")),
     tab.is_visible("Pause"),
     tab.is_focused("Camp number"),

@@ -2,8 +2,8 @@
 import random
 import test_tabs { BrowserTab, css, wait }
 import ./playing {
-  Device, Spot, chart_on, cross_off_all, drag_arrow, laptop, level_tablet, middle_of, open_on,
-  phone, press_at, press_on, scroll_to_bottom, tally_on, upright_tablet, watch,
+  Device, Spot, chart_on, cross_off_all, drag_arrow, laptop, layout_on, level_tablet, middle_of,
+  open_on, phone, press_at, press_on, scroll_to_bottom, tally_on, upright_tablet, watch,
 }
 
 with test_tabs
@@ -61,11 +61,6 @@ test "at the bottom of a wide page, a name on the chart picks its tent, and the 
   expect tab.is_visible("Who is Gus watching?") and tab.bounding_box(css("table")) == chart
 }
 
-// Where the map, the chart and the lookout begin in the window.
-fn corners_on(tab: BrowserTab) -> List<(F64, F64)> {
-  tab.bounding_boxes(css(".map, table, .study > section")).map(box => (box.x, box.y))
-}
-
 const kinds_of_control: List<Text> = [
   ".tent-button", ".player button", ".counselor button", ".name button", ".square",
   ".toolbar button", ".strip .watch", ".strip .cross-off", ".trace, .study label",
@@ -96,15 +91,15 @@ test "however far the page is scrolled, no press moves the map, the chart or the
   while presses < 50 {
     scroll_to_bottom(tab)
     if rng.below(2) == 0 {
-      depth = -tab.bounding_box(css(".page")).y
+      depth = layout_on(tab).scroll.1
       tab.scroll_by(css(".page"), 0, -depth * rng.float())
     }
 
     spots = spots_in_sight(tab, device, kinds_of_control[rng.below(kinds_of_control.size)])
     if spots.is_empty() { continue }
-    corners = corners_on(tab)
+    layout = layout_on(tab)
     press_at(tab, device, spots[rng.below(spots.size)])
-    expect corners_on(tab) == corners
+    expect layout_on(tab) == layout
     presses += 1
   }
 }

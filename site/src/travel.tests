@@ -1,6 +1,7 @@
 import test_tabs { css, open_blank_tab, open_tab, wait }
 import ./playing {
-  chart_on, cross_off, first_clues, remark_on, solve_first_camp, tally_on, watch, watches_on,
+  chart_on, cross_off, first_clues, remark_on, save_elsewhere, saved_text, solve_first_camp,
+  tally_on, unread_text, watch, watches_on,
 }
 
 with test_tabs
@@ -87,7 +88,7 @@ const saved_long_ago: Str = embed "samples/progress.json"
 
 test "notes that were saved long ago come back, in the camp that they were made in" {
   tab = open_blank_tab()
-  tab.store(:local, "who-watches-which-tent", saved_long_ago, is_heard: false)
+  save_elsewhere(tab, saved_long_ago, is_heard: false)
   tab.visit("/")
   expect tab.address().ends_with("?level=ranger&camp=4242")
   expect watches_on(tab) == "2 left, Dev, 3 left, 3 left, 4 left, 3 left, Juno, 3 left, 5 left"
@@ -144,14 +145,9 @@ test "two tabs on one camp keep each other's moves, and a tab on another is left
 test "saved notes that are damaged, or that have an arrow through a tree, are set aside" {
   tab = open_tab("/")
   watch(tab, "Ben", "Dev")
-  saved = tab.stored(:local, "who-watches-which-tent") else ""
+  saved = saved_text(tab) else ""
   expect saved.contains("[null,3,")
-  tab.store(
-    :local,
-    "who-watches-which-tent",
-    each(saved.replace("[null,3,", "[null,0,"), Text("oops")),
-    is_heard: false,
-  )
+  save_elsewhere(tab, each(saved.replace("[null,3,", "[null,0,"), Text("oops")), is_heard: false)
   tab.reload()
   expect chart_on(tab) == first_clues and tally_on(tab)[0] == "0 of 5"
 }
@@ -160,9 +156,9 @@ test "saved notes that have an arrow both drawn and crossed off are set aside" {
   tab = open_tab("/")
   watch(tab, "Ben", "Dev")
   cross_off(tab, "Ben", "Cleo")
-  saved = tab.stored(:local, "who-watches-which-tent") else ""
+  saved = saved_text(tab) else ""
   expect saved.contains(`"crosses":[[1,2]]`)
-  tab.store(:local, "who-watches-which-tent", saved.replace("[[1,2]]", "[[1,3]]"), is_heard: false)
+  save_elsewhere(tab, saved.replace("[[1,2]]", "[[1,3]]"), is_heard: false)
   tab.reload()
   expect watches_on(tab) == "2 left, 2 left, 3 left, 2 left, 2 left"
 }
@@ -172,13 +168,13 @@ test "going back to this version from one that had another level loses nobody's 
   tab = open_blank_tab()
   newer = saved_long_ago.replace(`"level": "scout"`, `"level": "guide"`)
   expect newer != saved_long_ago
-  tab.store(:local, "who-watches-which-tent", newer, is_heard: false)
+  save_elsewhere(tab, newer, is_heard: false)
   tab.visit("/?level=ranger&camp=4242")
   expect tally_on(tab) == ["2 of 9", "1 of 3", "26 of 80"]
 
   // The first save keeps a copy of the text that it replaces.
   tab.click("Next camp")
-  expect tab.stored(:local, "who-watches-which-tent.unread") == newer
+  expect unread_text(tab) == newer
 }
 
 // Each of these has one part of a saved entry replaced by some other value.
@@ -208,7 +204,7 @@ test "whatever is wrong with one saved entry, the others are kept, and are saved
   set_time_limit(120s)
   saves = damaged_saves()
   tab = open_blank_tab()
-  tab.store(:local, "who-watches-which-tent", saves[each(0..saves.size)], is_heard: false)
+  save_elsewhere(tab, saves[each(0..saves.size)], is_heard: false)
   tab.visit("/?level=cub&camp=5")
   tab.visit("/?level=ranger&camp=4242")
   expect tally_on(tab) == ["2 of 9", "1 of 3", "26 of 80"]
@@ -224,12 +220,12 @@ test "whatever is wrong with one entry, an open tab keeps the others, even if it
   tab = open_tab("/?level=ranger&camp=4241")
   tab.click("Pause")
   for saved in damaged_saves() + bad_lists {
-    tab.store(:local, "who-watches-which-tent", "\{\}")
-    tab.store(:local, "who-watches-which-tent", saved, is_heard: is_heard)
+    save_elsewhere(tab, "\{\}")
+    save_elsewhere(tab, saved, is_heard: is_heard)
     if moves_first { tab.click(css("#square-0-0")) }
     tab.click("Next camp")
     expect tally_on(tab) == ["2 of 9", "1 of 3", "26 of 80"]
-    expect (tab.stored(:local, "who-watches-which-tent") else "").contains(`"ranger 4242":`)
+    expect (saved_text(tab) else "").contains(`"ranger 4242":`)
     tab.click("Previous camp")
   }
 }
@@ -238,10 +234,10 @@ test "a tab that's open when a newer version saves another level loses nobody's 
   tab = open_tab("/")
   watch(tab, "Dev", "Ada")
   tab.click("Scout")
-  saved = tab.stored(:local, "who-watches-which-tent") else ""
+  saved = saved_text(tab) else ""
   newer = saved.replace(`"latest":[`, `"latest":[{"level":"guide","number":1},`)
   expect newer != saved
-  tab.store(:local, "who-watches-which-tent", newer, is_heard: each(true, false))
+  save_elsewhere(tab, newer, is_heard: each(true, false))
   wait(1s)
   tab.click("Cub")
   tab.reload()
@@ -251,7 +247,7 @@ test "a tab that's open when a newer version saves another level loses nobody's 
 test "a tab that's already open keeps another camp's notes from a save with a level it can't read" {
   tab = open_tab("/?level=cub&camp=1")
   newer = saved_long_ago.replace(`"level": "scout"`, `"level": "guide"`)
-  tab.store(:local, "who-watches-which-tent", newer)
+  save_elsewhere(tab, newer)
   watch(tab, "Dev", "Ada")
   for _ in 0..2 {
     tab.click("Ranger")
@@ -263,12 +259,12 @@ test "a tab that's already open keeps another camp's notes from a save with a le
     tab.reload()
   }
 
-  expect tab.stored(:local, "who-watches-which-tent.unread") == newer
+  expect unread_text(tab) == newer
 }
 
 test "a tab takes up another's move in its own camp, from a save with an entry that it can't read" {
   tab = open_tab("/?level=ranger&camp=4242")
-  tab.store(:local, "who-watches-which-tent", saved_long_ago.replace(`"scout"`, `"guide"`))
+  save_elsewhere(tab, saved_long_ago.replace(`"scout"`, `"guide"`))
   wait(1s)
   expect tally_on(tab) == ["2 of 9", "1 of 3", "26 of 80"]
 }

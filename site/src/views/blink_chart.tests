@@ -1,13 +1,13 @@
-import test_tabs { BrowserTab, css, open_blank_tab, wait }
-import ../playing { chart_on, cross_off_all, first_clues, watch, watches_on }
+import test_tabs { css, wait }
+import ../playing {
+  Device, chart_on, cross_off_all, first_clues, open_on, phone, press_on, watch, watch_all,
+  watches_on,
+}
 
 with test_tabs
 
 test "on a phone, two taps on one spot make a square dark, though it clashes while it's lit" {
-  tab = open_blank_tab()
-  tab.add_touch_screen()
-  tab.resize(390, 1300)
-  tab.visit("/")
+  tab = open_on(Device { ..phone, height: 1300 }, "/")
   watch(tab, "Finn", "Ada")
   square = tab.bounding_box("Finn, beat 1: blank")
   for _ in 0..2 {
@@ -19,42 +19,30 @@ test "on a phone, two taps on one spot make a square dark, though it clashes whi
   expect chart_on(tab) == first_clues[..5] + [Text("o.....o.")]
 }
 
-fn press(tab: BrowserTab, label: Str, has_touch: Bool) {
-  if has_touch { tab.tap(label) } else { tab.click(label) }
-}
-
 test "at any width, a refused Carry blinks says so beside the button, and moves nothing" {
   set_time_limit(120s)
-  tab = open_blank_tab()
   (width, has_touch) = each((320, true), (360, true), (390, true), (1280, true), (1280, false))
-  if has_touch { tab.add_touch_screen() }
-  tab.resize(width, 800)
-  tab.visit("/")
-  for (watcher, target) in [("Dev", "Ada"), ("Ben", "Dev"), ("Cleo", "Dev")] {
-    watch(tab, watcher, target)
-  }
-
+  device = Device { width, height: 800, has_touch }
+  tab = open_on(device, "/")
+  watch_all(tab, [("Dev", "Ada"), ("Ben", "Dev"), ("Cleo", "Dev")])
   tab.hover("Carry blinks")
   buttons = tab.bounding_boxes(css(".tools button"))
   expect tab.count(css(".refusal")) == 0
-  press(tab, "Carry blinks", has_touch)
+  press_on(tab, device, "Carry blinks")
   expect tab.texts(css(".refusal")) == ["Your notes disagree"]
   expect tab.bounding_boxes(css(".tools button")) == buttons
   (words, carry) = (tab.bounding_box(css(".refusal")), buttons[0])
   expect 0.0 <= carry.y <= words.y and words.y + words.height <= min(carry.y + carry.height, 800.0)
   expect not buttons.any(button => button.overlaps(words))
   expect not tab.overflows_horizontally(css("html, .tools, .refusal"))
-  press(tab, "Undo", has_touch)
+  press_on(tab, device, "Undo")
   expect tab.count(css(".refusal")) == 0
 }
 
 test "on a phone, a finger can press Draw last arrows, and the chart stays put" {
   set_time_limit(120s)
-  tab = open_blank_tab()
-  tab.add_touch_screen()
   width = each(320, 390)
-  tab.resize(width, 800)
-  tab.visit("/?level=ranger&camp=7")
+  tab = open_on(Device { ..phone, width }, "/?level=ranger&camp=7")
   cross_off_all(tab, [("Dev", "Edie"), ("Dev", "Ivo"), ("Gus", "Finn"), ("Gus", "Ivo")])
   tab.hover("Draw last arrows")
   (button, chart) = (tab.bounding_box("Draw last arrows"), tab.bounding_box(css("table")))
@@ -67,10 +55,7 @@ test "on a phone, a finger can press Draw last arrows, and the chart stays put" 
 }
 
 test "on a phone, rejected last arrows are counted beside the button, and nothing moves" {
-  tab = open_blank_tab()
-  tab.add_touch_screen()
-  tab.resize(each(320, 390), 800)
-  tab.visit("/")
+  tab = open_on(Device { ..phone, width: each(320, 390) }, "/")
   cross_off_all(tab, [("Edie", "Finn"), ("Cleo", "Dev"), ("Ben", "Dev")])
   tab.hover("Draw last arrows")
   buttons = tab.bounding_boxes(css(".toolbar button"))

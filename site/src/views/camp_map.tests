@@ -1,8 +1,8 @@
-import test_tabs { BrowserTab, css, open_blank_tab, open_tab }
+import test_tabs { BrowserTab, css, open_tab }
 import ../names { name_of }
 import ../playing {
-  Device, Spot, cross_off, drag_arrow, laptop, marked, open_on, phone, press_at, press_on,
-  remark_on, solve_first_camp, tally_on,
+  Device, Spot, cross_off, drag_arrow, laptop, marked, middle_of, open_on, phone, press_at,
+  press_on, remark_on, saved_text, solve_first_camp,
 }
 import ../rules/puzzle { generate }
 
@@ -89,9 +89,7 @@ test "Escape calls off a drag" {
 }
 
 test "a finger draws an arrow, unless the browser takes the touch away" {
-  tab = open_blank_tab()
-  tab.add_touch_screen()
-  tab.visit("/")
+  tab = open_on(Device { ..laptop, has_touch: true }, "/")
   tab.finger_down("Dev's tent", 30, 30)
   tab.finger_move("Ada's tent", 30, 30)
   tab.cancel_touch()
@@ -113,23 +111,19 @@ test "going Back to a smaller camp in the middle of a drag lets go of the arrow"
   expect tab.count(css(".arrow")) == 0 and tab.count(css(".tent")) == 6
 }
 
-fn middle_of(tab: BrowserTab, target: Str) -> (F64, F64) {
-  box = tab.bounding_box(target)
-  (box.x + box.width / 2.0, box.y + box.height / 2.0)
-}
-
 test "a cross is on its line, at the watcher's end only, and an arrow the other way stops short of it" {
   tab = open_tab("/")
   tab.resize(each(390, 1280), 800)
   cross_off(tab, "Dev", "Ben")
   expect tab.name_of(css(".cross")) == "Dev → Ben is crossed off"
-  (dev, ben) = (middle_of(tab, "Dev's tent"), middle_of(tab, "Ben's tent"))
-  cross = middle_of(tab, css(".cross"))
-  (across, down) = ((cross.0 - dev.0) / (ben.0 - dev.0), (cross.1 - dev.1) / (ben.1 - dev.1))
+  (dev, ben) =
+    (middle_of(tab.bounding_box("Dev's tent")), middle_of(tab.bounding_box("Ben's tent")))
+  cross = middle_of(tab.bounding_box(css(".cross")))
+  (across, down) = ((cross.x - dev.x) / (ben.x - dev.x), (cross.y - dev.y) / (ben.y - dev.y))
   expect 0.1 < across < 0.35 and (across - down).abs() < 0.02
   drag_arrow(tab, "Ben", "Dev")
-  head = middle_of(tab, css("#arrow-1 .head"))
-  expect (head.0 - dev.0) / (ben.0 - dev.0) > across + 0.05
+  head = middle_of(tab.bounding_box(css("#arrow-1 .head")))
+  expect (head.x - dev.x) / (ben.x - dev.x) > across + 0.05
 }
 
 test "crosses leave the map with its lines, once the camp is solved" {
@@ -166,9 +160,8 @@ test "a press on a tent picks it, and drops a camp's number that was typed but n
 fn edges_of(tab: BrowserTab, tent: Int) -> List<Spot> {
   button = tab.bounding_boxes(css(".tent-button"))[tent]
   tag = tab.bounding_boxes(css(".name-tag"))[tent]
-  (x, y, radius) =
-    (button.x + button.width / 2.0, button.y + button.height / 2.0, button.width / 2.0 - 2.0)
-  inset = tag.height / 4.5
+  Spot { x, y } = middle_of(button)
+  (radius, inset) = (button.width / 2.0 - 2.0, tag.height / 4.5)
   [
     Spot { x, y: y - radius },
     Spot { x: x - radius, y },
@@ -188,7 +181,7 @@ test "a press on any part of any tent only picks it, even if the pointer slips" 
     // A mask makes the name as wide as it gets.
     tab.click("{name_of(tent)}'s tent")
     tab.press("m")
-    notes = tab.stored(:local, "who-watches-which-tent")
+    notes = saved_text(tab)
     for at, spot in edges_of(tab, tent) {
       tab.press("escape")
       if at == tent % 5 { tab.type("Camp number", "7") }
@@ -197,6 +190,6 @@ test "a press on any part of any tent only picks it, even if the pointer slips" 
       expect tab.count(css(".arrow")) == 0 and tab.address() == address
     }
 
-    expect tab.stored(:local, "who-watches-which-tent") == notes
+    expect saved_text(tab) == notes
   }
 }

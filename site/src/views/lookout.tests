@@ -1,8 +1,8 @@
 import random
-import test_tabs { BoundingBox, BrowserTab, css, open_blank_tab, open_tab, wait }
+import test_tabs { BoundingBox, BrowserTab, css, open_tab, wait }
 import ../playing {
-  Device, Spot, chart_on, cross_off, cross_off_all, first_clues, laptop, level_tablet, marked,
-  middle_of, offers_on, open_on, phone, press_at, press_on, remark_on, scroll_to_bottom,
+  Device, Spot, chart_on, cross_off, cross_off_all, first_clues, laptop, layout_on, level_tablet,
+  marked, middle_of, offers_on, open_on, phone, press_at, press_on, remark_on, scroll_to_bottom,
   scroll_until, tally_on, watch, watches_on,
 }
 import ../rules/level { Level }
@@ -103,10 +103,7 @@ test "the numbers of the squares that a hint marks are clear of the marks" {
 
 test "at any width, each number is large, in sight and clear of every square, for any tent" {
   set_time_limit(120s)
-  tab = open_blank_tab()
-  tab.add_touch_screen()
-  tab.resize(each(320, 390, 700, 1280), 800)
-  tab.visit("/?level=ranger&camp=7")
+  tab = open_on(Device { ..phone, width: each(320, 390, 700, 1280) }, "/?level=ranger&camp=7")
   for tent in 1..10 {
     tab.click("{name_of(tent)}'s tent")
     panel = tab.bounding_box(css(".study"))
@@ -157,12 +154,9 @@ test "a cross erases its arrow and an arrow lifts its cross, each in one step th
 
 test "on a phone, a finger can watch or cross off five neighbors or trace back, and the chart stays put" {
   set_time_limit(120s)
-  tab = open_blank_tab()
-  tab.add_touch_screen()
-  tab.resize(each(320, 390), 800)
-  tab.visit("/?level=ranger&camp=7")
+  tab = open_on(Device { ..phone, width: each(320, 390) }, "/?level=ranger&camp=7")
   tab.tap("Ivo's tent")
-  place = chart_place(tab)
+  places = layout_on(tab).places
   buttons = tab.bounding_boxes(css(".strip button"))
   for button in buttons {
     expect button.width >= 44.0 and button.height >= 44.0
@@ -173,17 +167,13 @@ test "on a phone, a finger can watch or cross off five neighbors or trace back, 
     tab.tap("Watch {name}")
     is_drawn = tab.texts(css(".watched"))[8] == name
     expect is_drawn or remark_on(tab)[0] == "Ivo can't be watching {name}"
-    expect chart_place(tab) == place
+    expect layout_on(tab).places == places
     tab.tap("Cross off {name}")
-    expect tab.texts(css(".watched"))[8] == "{4 - at} left" and chart_place(tab) == place
+    expect tab.texts(css(".watched"))[8] == "{4 - at} left" and layout_on(tab).places == places
     tab.tap("Trace back")
-    expect tab.count(css(".counselor[data-tone=calm]")) == 0 and chart_place(tab) == place
+    expect tab.count(css(".counselor[data-tone=calm]")) == 0 and layout_on(tab).places == places
     expect not tab.overflows_horizontally(css("html, .study, .strip button"))
   }
-}
-
-fn chart_place(tab: BrowserTab) -> F64 {
-  (tab.bounding_box(css("table")).y - tab.bounding_box(css("h1")).y).round()
 }
 
 // A square of the lookout, as it's drawn.
