@@ -1,7 +1,5 @@
-import test_tabs { BrowserTab, css, open_tab, role }
-import ./playing {
-  Device, chart_on, first_clues, layout_on, offers_on, open_on, phone, remark_on, tally_on, watch,
-}
+import test_tabs { css, open_tab, role }
+import ./playing { chart_on, first_clues, remark_on, tally_on, watch }
 import ./rules/puzzle { generate }
 
 with test_tabs
@@ -141,62 +139,6 @@ test "each shortcut does what the rules say" {
   tab.press("p")
   tab.press("h")
   expect tab.is_visible("Play") and remark_on(tab)[0].starts_with("Take a look at")
-}
-
-test "the largest camp fits a small phone" {
-  tab = open_tab("/?level=ranger&camp=1")
-  tab.resize(340, 700)
-  tab.click("Hint")
-  tab.click("Show me")
-  expect not tab.overflows_horizontally(css("html"))
-}
-
-fn press_in_place(tab: BrowserTab, labels: [Str], places: [(F64, F64)]) {
-  for label in labels {
-    if tab.is_enabled(label) { tab.click(label) }
-    expect layout_on(tab).places == places
-  }
-}
-
-// A player presses a square, Watch or Undo several times without looking for it again.
-test "at any width, no press moves the chart or a panel, from the first to the ending and back" {
-  set_time_limit(120s)
-  (width, level, tents) =
-    each((320, "ranger", 10), (390, "cub", 6), (700, "scout", 8), (1280, "cub", 6))
-  tab = open_tab("/?level={level}&camp=1")
-  tab.resize(width, 800)
-  tab.click("Pause")
-  places = layout_on(tab).places
-  for _ in 1..tents {
-    press_in_place(tab, ["Hint"], places)
-    while offers_on(tab) == ["Cross it off"] {
-      press_in_place(tab, ["Cross it off", "Hint"], places)
-    }
-
-    press_in_place(tab, ["Show me", "Draw it", "Carry blinks"], places)
-  }
-
-  expect remark_on(tab)[0].starts_with("Solved!")
-  for label in [
-    "Undo", "Ben's tent", "Mischief maker", "Trace back", "Hint", "Ada's tent", "Start over",
-  ] {
-    tab.click(label)
-    expect layout_on(tab).places == places
-  }
-}
-
-fn bottom_of(tab: BrowserTab, selector: Str) -> F64 {
-  box = tab.bounding_box(css(selector))
-  box.y + box.height
-}
-
-test "a small phone shows the whole of a rejection, and of the tallest lookout, without scrolling" {
-  tab = open_on(Device { ..phone, width: 340, height: 700 }, "/")
-  watch(tab, "Dev", "Ada")
-  tab.click("Dev, beat 1: blank")
-  expect remark_on(tab).size == 4 and tab.count(css(".strip .watch")) == 3
-  expect bottom_of(tab, ".words > :last-child") <= bottom_of(tab, ".words")
-  expect bottom_of(tab, ".study > section") <= bottom_of(tab, ".study")
 }
 
 test "random presses never break the page" {

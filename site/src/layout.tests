@@ -1,9 +1,10 @@
-// Presses on a page that has been scrolled.
+// That the page fits its window, and that no press moves it.
 import random
-import test_tabs { BrowserTab, css, wait }
+import test_tabs { BrowserTab, css, open_tab, wait }
 import ./playing {
   Device, Spot, chart_on, cross_off_all, drag_arrow, laptop, layout_on, level_tablet, middle_of,
-  open_on, phone, press_at, press_on, scroll_to_bottom, tally_on, upright_tablet, watch,
+  offers_on, open_on, phone, press_at, press_on, remark_on, scroll_to_bottom, tally_on,
+  upright_tablet, watch,
 }
 
 with test_tabs
@@ -114,4 +115,60 @@ test "on a wide page, a speech that's too long for its room can be scrolled to i
   expect panel.y + panel.height <= 800.0 and tab.bounding_box(end).y > panel.y + panel.height - 30.0
   tab.scroll_by(css(".words"), 0, 5000)
   expect tab.bounding_box(end).y + tab.bounding_box(end).height <= panel.y + panel.height - 12.0
+}
+
+fn press_in_place(tab: BrowserTab, labels: [Str], places: [(F64, F64)]) {
+  for label in labels {
+    if tab.is_enabled(label) { tab.click(label) }
+    expect layout_on(tab).places == places
+  }
+}
+
+// A player presses a square, Watch or Undo several times without looking for it again.
+test "at any width, no press moves the chart or a panel, from the first to the ending and back" {
+  set_time_limit(120s)
+  (width, level, tents) =
+    each((320, "ranger", 10), (390, "cub", 6), (700, "scout", 8), (1280, "cub", 6))
+  tab = open_tab("/?level={level}&camp=1")
+  tab.resize(width, 800)
+  tab.click("Pause")
+  places = layout_on(tab).places
+  for _ in 1..tents {
+    press_in_place(tab, ["Hint"], places)
+    while offers_on(tab) == ["Cross it off"] {
+      press_in_place(tab, ["Cross it off", "Hint"], places)
+    }
+
+    press_in_place(tab, ["Show me", "Draw it", "Carry blinks"], places)
+  }
+
+  expect remark_on(tab)[0].starts_with("Solved!")
+  for label in [
+    "Undo", "Ben's tent", "Mischief maker", "Trace back", "Hint", "Ada's tent", "Start over",
+  ] {
+    tab.click(label)
+    expect layout_on(tab).places == places
+  }
+}
+
+test "the largest camp fits a small phone" {
+  tab = open_tab("/?level=ranger&camp=1")
+  tab.resize(340, 700)
+  tab.click("Hint")
+  tab.click("Show me")
+  expect not tab.overflows_horizontally(css("html"))
+}
+
+fn bottom_of(tab: BrowserTab, selector: Str) -> F64 {
+  box = tab.bounding_box(css(selector))
+  box.y + box.height
+}
+
+test "a small phone shows the whole of a rejection, and of the tallest lookout, without scrolling" {
+  tab = open_on(Device { ..phone, width: 340, height: 700 }, "/")
+  watch(tab, "Dev", "Ada")
+  tab.click("Dev, beat 1: blank")
+  expect remark_on(tab).size == 4 and tab.count(css(".strip .watch")) == 3
+  expect bottom_of(tab, ".words > :last-child") <= bottom_of(tab, ".words")
+  expect bottom_of(tab, ".study > section") <= bottom_of(tab, ".study")
 }
