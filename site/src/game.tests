@@ -1,10 +1,54 @@
 import test_tabs { BrowserTab, css, open_tab }
 import ./playing {
   chart_on, cross_off_all, crosses_of, first_clues, marked, offers_on, remark_on, tally_on,
-  tents_on, watch_all, watches_on,
+  tents_on, watch, watch_all, watches_on,
 }
 
 with test_tabs
+
+test "moves can be undone and redone, and so can starting over" {
+  tab = open_tab("/")
+  tab.click("Start over")
+  expect tab.is_disabled("Undo")
+  tab.click("Dev, beat 1: blank")
+  tab.click("Undo")
+  expect chart_on(tab) == first_clues
+  tab.click("Redo")
+  tab.click("Start over")
+  expect chart_on(tab) == first_clues
+  tab.click("Undo")
+  expect chart_on(tab)[3] == "*.o....."
+}
+
+test "Undo goes back 300 steps, and no further" {
+  set_time_limit(120s)
+  tab = open_tab("/")
+  tab.focus("Dev, beat 1: blank")
+  for _ in 0..301 { tab.press("enter") }
+
+  for _ in 0..299 { tab.press("ctrl+z") }
+
+  expect chart_on(tab)[3] == "o.o....." and tab.is_enabled("Undo")
+  tab.press("ctrl+z")
+  expect chart_on(tab)[3] == "*.o....." and tab.is_disabled("Undo")
+}
+
+test "starting over clears arrows, marks and blinks, and what's undone or redone is saved" {
+  tab = open_tab("/")
+  watch(tab, "Cleo", "Ben")
+  tab.click("Mischief maker")
+  tab.click("Carry blinks")
+  presses = each(1..=3)
+  for label in ["Start over", "Undo", "Redo"][..presses] { tab.click(label) }
+
+  tab.reload()
+  expect tally_on(tab)
+    == if presses == 2 {
+      ["1 of 5", "1 of 1", "18 of 48"]
+    } else {
+      ["0 of 5", "0 of 1", "15 of 48"]
+    }
+}
 
 fn open_with_arrows(arrows: [(Str, Str)]) -> BrowserTab {
   tab = open_tab("/")

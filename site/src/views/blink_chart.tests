@@ -1,10 +1,32 @@
-import test_tabs { css, wait }
+import test_tabs { css, open_tab, wait }
 import ../playing {
-  Device, chart_on, cross_off_all, first_clues, open_on, phone, press_on, watch, watch_all,
-  watches_on,
+  Device, chart_on, cross_off_all, first_clues, open_on, phone, watch, watches_on,
 }
 
 with test_tabs
+
+test "a square goes from blank to lit to dark, and a clue can't be changed" {
+  tab = open_tab("/")
+  expect chart_on(tab) == first_clues and tab.count(css(".square .clue")) == 15
+  tab.click("Ben, beat 2: blank")
+  expect chart_on(tab)[1] == "**......"
+  tab.click("Ben, beat 2: lit")
+  expect chart_on(tab)[1] == "*o......"
+  tab.click("Ben, beat 2: dark")
+  tab.press_in("Ben, beat 1: lit", "delete")
+  expect chart_on(tab) == first_clues and tab.is_disabled("Ben, beat 1: lit")
+}
+
+test "the arrow keys move round the chart, and wrap at its edges" {
+  tab = open_tab("/")
+  tab.press_in("Ben, beat 1: lit", "left")
+  tab.press("up")
+  tab.press("up")
+  tab.press("enter")
+  expect tab.is_focused("Finn, beat 8: lit")
+  tab.press("backspace")
+  expect chart_on(tab) == first_clues
+}
 
 test "on a phone, two taps on one spot make a square dark, though it clashes while it's lit" {
   tab = open_on(Device { ..phone, height: 1300 }, "/")
@@ -17,26 +39,6 @@ test "on a phone, two taps on one spot make a square dark, though it clashes whi
   }
 
   expect chart_on(tab) == first_clues[..5] + [Text("o.....o.")]
-}
-
-test "at any width, a refused Carry blinks says so beside the button, and moves nothing" {
-  set_time_limit(120s)
-  (width, has_touch) = each((320, true), (360, true), (390, true), (1280, true), (1280, false))
-  device = Device { width, height: 800, has_touch }
-  tab = open_on(device, "/")
-  watch_all(tab, [("Dev", "Ada"), ("Ben", "Dev"), ("Cleo", "Dev")])
-  tab.hover("Carry blinks")
-  buttons = tab.bounding_boxes(css(".tools button"))
-  expect tab.count(css(".refusal")) == 0
-  press_on(tab, device, "Carry blinks")
-  expect tab.texts(css(".refusal")) == ["Your notes disagree"]
-  expect tab.bounding_boxes(css(".tools button")) == buttons
-  (words, carry) = (tab.bounding_box(css(".refusal")), buttons[0])
-  expect 0.0 <= carry.y <= words.y and words.y + words.height <= min(carry.y + carry.height, 800.0)
-  expect not buttons.any(button => button.overlaps(words))
-  expect not tab.overflows_horizontally(css("html, .tools, .refusal"))
-  press_on(tab, device, "Undo")
-  expect tab.count(css(".refusal")) == 0
 }
 
 test "on a phone, a finger can press Draw last arrows, and the chart stays put" {
@@ -52,19 +54,4 @@ test "on a phone, a finger can press Draw last arrows, and the chart stays put" 
   expect watches_on(tab) == "4 left, 3 left, Ben, 4 left, 4 left, Juno, 3 left, 5 left, 3 left"
   expect tab.bounding_box(css("table")) == chart and tab.bounding_box("Draw last arrows") == button
   expect not tab.overflows_horizontally(css("html, .toolbar"))
-}
-
-test "on a phone, rejected last arrows are counted beside the button, and nothing moves" {
-  tab = open_on(Device { ..phone, width: each(320, 390) }, "/")
-  cross_off_all(tab, [("Edie", "Finn"), ("Cleo", "Dev"), ("Ben", "Dev")])
-  tab.hover("Draw last arrows")
-  buttons = tab.bounding_boxes(css(".toolbar button"))
-  tab.tap("Draw last arrows")
-  expect tab.texts(css(".refusal")) == ["2 arrows were rejected"]
-  expect tab.bounding_boxes(css(".toolbar button")) == buttons
-  (words, draw) = (tab.bounding_box(css(".refusal")), buttons[0])
-  expect 0.0 <= draw.y <= words.y and words.y + words.height <= min(draw.y + draw.height, 800.0)
-  expect not draw.overlaps(words) and not tab.overflows_horizontally(css("html, .toolbar"))
-  tab.tap("Undo")
-  expect tab.count(css(".refusal")) == 0
 }

@@ -8,6 +8,30 @@ import ../rules/puzzle { generate }
 
 with test_tabs
 
+test "the map has the camp's tents and trees, and a line for each open view" {
+  (tab, camp) = (open_tab("/"), generate(:cub, 1).camp)
+  expect tab.texts(css(".name-tag")) == ["Ada", "Ben", "Cleo", "Dev", "Edie", "Finn"]
+  expect tab.count(css(".tree")) == camp.trees.size
+  expect 2 * tab.count(css(".view")) == camp.views.sum(view => view.size)
+  tab.click("Dev's tent")
+  expect tab.count(css(".view.chosen")) == camp.views[3].size
+}
+
+test "each tree is drawn where it blocks, each tent where it stands, and each dotted line between two" {
+  (tab, camp) = (open_tab("/?level=scout&camp=1"), generate(:scout, 1).camp)
+  trees = camp.trees.map(tree => {
+    ".tree[transform='translate({tree.center.x} {tree.center.y}) scale({F64(tree.radius) / 10.0})']"
+  })
+
+  expect tab.count(css(trees.join(", "))) == camp.trees.size
+  for tent, from in camp.tents {
+    expect tab.attribute(css("#tent-{tent}"), "transform") == "translate({from.x} {from.y})"
+    for to in camp.views[tent].filter(other => other > tent).map(other => camp.tents[other]) {
+      expect tab.count(css(".view[x1='{from.x}'][y1='{from.y}'][x2='{to.x}'][y2='{to.y}']")) == 1
+    }
+  }
+}
+
 test "dragging draws an arrow from the watcher to the watched, and a second drag moves it" {
   tab = open_tab("/")
   drag_arrow(tab, "Dev", "Ada")

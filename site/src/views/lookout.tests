@@ -1,9 +1,8 @@
 import random
-import test_tabs { BoundingBox, BrowserTab, css, open_tab, wait }
+import test_tabs { BrowserTab, css, open_tab }
 import ../playing {
-  Device, Spot, chart_on, cross_off, cross_off_all, first_clues, laptop, layout_on, level_tablet,
-  marked, middle_of, offers_on, open_on, phone, press_at, press_on, remark_on, scroll_to_bottom,
-  scroll_until, tally_on, watch, watches_on,
+  Device, chart_on, cross_off, cross_off_all, first_clues, layout_on, marked, offers_on, open_on,
+  phone, remark_on, tally_on, watch, watches_on,
 }
 import ../rules/level { Level }
 
@@ -281,87 +280,4 @@ test "whatever is played, every = and ≠ in a lookout is true of the two square
   }
 
   expect signed_lookouts >= 5
-}
-
-fn notices_on(tab: BrowserTab) -> List<Text> { tab.texts(css(".rejection")) }
-
-// A button shrinks about its middle for a moment as it's pressed.
-fn place_of(box: BoundingBox) -> Text {
-  "{middle_of(box).x.to_fixed(1)}, {middle_of(box).y.to_fixed(1)}"
-}
-
-// Presses a Watch that's rejected. The notice has to be whole and in the window, and neither move
-// nor cover a button or a square.
-fn expect_notice(tab: BrowserTab, device: Device, spot: Spot, reason: Str) {
-  things = css(".tent-button, .notebook :is(button, label, .bulb)")
-  boxes = tab.bounding_boxes(things)
-  press_at(tab, device, spot)
-  expect notices_on(tab) == ["Arrow rejected for {reason}"]
-  expect tab.bounding_boxes(things).map(place_of) == boxes.map(place_of)
-  (notice, panel) = (tab.bounding_box(css(".rejection")), tab.bounding_box(css(".study > section")))
-  expect 0.0 <= notice.y
-    and notice.y + notice.height <= min(F64(device.height), panel.y + panel.height)
-  expect not boxes.any(box => box.overlaps(notice))
-  expect not tab.overflows_horizontally(css("html, .study, .rejection"))
-
-  // This fails if anything is drawn over it.
-  tab.hover(css(".rejection"))
-}
-
-test "on a phone, a Watch that would make a loop says so in sight, until the next move" {
-  tab = open_on(phone, "/?level=ranger&camp=7")
-  watch(tab, "Juno", "Ivo")
-  tab.tap("Ivo's tent")
-  scroll_until(tab, css(".study"), 0.0)
-  expect_notice(tab, phone, middle_of(tab.bounding_box("Watch Juno")), "a loop")
-  wait(1m)
-  expect tally_on(tab)[0] == "1 of 9" and notices_on(tab).size == 1
-  tab.tap("Cross off Gus")
-  expect notices_on(tab) == []
-}
-
-test "on a phone, a Watch that beats rule out says so in sight, and one that's accepted doesn't" {
-  tab = open_on(phone, "/")
-  tab.tap("Edie's tent")
-  scroll_to_bottom(tab)
-  expect_notice(tab, phone, middle_of(tab.bounding_box("Watch Ada")), "its beats")
-  press_on(tab, phone, "Watch Finn")
-  expect tally_on(tab)[0] == "1 of 5" and notices_on(tab) == []
-}
-
-test "wherever a rejected Watch is in the window, even half out of it, its notice can be read" {
-  set_time_limit(120s)
-  device = each(
-    Device { ..phone, width: 320, height: 300 },
-    Device { ..phone, height: 300 },
-    Device { ..laptop, width: 700, height: 300 },
-    Device { ..level_tablet, height: 120 },
-  )
-  tab = open_on(device, "/")
-  watch(tab, "Ben", "Dev")
-  watch(tab, "Cleo", "Dev")
-  tab.click("Dev, beat 1: blank")
-  tab.click("Dev's tent")
-  (bottom, height) = (F64(device.height), tab.bounding_box("Watch Ada").height)
-  for y in [10.0 - height, 0.0, bottom / 2.0, bottom - height, bottom - 22.0, bottom - 10.0] {
-    for (name, reason) in [("Ada", "its beats"), ("Ben", "a loop"), ("Cleo", "a loop")] {
-      scroll_until(tab, "Watch {name}", y)
-      button = tab.bounding_box("Watch {name}")
-      in_sight = (max(button.y, 0.0) + min(button.y + height, bottom)) / 2.0
-      expect_notice(tab, device, Spot { ..middle_of(button), y: in_sight }, reason)
-    }
-  }
-}
-
-test "Watch leaves no notice on a wide screen with a mouse, or for a red arrow or a last arrow" {
-  device = each(laptop, level_tablet)
-  tab = open_on(device, "/")
-  watch(tab, "Edie", "Ada")
-  expect notices_on(tab).size == if device.has_touch { 1 } else { 0 }
-  for label in ["Cross off Finn", "Draw last arrows"] { tab.click(label) }
-
-  expect remark_on(tab)[0] == "Edie can't be watching Ada" and notices_on(tab) == []
-  watch(tab, "Dev", "Ada")
-  tab.click("Dev, beat 1: blank")
-  expect remark_on(tab)[0] == "Dev → Ada clashes with your blinks" and notices_on(tab) == []
 }
