@@ -1,13 +1,13 @@
 // The notices that stand by Watch, Draw last arrows and Carry blinks when a move is refused.
 import test_tabs { BoundingBox, BrowserTab, css, wait }
 import ./playing {
-  Device, Spot, cross_off_all, laptop, level_tablet, middle_of, open_on, phone, press_at, press_on,
-  remark_on, scroll_to_bottom, scroll_until, tally_on, watch, watch_all,
+  Device, Spot, cross_off, cross_off_all, laptop, level_tablet, middle_of, open_on, phone, press_at,
+  press_on, remark_on, scroll_to_bottom, scroll_until, tally_on, watch, watch_all,
 }
 
 with test_tabs
 
-fn notices_on(tab: BrowserTab) -> List<Text> { tab.texts(css(".rejection")) }
+fn notices_on(tab: BrowserTab) -> List<Text> { tab.texts(css(".rejection, .refusal")) }
 
 // A button shrinks about its middle for a moment as it's pressed.
 fn place_of(box: BoundingBox) -> Text {
@@ -84,7 +84,7 @@ test "Watch leaves no notice on a wide screen with a mouse, or for a red arrow o
   expect notices_on(tab).size == if device.has_touch { 1 } else { 0 }
   for label in ["Cross off Finn", "Draw last arrows"] { tab.click(label) }
 
-  expect remark_on(tab)[0] == "Edie can't be watching Ada" and notices_on(tab) == []
+  expect remark_on(tab)[0] == "Edie can't be watching Ada" and tab.count(css(".rejection")) == 0
   watch(tab, "Dev", "Ada")
   tab.click("Dev, beat 1: blank")
   expect remark_on(tab)[0] == "Dev → Ada clashes with your blinks" and notices_on(tab) == []
@@ -100,7 +100,7 @@ test "at any width, a refused Carry blinks says so beside the button, and moves 
   buttons = tab.bounding_boxes(css(".tools button"))
   expect tab.count(css(".refusal")) == 0
   press_on(tab, device, "Carry blinks")
-  expect tab.texts(css(".refusal")) == ["Your notes disagree"]
+  expect notices_on(tab) == ["Your notes disagree"]
   expect tab.bounding_boxes(css(".tools button")) == buttons
   (words, carry) = (tab.bounding_box(css(".refusal")), buttons[0])
   expect 0.0 <= carry.y <= words.y and words.y + words.height <= min(carry.y + carry.height, 800.0)
@@ -116,11 +116,71 @@ test "on a phone, rejected last arrows are counted beside the button, and nothin
   tab.hover("Draw last arrows")
   buttons = tab.bounding_boxes(css(".toolbar button"))
   tab.tap("Draw last arrows")
-  expect tab.texts(css(".refusal")) == ["2 arrows were rejected"]
+  expect notices_on(tab) == ["2 arrows were rejected"]
   expect tab.bounding_boxes(css(".toolbar button")) == buttons
   (words, draw) = (tab.bounding_box(css(".refusal")), buttons[0])
   expect 0.0 <= draw.y <= words.y and words.y + words.height <= min(draw.y + draw.height, 800.0)
   expect not draw.overlaps(words) and not tab.overflows_horizontally(css("html, .toolbar"))
   tab.tap("Undo")
   expect tab.count(css(".refusal")) == 0
+}
+
+fn drag_by_finger(tab: BrowserTab, watcher: Str, target: Str) {
+  tab.finger_down("{watcher}'s tent", 20, 20)
+  tab.finger_move("{target}'s tent", 20, 20)
+  tab.finger_up()
+}
+
+test "a dragged arrow gets a notice for its beats, but not for a tree or for being the sender's" {
+  tab = open_on(phone, "/")
+  drag_by_finger(tab, "Edie", "Ada")
+  expect tab.is_visible("Who is Edie watching?")
+  expect tab.texts(css("#strip-0 .rejection")) == ["Arrow rejected for its beats"]
+  drag_by_finger(tab, "Ben", "Ada")
+  expect remark_on(tab)[1] == "3 trees are in the way." and notices_on(tab) == []
+  drag_by_finger(tab, "Ada", "Dev")
+  expect remark_on(tab)[0] == "Ada can't be watching Dev" and notices_on(tab) == []
+  expect tally_on(tab)[0] == "0 of 5"
+}
+
+test "a hint that rules a view out has no notice or dashed arrow, until that Watch is pressed" {
+  tab = open_on(phone, "/")
+  watch(tab, "Dev", "Ada")
+  for label in ["Carry blinks", "Hint"] { tab.tap(label) }
+
+  (hint, dashed) = (remark_on(tab), css("[data-kind=rejected]"))
+  expect hint.size == 4 and hint[0] == "The chart rules out Cleo → Dev"
+  expect tab.is_visible("Who is Cleo watching?") and tab.count(css(".strip [data-mark]")) == 4
+  expect notices_on(tab) == [] and tab.count(dashed) == 0
+  tab.tap("Watch Dev")
+  expect remark_on(tab) == [Text("Cleo → Dev clashes with your blinks")] + hint[1..]
+  expect notices_on(tab) == ["Arrow rejected for its beats"] and tab.count(dashed) == 1
+}
+
+test "one rejected arrow has its notice by whichever button tried it, unless there's a mouse and room" {
+  device = each(phone, laptop)
+  tab = open_on(device, "/")
+  cross_off(tab, "Edie", "Finn")
+  tab.click("Draw last arrows")
+  said = remark_on(tab)
+  expect said.last() == "Didn't draw Edie → Ada."
+  expect notices_on(tab) == if device == phone { ["1 arrow was rejected"] } else { [] }
+  tab.click("Watch Ada")
+  expect remark_on(tab) == said[..said.size - 1]
+  expect notices_on(tab) == if device == phone { ["Arrow rejected for its beats"] } else { [] }
+}
+
+test "a refusal to carry outlasts a press on the picked tent or a beat, but not a change of tent" {
+  tab = open_on(phone, "/")
+  watch_all(tab, [("Cleo", "Dev"), ("Dev", "Ada")])
+  tab.tap("Carry blinks")
+  reply = remark_on(tab)
+  expect reply[0] == "Your notes disagree" and notices_on(tab) == ["Your notes disagree"]
+  for label in ["Dev's tent", "Show beat 5"] {
+    tab.tap(label)
+    expect remark_on(tab) == reply and notices_on(tab) == ["Your notes disagree"]
+  }
+
+  tab.tap("Ben's tent")
+  expect remark_on(tab)[0] == "Nothing clashes so far" and notices_on(tab) == []
 }

@@ -67,6 +67,17 @@ test "saved notes that have an arrow both drawn and crossed off are set aside" {
   expect watches_on(tab) == "2 left, 2 left, 3 left, 2 left, 2 left"
 }
 
+test "a save that can't be read at all is quietly set aside, and new notes are saved" {
+  tab = open_blank_tab()
+  save_elsewhere(tab, "oops", is_heard: false)
+  tab.visit("/")
+  expect tab.address() == "/?level=cub&camp=1" and tally_on(tab)[2] == "15 of 48"
+  expect tab.screen() == open_tab("/", browser: "new").screen()
+  watch(tab, "Dev", "Ada")
+  tab.reload()
+  expect watches_on(tab) == "2 left, 2 left, Ada, 2 left, 2 left" and unread_text(tab) == "oops"
+}
+
 // The pinned camps can't change, so a new version's way to offer others is to add a level.
 test "going back to this version from one that had another level loses nobody's notes" {
   tab = open_blank_tab()

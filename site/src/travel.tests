@@ -92,6 +92,16 @@ test "a camp can be typed in, and nonsense changes nothing" {
     and tab.is_visible("Camps are numbered from 1 to 99,999.")
 }
 
+test "leaving the field by Tab opens the number that was typed, if it's a camp's" {
+  tab = open_tab("/")
+  for number in ["25", "0"] {
+    tab.type("Camp number", number)
+    tab.press("tab")
+    expect tab.address() == "/?level=cub&camp=25" and tab.value("Camp number") == "25"
+    expect tab.is_visible("Camps are numbered from 1 to 99,999.") == (number == "0")
+  }
+}
+
 test "a camp's number can be typed as the page itself writes it" {
   tab = open_tab("/")
   tab.type("Camp number", "99,999")

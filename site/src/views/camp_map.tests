@@ -102,6 +102,20 @@ test "a drag that ends on the grass, or off the map, draws nothing" {
   }
 }
 
+test "a drag that comes back to where it began only picks the tent" {
+  tab = open_on(laptop, "/")
+  tab.point_at("Dev's tent", 40, 40)
+  tab.pointer_down()
+  tab.point_at("Ada's tent", 40, 40)
+  held = css("[data-kind=held]")
+  expect tab.attribute(held, "transform") == "translate(278 298) rotate(2.5)"
+  tab.point_at("Dev's tent", 47, 47)
+  expect tab.count(held) == 0
+  tab.pointer_up()
+  expect tab.is_visible("Who is Dev watching?")
+  expect tab.count(css(".arrow")) == 0 and tab.is_disabled("Undo")
+}
+
 test "Escape calls off a drag" {
   tab = open_tab("/")
   tab.point_at("Dev's tent", 40, 40)

@@ -1,4 +1,4 @@
-import test_tabs { css, open_tab }
+import test_tabs { BrowserTab, css, open_tab }
 import ../playing {
   chart_on, cross_off, drag_arrow, first_clues, marked, offers_on, remark_on, shaded_on, tally_on,
   watch, watches_on,
@@ -291,6 +291,19 @@ test "only Hint says that a cross is wrong, and it does so before a wrong blink"
   expect marked(tab, "wrong") == ["Dev, beat 1: lit"]
 }
 
+// Plays by hints and offers until the camp is solved, and gives each heading that offered a cross.
+fn take_every_offer(tab: BrowserTab) -> List<Text> {
+  var crosses = List<Text>()
+  for _ in 0..20 {
+    if tab.is_visible("Another camp") { break }
+    if offers_on(tab).is_empty() { tab.click("Hint") }
+    if offers_on(tab) == ["Cross it off"] { crosses.push(remark_on(tab)[0]) }
+    tab.click(offers_on(tab)[0])
+  }
+
+  crosses
+}
+
 test "a hint offers the cross that its explanation needs, and no cross that none does" {
   tab = open_tab("/")
   watch(tab, "Dev", "Ada")
@@ -310,13 +323,13 @@ test "a hint offers the cross that its explanation needs, and no cross that none
   expect remark_on(tab)[0] == "Take a look at Ben"
   tab.click("Show me")
   expect remark_on(tab)[1] == "Not Cleo: Cleo has no way back to Ada except through Ben."
-  var crosses = List<Text>()
-  for _ in 0..20 {
-    if tab.is_visible("Another camp") { break }
-    if offers_on(tab).is_empty() { tab.click("Hint") }
-    if offers_on(tab) == ["Cross it off"] { crosses.push(remark_on(tab)[0]) }
-    tab.click(offers_on(tab)[0])
-  }
-
+  crosses = take_every_offer(tab)
   expect remark_on(tab)[0].starts_with("Solved!") and crosses == ["The chart rules out Edie → Ada"]
+}
+
+test "the last camp of a level can be solved by hints, and has no other after it" {
+  tab = open_tab("/?level=cub&camp=99999")
+  _ = take_every_offer(tab)
+  expect remark_on(tab)[0] == "Solved! Ada said, “Look up, shooting stars”"
+  expect tab.is_disabled("Another camp") and tab.is_enabled("Ripple again")
 }
