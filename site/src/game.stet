@@ -1,9 +1,7 @@
 // The game that's being played, and the moves that change it.
 import extra/undo
-import ./advice
 import ./places { Place }
 import ./progress
-import ./remarks { Remark }
 import ./rules/board { Board, Rejection }
 import ./rules/camp { Tent }
 import ./rules/chart { Beat, Blink, Habit }
@@ -11,6 +9,10 @@ import ./rules/hints { next_hint }
 import ./rules/last_arrows { Attempt }
 import ./rules/night { Watch }
 import ./rules/trails { Disagreement }
+import ./speech/advice
+import ./speech/remark { Remark }
+import ./speech/replies
+import ./speech/standing
 import ./travel
 
 pub var place = travel.wanted_place()
@@ -24,7 +26,7 @@ var reply: Remark? = none
 pub live camp = @board.puzzle.camp
 pub live is_solved = @board.is_solved()
 pub live has_moved = @history.can_undo() or @history.can_redo()
-pub live remark = @reply else remarks.on_board(@board, @selected)
+pub live remark = @reply else standing.on_board(@board, @selected)
 
 pub fn open(place: Place) {
   @place = place
@@ -63,14 +65,14 @@ pub fn draw_arrow(watcher: Tent, target: Tent) {
   @selected = watcher
   var rejection: Rejection? = none
   make_move((edit board) => rejection = board.draw_arrow(watcher, target))
-  @reply = rejection.map(reason => remarks.on_rejection(@board, watcher, target, reason))
+  @reply = rejection.map(reason => replies.on_rejection(@board, watcher, target, reason))
 }
 
 pub fn draw_last_arrows() {
   if not last_arrows.has_last_arrows(@board) { return }
   var attempts = List<Attempt>()
   make_move((edit board) => attempts = last_arrows.draw_last_arrows(edit board))
-  if not @is_solved { @reply = remarks.on_last_arrows(@board, attempts, @selected) }
+  if not @is_solved { @reply = replies.on_last_arrows(@board, attempts, @selected) }
 }
 
 pub fn erase_arrow(watcher: Tent) { make_move((edit board) => board.erase_arrow(watcher)) }
@@ -90,7 +92,7 @@ pub fn set_habit(tent: Tent, habit: Habit) {
 pub fn carry_blinks() {
   var refusal: Disagreement? = none
   make_move((edit board) => refusal = board.carry_blinks())
-  if refusal is some(disagreement) { @reply = remarks.on_disagreement(@board, disagreement) }
+  if refusal is some(disagreement) { @reply = replies.on_disagreement(@board, disagreement) }
 }
 
 pub fn set_blink(tent: Tent, beat: Beat, blink: Blink?) {
@@ -109,7 +111,7 @@ pub fn rub_out(squares: [(Tent, Beat)]) {
   make_move((edit board) => for (tent, beat) in squares { board.set_blink(tent, beat, none) })
 }
 
-pub fn trace_back(picked: Tent) { @reply = remarks.on_trace(@board, picked) }
+pub fn trace_back(picked: Tent) { @reply = replies.on_trace(@board, picked) }
 
 pub fn ask_for_hint() {
   hint = next_hint(@board) else return

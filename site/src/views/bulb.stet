@@ -1,5 +1,5 @@
-import ../remarks { Mark }
 import ../rules/chart { Blink }
+import ../speech/remark { Mark }
 
 // One square of a chart. A clue sits on a tile, and the player's own blinks don't.
 pub view Bulb(blink: Blink?, is_clue: Bool = false, mark: Mark? = none) {

@@ -2,7 +2,7 @@ import icons { Icon }
 import ../game
 import ../names { name_of }
 import ../playback
-import ../remarks { Offer }
+import ../speech/remark { Offer }
 import ../travel
 
 pub view Counselor() {

@@ -1,7 +1,7 @@
 // What the campers mean by their blinks.
-import ./rules/camp { Tent }
-import ./rules/chart { Blink }
-import ./rules/night { Night }
+import ../rules/camp { Tent }
+import ../rules/chart { Blink }
+import ../rules/night { Night }
 
 // `opposite` is what the message says once light and dark have been swapped.
 pub data Meaning { said: Str, opposite: Str }

@@ -1,5 +1,5 @@
-import ./rules/level { Level }
-import ./rules/puzzle { generate }
+import ../rules/level { Level }
+import ../rules/puzzle { generate }
 
 test "a tent blinks the opposite if it's dark when the sender's first flash gets there" (
   level: Level,

@@ -1,11 +1,13 @@
 // Hints, put into words.
-import ./names { name_of }
-import ./remarks { Likeness, Pair, Remark, describe, on_rejection, pairs_in }
-import ./rules/board { Board }
-import ./rules/camp { Tent, sender }
-import ./rules/chart { Habit, beat_after, find_clash }
-import ./rules/hints { Hint }
-import ./rules/night { Watch }
+import ../names { name_of }
+import ../rules/board { Board }
+import ../rules/camp { Tent, sender }
+import ../rules/chart { Habit, beat_after, find_clash }
+import ../rules/hints { Hint }
+import ../rules/night { Watch }
+import ./remark { Likeness, Pair, Remark, pairs_in }
+import ./replies { on_rejection }
+import ./wording { describe }
 
 pub fn on_hint(board: Board, hint: Hint) -> Remark {
   remark = match hint {

@@ -1,8 +1,8 @@
-import ./rules/deduction { open_choices }
-import ./rules/hints { next_hint }
-import ./rules/level { Level }
-import ./rules/puzzle { generate }
-import ./rules/sketches { can_get_back, square_board }
+import ../rules/deduction { open_choices }
+import ../rules/hints { next_hint }
+import ../rules/level { Level }
+import ../rules/puzzle { generate }
+import ../rules/sketches { can_get_back, square_board }
 
 // Whether the message can get from the sender to `tent` without going through `avoided`, along
 // views that the chart hasn't ruled out.

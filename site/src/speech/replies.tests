@@ -1,8 +1,9 @@
-import ./rules/chart { Blink }
-import ./rules/last_arrows { draw_last_arrows }
-import ./rules/level { Level }
-import ./rules/puzzle { generate }
-import ./rules/sketches { Slip, board_with_slips, leave_only, square_board }
+import ../rules/chart { Beat, Blink }
+import ../rules/last_arrows { draw_last_arrows }
+import ../rules/level { Level }
+import ../rules/puzzle { generate }
+import ../rules/sketches { Slip, board_with_slips, leave_only, square_board }
+import ./standing { on_board }
 
 type Scribbles = List<(u8, Beat, Blink)>
 
@@ -102,25 +103,6 @@ test "a rejection for a single tree points at it" {
   board = square_board()
   remark = on_rejection(board, 2, 0, :out_of_sight)
   expect remark.lines == ["A tree is in the way."] and remark.trees == board.puzzle.camp.trees
-}
-
-test "a mark that the blinks don't bear out is questioned" {
-  var board = square_board()
-  _ = board.draw_arrow(1, 0)
-  board.set_habit(1, :swaps)
-  remark = on_board(board, none)
-  expect remark.title == "If that arrow is right, Ben isn't a mischief maker"
-  expect remark.lines == ["Ada is lit on beat 1, then Ben is lit on beat 2: the same."]
-  expect remark.offer == :set_habit(1, :copies)
-}
-
-test "a heading that rests on two of the player's blinks says so" {
-  var board = square_board()
-  _ = board.draw_arrow(1, 2)
-  board.set_blink(2, 7, :lit)
-  board.set_blink(1, 0, :dark)
-  expect on_board(board, none).title
-    == "If that arrow and your blinks are right, Ben is a mischief maker"
 }
 
 test "whichever neighbors are left, each last arrow is listed, red or rejected with its reason" (

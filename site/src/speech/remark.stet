@@ -1,0 +1,74 @@
+// One speech of the counselor's, and what she points at while she gives it.
+import ../rules/camp { Tent }
+import ../rules/chart { Beat, Evidence, Habit, beat_after }
+import ../rules/geometry { Circle }
+import ../rules/night { Watch }
+
+pub type Tone = calm | hint | trouble | triumph
+
+// How a watcher's blink compares with the target's blink of the beat before.
+pub type Likeness = same | opposite
+
+// A target's blink on this beat, together with the watcher's on the next.
+pub data Pair { watcher: Tent, target: Tent, beat: Beat, likeness: Likeness }
+
+fn Pair.has(self, tent: Tent, beat: Beat) -> Bool {
+  (tent, beat) == (@target, @beat) or (tent, beat) == (@watcher, beat_after(@beat))
+}
+
+pub fn pairs_in(evidence: Evidence, watcher: Tent, target: Tent) -> List<Pair> {
+  [
+    Pair { watcher, target, beat: evidence.same, likeness: :same },
+    Pair { watcher, target, beat: evidence.opposite, likeness: :opposite },
+  ]
+}
+
+// A move that the counselor offers to make.
+pub type Offer =
+  | set_habit(Tent, Habit)
+  | erase_arrow(Tent)
+  | cross_off(Tent, List<Tent>)
+  | lift_cross(Tent, Tent)
+  | rub_out(List<(Tent, Beat)>)
+  | explain(Tent, Watch)
+  | draw(Tent, Watch)
+  | carry
+  | replay
+
+pub data Remark {
+  tone: Tone = :calm,
+  title: Text,
+  lines: List<Text>,
+  pairs: List<Pair> = [],
+  wrong_squares: List<(Tent, Beat)> = [],
+  disputed_squares: List<(Tent, Beat)> = [],
+  disputed_watchers: List<Tent> = [],
+  shaded_tents: List<Tent> = [],
+  trees: List<Circle> = [],
+  rejected: (Tent, Tent)? = none,
+  undrawn_arrows: Size = 0,
+  offer: Offer? = none,
+}
+
+pub type Mark = same | opposite | both | wrong | disputed
+
+// How to mark a square, if the remark is about it. A lookout lines up only its own watcher's pairs,
+// so it leaves out the rest.
+pub fn Remark.mark_at(self, tent: Tent, beat: Beat, lookout_of: Tent? = none) -> Mark? {
+  if @wrong_squares.has((tent, beat)) { return :wrong }
+  if @disputed_squares.has((tent, beat)) { return :disputed }
+  shown = @pairs.filter(pair => lookout_of is none or lookout_of == pair.watcher)
+  likenesses = shown.filter(pair => pair.has(tent, beat)).map(pair => pair.likeness)
+  if likenesses.is_empty() { return none }
+  if likenesses.all(it => it == :same) { return :same }
+
+  // A watcher's blink can be the same as one neighbor's and the opposite of another's.
+  if likenesses.all(it => it == :opposite) { :opposite } else { :both }
+}
+
+// A few words for a remark that's only about this arrow's rejection. It has to be to a neighbor,
+// so that what beats didn't reject, a loop did.
+pub fn Remark.notice_for(self, watcher: Tent, target: Tent) -> Text? {
+  if @rejected != (watcher, target) or @undrawn_arrows > 0 { return none }
+  if @pairs.is_empty() { "Arrow rejected for a loop" } else { "Arrow rejected for its beats" }
+}
