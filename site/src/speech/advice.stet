@@ -6,8 +6,7 @@ import ../rules/chart { Habit, beat_after, find_clash }
 import ../rules/hints { Hint }
 import ../rules/night { Watch }
 import ./remark { Likeness, Pair, Remark, pairs_in }
-import ./replies { on_rejection }
-import ./wording { describe }
+import ./wording { arrow_in_words, describe, describe_each, one_habit }
 
 pub fn on_hint(board: Board, hint: Hint) -> Remark {
   remark = match hint {
@@ -18,7 +17,7 @@ pub fn on_hint(board: Board, hint: Hint) -> Remark {
     }
     :wrong_habit(tent) => on_wrong_habit(tent, board.notes.habits[tent].other())
     :wrong_cross(tent, target) => Remark {
-      title: "The cross on {name_of(tent)} → {name_of(target)} is wrong",
+      title: "The cross on {arrow_in_words(tent, target)} is wrong",
       lines: ["Anything that you traced back from it may be wrong too."],
       offer: :lift_cross(tent, target),
     }
@@ -33,10 +32,14 @@ pub fn on_hint(board: Board, hint: Hint) -> Remark {
       lines: ["A watcher's row and the watched row fill each other in, one beat apart."],
       offer: :carry,
     }
-    :ruled_out(watcher, target, evidence) => Remark {
-      ..on_rejection(board, watcher, target, :ruled_out(evidence)),
-      title: "The chart rules out {name_of(watcher)} → {name_of(target)}",
-      rejected: none,
+    :ruled_out(watcher, target, evidence) => {
+      pairs = pairs_in(evidence, watcher, target)
+      Remark {
+        title: "The chart rules out {arrow_in_words(watcher, target)}",
+        lines: describe_each(board, pairs) + [one_habit],
+        pairs,
+        offer: :cross_off(watcher, [target]),
+      }
     }
     :only_choice(tent, watch) => Remark {
       title: "Take a look at {name_of(tent)}",

@@ -1,4 +1,5 @@
 // One speech of the counselor's, and what she points at while she gives it.
+import ../rules/board { Rejection }
 import ../rules/camp { Tent }
 import ../rules/chart { Beat, Evidence, Habit, beat_after }
 import ../rules/geometry { Circle }
@@ -35,19 +36,48 @@ pub type Offer =
   | carry
   | replay
 
+// A move that the rules turned down. `last_arrows` has how many of them were rejected.
+pub type Refusal =
+  | arrow(watcher: Tent, target: Tent, rejection: Rejection)
+  | last_arrows(Size)
+  | carry
+
 pub data Remark {
   tone: Tone = :calm,
   title: Text,
   lines: List<Text>,
+  offer: Offer? = none,
+  refusal: Refusal? = none,
+
+  // The rest is only what she points at, and says nothing about what happened.
   pairs: List<Pair> = [],
   wrong_squares: List<(Tent, Beat)> = [],
   disputed_squares: List<(Tent, Beat)> = [],
   disputed_watchers: List<Tent> = [],
   shaded_tents: List<Tent> = [],
   trees: List<Circle> = [],
-  rejected: (Tent, Tent)? = none,
-  undrawn_arrows: Size = 0,
-  offer: Offer? = none,
+  dashed_arrow: (Tent, Tent)? = none,
+}
+
+// The buttons whose moves can be refused.
+pub type Button = watch(watcher: Tent, target: Tent) | last_arrows | carry
+
+// The counselor may be out of sight, and a button that was refused would then look dead. So a few
+// words stand by it for as long as her reply lasts.
+pub fn Remark.notice_by(self, button: Button) -> Text? {
+  match try @refusal {
+    :arrow(watcher, target, rejection) if button == :watch(watcher, target) => match rejection {
+      :ruled_out(_) => "Arrow rejected for its beats"
+      :makes_loop(_) => "Arrow rejected for a loop"
+
+      // Only a drag can try these, since no lookout has a Watch for them.
+      :is_sender | :out_of_sight => none
+    }
+    :last_arrows(count) if button == :last_arrows =>
+      "{count.with_noun("arrow was", "arrows were")} rejected"
+    :carry if button == :carry => @title
+    else => none
+  }
 }
 
 pub type Mark = same | opposite | both | wrong | disputed
@@ -64,11 +94,4 @@ pub fn Remark.mark_at(self, tent: Tent, beat: Beat, lookout_of: Tent? = none) ->
 
   // A watcher's blink can be the same as one neighbor's and the opposite of another's.
   if likenesses.all(it => it == :opposite) { :opposite } else { :both }
-}
-
-// A few words for a remark that's only about this arrow's rejection. It has to be to a neighbor,
-// so that what beats didn't reject, a loop did.
-pub fn Remark.notice_for(self, watcher: Tent, target: Tent) -> Text? {
-  if @rejected != (watcher, target) or @undrawn_arrows > 0 { return none }
-  if @pairs.is_empty() { "Arrow rejected for a loop" } else { "Arrow rejected for its beats" }
 }

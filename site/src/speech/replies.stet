@@ -7,20 +7,23 @@ import ../rules/trails { Disagreement }
 import ../rules/ways { trace_through }
 import ./remark { Remark, pairs_in }
 import ./standing { on_cut_off, on_red_arrow }
-import ./wording { arrows_in_words, blink_in_words, count_own, describe }
+import ./wording {
+  arrow_in_words, arrows_in_words, blink_in_words, count_own, describe_each, heading_against,
+  one_habit,
+}
 
 pub fn on_rejection(board: Board, watcher: Tent, target: Tent, rejection: Rejection) -> Remark {
-  (who, whom) = (name_of(watcher), name_of(target))
-  title = match board.grounds_for(watcher, target, rejection) {
-    :puzzle => "{who} can't be watching {whom}"
-    :own_arrows => "{who} → {whom} would make a loop with your arrows"
-    :own_blinks => "{who} → {whom} clashes with your blinks"
+  var remark = Remark {
+    tone: :trouble,
+    title: heading_against(board, watcher, target, rejection),
+    lines: [],
+    refusal: :arrow(watcher, target, rejection),
+    dashed_arrow: (watcher, target),
   }
 
-  var remark = Remark { tone: :trouble, title, lines: [], rejected: (watcher, target) }
   match rejection {
     :is_sender => remark.lines = [
-      "{who} sends the message, and watches nobody. Draw each arrow from the watcher to the tent that they watch.",
+      "{name_of(watcher)} sends the message, and watches nobody. Draw each arrow from the watcher to the tent that they watch.",
     ]
     :out_of_sight => {
       remark.trees = board.puzzle.camp.trees_between(watcher, target)
@@ -34,8 +37,7 @@ pub fn on_rejection(board: Board, watcher: Tent, target: Tent, rejection: Reject
     }
     :ruled_out(evidence) => {
       remark.pairs = pairs_in(evidence, watcher, target)
-      remark.lines =
-        remark.pairs.map(pair => describe(board, pair)) + ["Nobody both copies and swaps."]
+      remark.lines = describe_each(board, remark.pairs) + [one_habit]
       if not board.is_crossed_off(watcher, target) { remark.offer = :cross_off(watcher, [target]) }
     }
     :makes_loop(tents) => remark.lines = [
@@ -67,42 +69,45 @@ pub fn on_disagreement(board: Board, disagreement: Disagreement) -> Remark {
       "They can't both be so, given {arrows_in_words(board, watchers)}.",
       "{suspects} must be wrong.",
     ],
+    refusal: :carry,
     disputed_squares: squares,
     disputed_watchers: watchers,
   }
 }
 
-// A new arrow that's red has the heading, or else the first that was rejected. Each rejected arrow
-// comes with its reason.
 pub fn on_last_arrows(board: Board, attempts: [Attempt], selected: Tent?) -> Remark {
   drawn = attempts.filter(it => it.rejection is none).map(it => it.watcher)
   red = on_red_arrow(board, drawn, selected)
-  var reasons =
+  var troubles =
     attempts.filter_map(it => on_rejection(board, it.watcher, it.target, try it.rejection))
-  if reasons.is_empty() {
+  if troubles.is_empty() {
     return red else Remark {
       title: "Drew {drawn.size.with_noun("arrow", "arrows")}",
       lines: ["Your crosses left only {arrows_in_words(board, drawn)}."],
     }
   }
 
-  undrawn = reasons.filter_map(reason => reason.rejected)
-  left_out = listed(undrawn.map(((from, to)) => Text("{name_of(from)} → {name_of(to)}")), "or")
-  outcome: Text = if drawn.is_empty() {
-    "Didn't draw {left_out}."
-  } else {
-    "Drew {arrows_in_words(board, drawn)}, but not {left_out}."
+  // A new arrow that's red leads, or else the first that was rejected. Only that one has its
+  // heading, its offer and its dashed arrow, and each of the others gets a line.
+  if red is some(clash) { troubles.insert(0, clash) }
+  lead = troubles[0]
+  others = troubles[1..].map(it => Text("{it.title}. {it.lines.join(" ")}"))
+  Remark {
+    tone: :trouble,
+    title: lead.title,
+    lines: lead.lines + [outcome_in_words(board, drawn, attempts)] + others,
+    offer: lead.offer,
+    refusal: :last_arrows(attempts.size - drawn.size),
+    pairs: troubles.flat_map(it => it.pairs),
+    dashed_arrow: lead.dashed_arrow,
   }
+}
 
-  var remark = red else reasons.remove(0)
-  remark.undrawn_arrows = undrawn.size
-  remark.lines.push(outcome)
-  for reason in reasons {
-    remark.lines.push("{reason.title}. {reason.lines.join(" ")}")
-    remark.pairs.extend(reason.pairs)
-  }
-
-  remark
+fn outcome_in_words(board: Board, drawn: [Tent], attempts: [Attempt]) -> Text {
+  rejected = attempts.filter(it => it.rejection is not none)
+  left_out = listed(rejected.map(it => arrow_in_words(it.watcher, it.target)), "or")
+  if drawn.is_empty() { return "Didn't draw {left_out}." }
+  "Drew {arrows_in_words(board, drawn)}, but not {left_out}."
 }
 
 pub fn on_trace(board: Board, picked: Tent) -> Remark {

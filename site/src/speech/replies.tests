@@ -121,7 +121,8 @@ test "whichever neighbors are left, each last arrow is listed, red or rejected w
   speech = "{remark.title}. {remark.lines.join(" ")}"
   is_red = attempts.any(it => board.clash_of(it.watcher) is not none)
   expect remark.title.ends_with("a mischief maker") == is_red
-  expect remark.undrawn_arrows == board.notes.arrows[1..].count(arrow => arrow is none)
+  undrawn = board.notes.arrows[1..].count(arrow => arrow is none)
+  expect remark.refusal == if undrawn > 0 { some(:last_arrows(undrawn)) } else { none }
   for it in attempts {
     if it.rejection is some(rejection) {
       alone = on_rejection(board, it.watcher, it.target, rejection)

@@ -5,9 +5,8 @@ import ../rules/camp { Tent, sender }
 import ../rules/chart { beat_after }
 import ../rules/ways { cut_off_tents }
 import ./code_book { blinks_the_opposite, meaning_of }
-import ./remark { Likeness, Pair, Remark }
-import ./replies { on_rejection }
-import ./wording { count_own, describe }
+import ./remark { Likeness, Pair, Remark, pairs_in }
+import ./wording { count_own, describe, describe_each, heading_against, one_habit }
 
 // What's said when there's no news: a clash, or else who's cut off, or else how the game stands.
 pub fn on_board(board: Board, selected: Tent?) -> Remark {
@@ -28,9 +27,13 @@ pub fn on_red_arrow(board: Board, tents: [Tent], selected: Tent?) -> Remark? {
 fn on_clash(board: Board, watcher: Tent) -> Remark {
   watch = board.watch_of(watcher) else panic("only an arrow can clash")
   if board.evidence_against(watcher, watch.target) is some(evidence) {
-    var remark = on_rejection(board, watcher, watch.target, :ruled_out(evidence))
-    remark.lines[2] += " Change the arrow, or your blinks."
-    return Remark { ..remark, rejected: none, offer: none }
+    pairs = pairs_in(evidence, watcher, watch.target)
+    return Remark {
+      tone: :trouble,
+      title: heading_against(board, watcher, watch.target, :ruled_out(evidence)),
+      lines: describe_each(board, pairs) + [Text("{one_habit} Change the arrow, or your blinks.")],
+      pairs,
+    }
   }
 
   beat = board.clash_of(watcher) else panic("this arrow doesn't clash")

@@ -129,12 +129,7 @@ view LastArrows() {
     >
       "Draw last arrows"
     </button>
-    // On a phone the counselor is out of sight from here, so a rejection would go unseen.
-    if game.remark.undrawn_arrows > 0 {
-      <p class="refusal">
-        "{game.remark.undrawn_arrows.with_noun("arrow was", "arrows were")} rejected"
-      </p>
-    }
+    if game.remark.notice_by(:last_arrows) is some(notice) { <p class="refusal">{notice}</p> }
   </div>
 }
 
@@ -148,8 +143,7 @@ view Tools() {
     >
       <Icon name={icons.flashlight}/>"Carry blinks"
     </button>
-    // On a phone the counselor is out of sight from here, so the button would look dead.
-    if not game.remark.disputed_squares.is_empty() { <p class="refusal">{game.remark.title}</p> }
+    if game.remark.notice_by(:carry) is some(notice) { <p class="refusal">{notice}</p> }
     <button
       class="ghost icon end"
       aria-label="Undo"

@@ -94,7 +94,7 @@ view Arrows() {
       has_spark={has_spark}
     />
   }
-  if game.remark.rejected is some((watcher, target)) {
+  if game.remark.dashed_arrow is some((watcher, target)) {
     <Arrow
       from={@tents[watcher]}
       to={@tents[target]}

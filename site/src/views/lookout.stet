@@ -107,8 +107,7 @@ view Neighbor(watcher: Tent, target: Tent) {
     >
       <Icon name={icons.x}/>
     </button>
-    // On a phone the counselor may be out of sight from here, so Watch would look dead.
-    if game.remark.notice_for(watcher, target) is some(notice) {
+    if game.remark.notice_by(:watch(watcher, target)) is some(notice) {
       <p class="rejection" data-line={@notice_line.name}>{notice}</p>
     }
   </div>
