@@ -1,6 +1,6 @@
 import test_tabs { BrowserTab, css, open_tab }
 import ./playing {
-  chart_on, cross_off_all, crosses_of, first_clues, marked, offers_on, remark_on, tally_on,
+  chart_on, cross_off_all, crosses_of, first_clues, offers_on, remark_on, ringed, tally_on,
   tents_on, watch, watch_all, watches_on,
 }
 
@@ -74,7 +74,7 @@ fn arrow_kinds(tab: BrowserTab) -> List<Text> {
 
 test "each way of carrying has the counselor say what disagrees, and she doesn't say it before" {
   tab = open_with_arrows([("Dev", "Ada"), ("Ben", "Dev"), ("Cleo", "Dev"), ("Finn", "Ada")])
-  expect remark_on(tab)[0] == "Nothing clashes so far" and marked(tab, "disputed") == []
+  expect remark_on(tab)[0] == "Nothing clashes so far" and ringed(tab, "disputed") == []
   way = each("Carry blinks", "Carry them", "c")
   if way == "c" { tab.press(way) } else { tab.click(way) }
   expect remark_on(tab) == [
@@ -83,14 +83,14 @@ test "each way of carrying has the counselor say what disagrees, and she doesn't
     "They can't both be so, given Cleo → Dev and Dev → Ada.",
     "One of those arrows or a mischief mark (or a missing one) on Cleo or Dev must be wrong.",
   ]
-  expect marked(tab, "disputed") == ["Ada, beat 3: dark", "Cleo, beat 5: lit"]
+  expect ringed(tab, "disputed") == ["Ada, beat 3: dark", "Cleo, beat 5: lit"]
   expect arrow_kinds(tab) == ["", "copies", "disputed", "disputed", "", "copies"]
   expect tally_on(tab)[2] == "15 of 48" and tab.texts(css(".counselor button")) == ["Hint"]
 }
 
 test "what disagrees stands out only until the player's next action" {
   tab = open_with_arrows([("Dev", "Ada"), ("Cleo", "Dev")])
-  disputed = css(".square [data-mark=disputed], [data-kind=disputed]")
+  disputed = css(".square [data-ring=disputed], [data-kind=disputed]")
   for label in ["Ben's tent", "Hint", "Edie, beat 1: blank", "Undo", "Start over"] {
     tab.click("Carry blinks")
     expect tab.count(disputed) == 4
@@ -266,7 +266,7 @@ test "a last arrow that the clues rule out is rejected with its beats, and the o
   for outcome in ["Drew Finn → Ada, but not Edie → Ada.", "Didn't draw Edie → Ada."] {
     tab.click("Draw last arrows")
     expect remark_on(tab) == reason + [Text(outcome)] and offers_on(tab) == ["Cross it off"]
-    expect marked(tab, "same") == ["Ada, beat 4: dark", "Edie, beat 5: dark"]
+    expect ringed(tab, "same") == ["Ada, beat 4: dark", "Edie, beat 5: dark"]
     expect watches_on(tab) == "2 left, 2 left, 3 left, 1 left, Ada"
     expect tab.is_visible("Who is Finn watching?")
   }
@@ -289,7 +289,7 @@ test "last arrows never close a loop, and each one that's rejected has its reaso
     "Drew Ben → Cleo, but not Cleo → Ben or Edie → Ada.",
   ]
   expect remark_on(tab)[4].starts_with("Edie can't be watching Ada. Ada is dark on beat 4, then")
-  expect marked(tab, "opposite") == ["Ada, beat 2: dark", "Edie, beat 3: lit"]
+  expect ringed(tab, "opposite") == ["Ada, beat 2: dark", "Edie, beat 3: lit"]
   expect offers_on(tab) == []
 }
 

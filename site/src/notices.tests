@@ -150,7 +150,7 @@ test "a hint that rules a view out has no notice or dashed arrow, until that Wat
 
   (hint, dashed) = (remark_on(tab), css("[data-kind=rejected]"))
   expect hint.size == 4 and hint[0] == "The chart rules out Cleo → Dev"
-  expect tab.is_visible("Who is Cleo watching?") and tab.count(css(".strip [data-mark]")) == 4
+  expect tab.is_visible("Who is Cleo watching?") and tab.count(css(".strip [data-ring]")) == 4
   expect notices_on(tab) == [] and tab.count(dashed) == 0
   tab.tap("Watch Dev")
   expect remark_on(tab) == [Text("Cleo → Dev clashes with your blinks")] + hint[1..]

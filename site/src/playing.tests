@@ -11,7 +11,7 @@ pub const first_clues: List<Text> = [
   "*ooo*o*o", "*.......", "....*..o", "..o.....", "..*.o...", "......o.",
 ]
 
-table mark_for(blink: Str) -> Str {
+table symbol_for(blink: Str) -> Str {
   "lit"  => "*"
   "dark" => "o"
   else   => "."
@@ -22,17 +22,17 @@ pub fn chart_on(tab: BrowserTab) -> List<Text> {
   List.filled_by(tab.count(css("tbody tr")), tent => {
     blinks =
       List.filled_by(8, beat => tab.attribute(css("#square-{tent}-{beat} .bulb"), "data-blink"))
-    blinks.map(blink => Text(mark_for(blink else ""))).join("")
+    blinks.map(blink => Text(symbol_for(blink else ""))).join("")
   })
 }
 
-// Reads what each tent shows on the map, in the same marks.
+// Reads what each tent shows on the map, in the same symbols.
 pub fn tents_on(tab: BrowserTab) -> Text {
   blinks = List.filled_by(
     tab.count(css(".tent")),
     tent => tab.attribute(css("#tent-{tent}"), "data-blink"),
   )
-  blinks.map(blink => Text(mark_for(blink else ""))).join("")
+  blinks.map(blink => Text(symbol_for(blink else ""))).join("")
 }
 
 // The names of the tents that are shaded on the map.
@@ -54,13 +54,13 @@ pub fn remark_on(tab: BrowserTab) -> List<Text> { tab.texts(css(".words > *")) }
 
 pub fn offers_on(tab: BrowserTab) -> List<Text> { tab.texts(css(".counselor .primary")) }
 
-// The squares of the chart that have this mark, as "Ada, beat 4: dark".
-pub fn marked(tab: BrowserTab, mark: Str) -> List<Text> {
+// The squares of the chart that have this ring, as "Ada, beat 4: dark".
+pub fn ringed(tab: BrowserTab, ring: Str) -> List<Text> {
   var squares = List<Text>()
   for tent in 0..tab.count(css("tbody tr")) {
     for beat in 0..8 {
       square = "#square-{tent}-{beat}"
-      if tab.attribute(css("{square} .bulb"), "data-mark") == mark {
+      if tab.attribute(css("{square} .bulb"), "data-ring") == ring {
         squares.push(tab.name_of(css(square)))
       }
     }

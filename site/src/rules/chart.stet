@@ -93,8 +93,6 @@ pub fn carried_back(watcher: Row, target: Row, habit: Habit) -> Row {
 
 pub fn count_known(chart: [Row]) -> Int { chart.sum(row => row.count(blink => blink is not none)) }
 
-pub fn is_full(chart: [Row]) -> Bool { chart.all(row => row.all(blink => blink is not none)) }
-
 // Two of a target's beats which show that it isn't being watched. The watcher follows one with the
 // same blink, so doesn't swap, and the other with the opposite blink, so doesn't copy.
 pub data Evidence { same: Beat, opposite: Beat }

@@ -22,5 +22,4 @@ test "blinks are carried both ways, into blanks only" {
 
 test "known blinks are counted, dark or lit" {
   expect count_known([row("*..o...."), row("*o*.....")]) == 5
-  expect is_full([row("*ooo**o*")]) and not is_full([row("*ooo**o*"), row("*ooo**o.")])
 }

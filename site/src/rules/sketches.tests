@@ -10,9 +10,9 @@ import ./puzzle { Puzzle, generate }
 // Reads a row in which "*" is lit, "o" is dark and "." is unknown.
 pub fn row(sketch: Str) -> Row {
   var blinks = copy blank_row
-  for beat, mark in sketch.bytes {
-    if mark == '*' { blinks[beat] = :lit }
-    if mark == 'o' { blinks[beat] = :dark }
+  for beat, symbol in sketch.bytes {
+    if symbol == '*' { blinks[beat] = :lit }
+    if symbol == 'o' { blinks[beat] = :dark }
   }
 
   blinks

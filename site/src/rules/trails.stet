@@ -1,7 +1,7 @@
-// Tracing blinks back along the player's arrows, to find two that can't both be so.
+// Following blinks along the player's arrows, to find two that can't both be so.
 //
 // A tent has at most one arrow, so the trails from two joined tents run together. Two blinks
-// disagree if one is traced to a square's being lit, and the other to its being dark.
+// disagree if one leads to a square's being lit, and the other to its being dark.
 import ./arrows { ends_within }
 import ./board { Board }
 import ./camp { Tent }
@@ -72,13 +72,13 @@ fn source_of(board: Board, shown: Sighting) -> Sighting? {
 }
 
 // Goes back by so many arrows, or by as many as there are.
-fn trace_back(board: Board, start: Sighting, arrows: Size) -> Trail {
+fn trail_from(board: Board, start: Sighting, arrows: Size) -> Trail {
   require board.puzzle.camp.has(start.tent)
   claim result.start == start and result.holds(board)
   claim result.end == cause_of(board, start, arrows)
 
   if arrows > 0 and source_of(board, start) is some(source) {
-    rest = trace_back(board, source, arrows - 1)
+    rest = trail_from(board, source, arrows - 1)
     return Trail { start, watchers: [start.tent] + rest.watchers, end: rest.end }
   }
 
@@ -91,7 +91,7 @@ spec fn are_sound(trails: Map<Sighting, Trail>, board: Board) -> Bool {
   }
 }
 
-// For each sighting that a filled square can be traced back to, the shortest trail that ends there.
+// For each sighting that a filled square leads to, the shortest trail that ends there.
 fn shortest_trails(board: Board) -> Map<Sighting, Trail> {
   claim are_sound(result, board)
   claim every start: Sighting {
@@ -121,7 +121,7 @@ fn add_trails(edit trails: Map<Sighting, Trail>, board: Board, start: Sighting) 
   claim every end, _ in old trails { trails.has(end) }
 
   for arrows in 0..=board.notes.arrows.size {
-    trail = trace_back(board, start, arrows)
+    trail = trail_from(board, start, arrows)
     if trails.get(trail.end) is some(known) and known.watchers.size <= trail.watchers.size {
       continue
     }

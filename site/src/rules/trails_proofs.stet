@@ -33,7 +33,7 @@ proof fn opposites_have_opposite_causes(board: Board, shown: Sighting, arrows: S
   }
 }
 
-// Where a chain ends, take a square to be lit if a filled one is traced to that, and otherwise
+// Where a chain ends, take a square to be lit if a filled one leads to that, and otherwise
 // dark.
 spec fn is_assumed(board: Board, origin: Sighting) -> Bool {
   lit = Sighting { ..origin, blink: :lit }

@@ -120,7 +120,7 @@ pub fn cut_off_tents(board: Board) -> List<Tent> {
 pub data Trace { dependents: List<Tent>, neighbors: List<Tent>, rests_on_notes: Bool }
 
 // It's none while anyone is cut off, since they would seem to depend on every tent.
-pub fn trace_through(board: Board, picked: Tent) -> Trace? {
+pub fn trace_back(board: Board, picked: Tent) -> Trace? {
   require picked != sender and board.puzzle.camp.has(picked)
   spec camp = board.puzzle.camp
   claim (result is none) == any tent in 0..camp.tents.size { not has_way_back(board, tent, none) }

@@ -30,7 +30,7 @@ test "a trace finds what a slow search does, and rests on the notes if trees alo
   board = board_with_slips(level, seed, slips)
   (camp, bare) = (board.puzzle.camp, Board(board.puzzle))
   for picked in 1..level.tents {
-    found = trace_through(board, picked)
+    found = trace_back(board, picked)
     expect (found is none) == any tent in 0..level.tents { not can_get_back(board, tent, []) }
     traced = found else continue
     stuck = camp.tents_where(tent => tent != picked and not can_get_back(board, tent, [picked]))

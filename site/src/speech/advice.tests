@@ -32,8 +32,8 @@ fn expect_true_beats(board: Board, watcher: Tent, other: Tent, line: Str, remark
   expect line.ends_with("would be copying on beat {same}, but swapping on beat {opposite}.")
   expect is_copying(board, watcher, other, same) == true
   expect is_copying(board, watcher, other, opposite) == false
-  expect remark.mark_at(other, (same + 6) % 8) == :same
-  expect remark.mark_at(other, (opposite + 6) % 8) == :opposite
+  expect remark.ring_at(other, (same + 6) % 8) == :same
+  expect remark.ring_at(other, (opposite + 6) % 8) == :opposite
 }
 
 // The first tent without an arrow that the chart leaves one choice, whatever is crossed off.

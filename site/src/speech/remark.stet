@@ -80,11 +80,12 @@ pub fn Remark.notice_by(self, button: Button) -> Text? {
   }
 }
 
-pub type Mark = same | opposite | both | wrong | disputed
+// What's drawn round a square that she speaks of.
+pub type Ring = same | opposite | both | wrong | disputed
 
-// How to mark a square, if the remark is about it. A lookout lines up only its own watcher's pairs,
+// How to ring a square, if the remark is about it. A lookout lines up only its own watcher's pairs,
 // so it leaves out the rest.
-pub fn Remark.mark_at(self, tent: Tent, beat: Beat, lookout_of: Tent? = none) -> Mark? {
+pub fn Remark.ring_at(self, tent: Tent, beat: Beat, lookout_of: Tent? = none) -> Ring? {
   if @wrong_squares.has((tent, beat)) { return :wrong }
   if @disputed_squares.has((tent, beat)) { return :disputed }
   shown = @pairs.filter(pair => lookout_of is none or lookout_of == pair.watcher)

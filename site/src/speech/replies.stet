@@ -4,7 +4,7 @@ import ../rules/board { Board, Rejection }
 import ../rules/camp { Tent, sender }
 import ../rules/last_arrows { Attempt }
 import ../rules/trails { Disagreement }
-import ../rules/ways { trace_through }
+import ../rules/ways { trace_back }
 import ./remark { Remark, pairs_in }
 import ./standing { on_cut_off, on_red_arrow }
 import ./wording {
@@ -111,7 +111,7 @@ fn outcome_in_words(board: Board, drawn: [Tent], attempts: [Attempt]) -> Text {
 }
 
 pub fn on_trace(board: Board, picked: Tent) -> Remark {
-  traced = trace_through(board, picked) else {
+  traced = trace_back(board, picked) else {
     return on_cut_off(board) else panic("only a tent that's cut off stops a trace")
   }
 

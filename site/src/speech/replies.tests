@@ -34,7 +34,7 @@ fn owner(board: Board, tent: Tent, beat_number: Int) -> Text {
   if board.puzzle.clues[tent][beat_number - 1] is none { " (your blink)" } else { "" }
 }
 
-test "the beats that a rejection names are on the chart, and are just the squares that it marks" (
+test "the beats that a rejection names are on the chart, and are just the squares that it rings" (
   level: Level,
   seed: u16,
   scribbles: Scribbles,
@@ -51,9 +51,9 @@ test "the beats that a rejection names are on the chart, and are just the square
       expect same.has(remark.lines[0]) and opposite.has(remark.lines[1])
       for tent in 0..level.tents {
         for beat in 0..8 {
-          mark = remark.mark_at(tent, beat)
-          expect (mark == :same) == same[remark.lines[0]].has((tent, beat))
-          expect (mark == :opposite) == opposite[remark.lines[1]].has((tent, beat))
+          ring = remark.ring_at(tent, beat)
+          expect (ring == :same) == same[remark.lines[0]].has((tent, beat))
+          expect (ring == :opposite) == opposite[remark.lines[1]].has((tent, beat))
         }
       }
     }

@@ -82,7 +82,7 @@ view Square(tent: Tent, beat: Beat, edit cursor: (Tent, Beat)) {
     on.click={game.cycle_blink(tent, beat)}
     on.keydown={press_in_square(event, tent, beat)}
   >
-    <Bulb blink={@blink} is_clue={@is_clue} mark={game.remark.mark_at(tent, beat)}/>
+    <Bulb blink={@blink} is_clue={@is_clue} ring={game.remark.ring_at(tent, beat)}/>
   </button>
 }
 

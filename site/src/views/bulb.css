@@ -30,21 +30,21 @@
 [data-blink="dark"]::before { scale: 1; border: 1.5px solid #8d9ac4; background: #04060d }
 
 /* The blinks that the counselor is talking about get a ring and a sign. */
-[data-mark] { position: relative; box-shadow: inset 0 0 0 2.5px var(--mark) }
-[data-mark="same"] { --mark: var(--same); --sign: "=" }
-[data-mark="opposite"] { --mark: var(--mischief); --sign: "≠" }
-[data-mark="both"] { --mark: var(--ink) }
-[data-mark="wrong"] { --mark: var(--trouble); --sign: "×" }
-[data-mark="disputed"] { --mark: var(--flashlight); --sign: "?" }
+[data-ring] { position: relative; box-shadow: inset 0 0 0 2.5px var(--ring-color) }
+[data-ring="same"] { --ring-color: var(--same); --sign: "=" }
+[data-ring="opposite"] { --ring-color: var(--mischief); --sign: "≠" }
+[data-ring="both"] { --ring-color: var(--ink) }
+[data-ring="wrong"] { --ring-color: var(--trouble); --sign: "×" }
+[data-ring="disputed"] { --ring-color: var(--flashlight); --sign: "?" }
 
-[data-mark]::after {
+[data-ring]::after {
   content: var(--sign);
   position: absolute;
   top: 0;
   right: 0;
   width: 0.8rem;
   border-radius: 0 6px;
-  background: var(--mark);
+  background: var(--ring-color);
   color: var(--night);
   font-size: 0.7rem;
   font-weight: 700;

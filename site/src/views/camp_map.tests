@@ -1,8 +1,8 @@
 import test_tabs { BrowserTab, css, open_tab }
 import ../names { name_of }
 import ../playing {
-  Device, Spot, cross_off, drag_arrow, laptop, marked, middle_of, open_on, phone, press_at,
-  press_on, remark_on, saved_text, solve_first_camp,
+  Device, Spot, cross_off, drag_arrow, laptop, middle_of, open_on, phone, press_at, press_on,
+  remark_on, ringed, saved_text, solve_first_camp,
 }
 import ../rules/puzzle { generate }
 
@@ -53,11 +53,11 @@ test "a rejected arrow comes with the beats that rule it out" {
     "Ada is dark on beat 2, then Edie is lit on beat 3: the opposite.",
     "Nobody both copies and swaps.",
   ]
-  expect marked(tab, "same") == ["Ada, beat 4: dark", "Edie, beat 5: dark"]
-  expect marked(tab, "opposite") == ["Ada, beat 2: dark", "Edie, beat 3: lit"]
+  expect ringed(tab, "same") == ["Ada, beat 4: dark", "Edie, beat 5: dark"]
+  expect ringed(tab, "opposite") == ["Ada, beat 2: dark", "Edie, beat 3: lit"]
   expect tab.count(css("[data-kind=rejected]")) == 1 and tab.is_disabled("Undo")
   tab.click("Ben's tent")
-  expect tab.count(css(".arrow")) == 0 and marked(tab, "same") == []
+  expect tab.count(css(".arrow")) == 0 and ringed(tab, "same") == []
 }
 
 test "evidence says when it rests on the player's own blink, even round the end of the chart" {

@@ -1,6 +1,6 @@
 import test_tabs { BrowserTab, css, open_tab }
 import ../playing {
-  chart_on, cross_off, drag_arrow, first_clues, marked, offers_on, remark_on, shaded_on, tally_on,
+  chart_on, cross_off, drag_arrow, first_clues, offers_on, remark_on, ringed, shaded_on, tally_on,
   watch, watches_on,
 }
 
@@ -61,7 +61,7 @@ test "hints find a wrong arrow, a wrong mark and wrong blinks, and offer to take
   expect remark_on(tab)[0] == "Finn isn't a mischief maker"
   tab.click("Unmark Finn")
   tab.click("Hint")
-  expect remark_on(tab)[0] == "1 blink is wrong" and marked(tab, "wrong") == ["Ben, beat 2: lit"]
+  expect remark_on(tab)[0] == "1 blink is wrong" and ringed(tab, "wrong") == ["Ben, beat 2: lit"]
   tab.click("Rub out")
   expect chart_on(tab)[1] == "*.*....." and tally_on(tab) == ["0 of 5", "0 of 1", "16 of 48"]
 }
@@ -288,7 +288,7 @@ test "only Hint says that a cross is wrong, and it does so before a wrong blink"
   tab.click("Lift it")
   tab.click("Hint")
   expect remark_on(tab) == ["1 blink is wrong", "Look for the red rings on the chart."]
-  expect marked(tab, "wrong") == ["Dev, beat 1: lit"]
+  expect ringed(tab, "wrong") == ["Dev, beat 1: lit"]
 }
 
 // Plays by hints and offers until the camp is solved, and gives each heading that offered a cross.
@@ -315,8 +315,8 @@ test "a hint offers the cross that its explanation needs, and no cross that none
     "Dev is dark on beat 4 (your blink), then Cleo is lit on beat 5: the opposite.",
     "Nobody both copies and swaps.",
   ]
-  expect marked(tab, "same") == ["Cleo, beat 8: dark", "Dev, beat 7: dark"]
-  expect marked(tab, "opposite") == ["Cleo, beat 5: lit", "Dev, beat 4: dark"]
+  expect ringed(tab, "same") == ["Cleo, beat 8: dark", "Dev, beat 7: dark"]
+  expect ringed(tab, "opposite") == ["Cleo, beat 5: lit", "Dev, beat 4: dark"]
   expect tab.is_visible("Who is Cleo watching?")
   tab.click("Cross it off")
   tab.click("Hint")

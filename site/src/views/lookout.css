@@ -23,10 +23,10 @@ input { --primary: var(--mischief) }
 .own .name { color: var(--chosen) }
 .caption { margin: 0; padding-left: 0.4rem; color: var(--faint); font-size: 0.78rem }
 
-/* A phone's square has no room for a number as well as a blink and a mark, so it goes above. */
+/* A phone's square has no room for a number as well as a blink and a sign, so it goes above. */
 .blip { display: grid; justify-items: center }
 .blip small { margin-top: 2px; color: var(--faint); font-size: 0.875rem; line-height: calc(var(--number-height) - 2px) }
-.blip:has(:global([data-mark])) small { color: var(--ink); font-weight: 700 }
+.blip:has(:global([data-ring])) small { color: var(--ink); font-weight: 700 }
 
 button { height: var(--row-height); min-width: 0; min-height: 0; padding: 0 }
 .watch, .trace { margin-left: 3px }
@@ -38,7 +38,7 @@ button { height: var(--row-height); min-width: 0; min-height: 0; padding: 0 }
 .crossed-off small { opacity: 0.8 }
 
 /* A blink that the counselor points at isn't dimmed. */
-.crossed-off :global(.bulb:not([data-mark])) { opacity: 0.6 }
+.crossed-off :global(.bulb:not([data-ring])) { opacity: 0.6 }
 
 /* It lies over a line of beat numbers or the caption, so it moves nothing and hides no square. */
 .rejection {

@@ -121,7 +121,7 @@ view Blip(watcher: Tent, tent: Tent, beat: Beat) {
     <Bulb
       blink={@blink}
       is_clue={game.board.is_clue(tent, beat)}
-      mark={game.remark.mark_at(tent, beat, lookout_of: watcher)}
+      ring={game.remark.ring_at(tent, beat, lookout_of: watcher)}
     />
   </span>
 }

@@ -1,8 +1,8 @@
 import random
 import test_tabs { BrowserTab, css, open_tab }
 import ../playing {
-  Device, chart_on, cross_off, cross_off_all, first_clues, layout_on, marked, offers_on, open_on,
-  phone, remark_on, tally_on, watch, watches_on,
+  Device, chart_on, cross_off, cross_off_all, first_clues, layout_on, offers_on, open_on, phone,
+  remark_on, ringed, tally_on, watch, watches_on,
 }
 import ../rules/level { Level }
 
@@ -82,21 +82,21 @@ test "an arrow that later blinks rule out is flagged with those beats" {
   expect remark_on(tab)[0] == "Dev → Ada clashes with your blinks"
   tab.click("Cleo's tent")
   expect remark_on(tab)[0] == "Cleo → Dev clashes with your blinks"
-  expect marked(tab, "same") == ["Cleo, beat 5: lit", "Dev, beat 4: lit"]
+  expect ringed(tab, "same") == ["Cleo, beat 5: lit", "Dev, beat 4: lit"]
   expect tab.count(css("[data-kind=clashing]")) == 2
 }
 
-test "the numbers of the squares that a hint marks are clear of the marks" {
+test "the numbers of the squares that a hint rings are clear of the rings" {
   tab = open_tab("/?level=ranger&camp=7")
   tab.resize(each(390, 1280), 800)
   tab.click("Hint")
   tab.click("Show me")
-  blips = ":is(.own, #strip-1) .blip:has([data-mark])"
+  blips = ":is(.own, #strip-1) .blip:has([data-ring])"
   expect tab.is_visible("Who is Dev watching?")
   expect tab.texts(css("{blips} small")) == ["1", "6", "8", "8"]
-  marks = tab.bounding_boxes(css("{blips} .bulb"))
+  rings = tab.bounding_boxes(css("{blips} .bulb"))
   for number in tab.bounding_boxes(css("{blips} small")) {
-    expect not marks.any(mark => mark.overlaps(number))
+    expect not rings.any(ring => ring.overlaps(number))
   }
 }
 
@@ -176,7 +176,7 @@ test "on a phone, a finger can watch or cross off five neighbors or trace back, 
 }
 
 // A square of the lookout, as it's drawn.
-data Shown { name: Text, beat: Int, blink: Text, mark: Text? }
+data Shown { name: Text, beat: Int, blink: Text, ring: Text? }
 
 // The picked tent's row, and then each neighbor's.
 fn lookout_on(tab: BrowserTab) -> List<List<Shown>> {
@@ -188,7 +188,7 @@ fn lookout_on(tab: BrowserTab) -> List<List<Shown>> {
         name,
         beat: if row == 0 { column + 1 } else { (column + 7) % 8 + 1 },
         blink: tab.attribute(bulb, "data-blink") else "",
-        mark: tab.attribute(bulb, "data-mark"),
+        ring: tab.attribute(bulb, "data-ring"),
       }
     }))
   }
@@ -196,44 +196,44 @@ fn lookout_on(tab: BrowserTab) -> List<List<Shown>> {
   rows
 }
 
-// The lookout's marked squares, as "Ada 4 same".
-fn marks_on(tab: BrowserTab) -> List<Text> {
-  lookout_on(tab).flat_map(row => row.filter_map(it => Text("{it.name} {it.beat} {try it.mark}")))
+// The lookout's ringed squares, as "Ada 4 same".
+fn rings_on(tab: BrowserTab) -> List<Text> {
+  lookout_on(tab).flat_map(row => row.filter_map(it => Text("{it.name} {it.beat} {try it.ring}")))
 }
 
 test "the signs for another tent's rejected arrow are on the chart, and not in the lookout" {
   tab = open_tab("/")
   cross_off_all(tab, [("Edie", "Finn"), ("Dev", "Ben"), ("Dev", "Cleo")])
   tab.click("Draw last arrows")
-  expect marked(tab, "same") == ["Ada, beat 4: dark", "Edie, beat 5: dark"]
-  expect marked(tab, "opposite") == ["Ada, beat 2: dark", "Edie, beat 3: lit"]
-  expect tab.is_visible("Who is Dev watching?") and marks_on(tab) == []
+  expect ringed(tab, "same") == ["Ada, beat 4: dark", "Edie, beat 5: dark"]
+  expect ringed(tab, "opposite") == ["Ada, beat 2: dark", "Edie, beat 3: lit"]
+  expect tab.is_visible("Who is Dev watching?") and rings_on(tab) == []
   watch(tab, "Edie", "Ada")
-  expect marks_on(tab) == ["Edie 3 opposite", "Edie 5 same", "Ada 2 opposite", "Ada 4 same"]
+  expect rings_on(tab) == ["Edie 3 opposite", "Edie 5 same", "Ada 2 opposite", "Ada 4 same"]
 }
 
-test "a red arrow's signs are only in its own tent's lookout, but a wrong blink is marked in any" {
+test "a red arrow's signs are only in its own tent's lookout, but a wrong blink is ringed in any" {
   tab = open_tab("/")
   watch(tab, "Ben", "Cleo")
-  expect marks_on(tab) == ["Ben 1 opposite", "Cleo 8 opposite"]
+  expect rings_on(tab) == ["Ben 1 opposite", "Cleo 8 opposite"]
   tab.click(each("Dev's tent", "Cleo's tent"))
   expect remark_on(tab)[0] == "If that arrow is right, Ben is a mischief maker"
-  expect marked(tab, "opposite") == ["Ben, beat 1: lit", "Cleo, beat 8: dark"]
-  expect marks_on(tab) == []
+  expect ringed(tab, "opposite") == ["Ben, beat 1: lit", "Cleo, beat 8: dark"]
+  expect rings_on(tab) == []
   for label in ["Start over", "Dev, beat 1: blank", "Ben's tent", "Hint"] { tab.click(label) }
 
-  expect marked(tab, "wrong") == ["Dev, beat 1: lit"] and marks_on(tab) == ["Dev 1 wrong"]
+  expect ringed(tab, "wrong") == ["Dev, beat 1: lit"] and rings_on(tab) == ["Dev 1 wrong"]
 }
 
-test "blinks that disagree are marked in the lookout too" {
+test "blinks that disagree are ringed in the lookout too" {
   tab = open_tab("/")
   watch(tab, "Cleo", "Dev")
   watch(tab, "Dev", "Ada")
   tab.click("Carry blinks")
-  expect marks_on(tab) == ["Ada 3 disputed", "Cleo 5 disputed"]
+  expect rings_on(tab) == ["Ada 3 disputed", "Cleo 5 disputed"]
 }
 
-fn is_compared(square: Shown) -> Bool { square.mark is some("same" | "opposite" | "both") }
+fn is_compared(square: Shown) -> Bool { square.ring is some("same" | "opposite" | "both") }
 
 // Each of a neighbor's signs has to be true of the picked tent's square above it, which has the
 // same sign, or a plain ring if it has earned both.
@@ -243,8 +243,8 @@ fn expect_true_signs(rows: [List<Shown>]) {
     expect is_compared(own) == not compared.is_empty()
     for other in compared {
       expect own.blink != "blank" and other.blink != "blank"
-      expect other.mark == if other.blink == own.blink { "same" } else { "opposite" }
-      expect own.mark == if compared.all(it => it.mark == other.mark) { other.mark } else { "both" }
+      expect other.ring == if other.blink == own.blink { "same" } else { "opposite" }
+      expect own.ring == if compared.all(it => it.ring == other.ring) { other.ring } else { "both" }
     }
   }
 }
@@ -274,7 +274,7 @@ test "whatever is played, every = and ≠ in a lookout is true of the two square
       else => {}
     }
 
-    if tab.count(css(".strip [data-mark]")) == 0 { continue }
+    if tab.count(css(".strip [data-ring]")) == 0 { continue }
     expect_true_signs(lookout_on(tab))
     signed_lookouts += 1
   }
