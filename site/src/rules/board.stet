@@ -204,7 +204,7 @@ pub fn Board.draw_arrow(edit self, watcher: Tent, target: Tent) -> Rejection? {
   }
 
   // A player who has made no mistake is never refused a right arrow.
-  claim if is_right and (old self).is_right_so_far() { result is none }
+  claim if is_right and (old self).has_right_watches_and_blinks() { result is none }
 
   if watcher == sender { return :is_sender }
   if watcher == target { return :makes_loop([watcher]) }
@@ -329,8 +329,20 @@ pub spec fn Board.has_right_arrows(self) -> Bool {
   }
 }
 
-// Whether every blink is right, and so is every arrow, along with its tent's mark.
-pub spec fn Board.is_right_so_far(self) -> Bool {
+// Whether this tent's arrow isn't the true one, or the true one is crossed off.
+pub spec fn Board.has_wrong_arrow_or_cross(self, tent: Tent) -> Bool {
+  if not @puzzle.camp.has(tent) { return false }
+  right = @puzzle.answer.campers[tent].watch else return false
+  (@notes.arrows[tent] is some(target) and target != right.target)
+    or @notes.crosses.has((tent, right.target))
+}
+
+pub spec fn Board.has_right_arrows_and_crosses(self) -> Bool {
+  every tent in 0..@notes.arrows.size { not @has_wrong_arrow_or_cross(tent) }
+}
+
+// A watch is an arrow along with its tent's mark, so the mark of a tent with no arrow is left out.
+pub spec fn Board.has_right_watches_and_blinks(self) -> Bool {
   @puzzle.answer.matches(@notes.chart) and every tent, arrow in @notes.arrows {
     if arrow is some(target) {
       @puzzle.answer.campers[tent].watch == Watch { target, habit: @notes.habits[tent] }
@@ -358,7 +370,9 @@ pub fn Board.carry_blinks(edit self) -> Disagreement? {
 
   // No blink is written over, and right notes stay right.
   claim keeps_all(@notes.chart, old @notes.chart)
-  claim if (old self).is_right_so_far() { result is none and @is_right_so_far() }
+  claim if (old self).has_right_watches_and_blinks() {
+    result is none and @has_right_watches_and_blinks()
+  }
 
   // No arrow turns red, and none stops being red.
   claim every tent in 0..@notes.chart.size {
@@ -411,7 +425,7 @@ fn Board.fill_blanks(edit self) {
   claim identical(@puzzle, old @puzzle)
   claim identical(@notes, Notes { ..old @notes, chart: @notes.chart })
   claim keeps_all(@notes.chart, old @notes.chart)
-  claim if (old self).is_right_so_far() { @is_right_so_far() }
+  claim if (old self).has_right_watches_and_blinks() { @has_right_watches_and_blinks() }
   claim every night: Night {
     if (old self).leaves_open(night) { night.matches(@notes.chart) }
   }

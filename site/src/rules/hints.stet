@@ -61,7 +61,7 @@ pub fn next_hint(board: Board) -> Hint? {
   }
 
   // The player is never sent on from a mistake.
-  claim board.is_right_so_far()
+  claim board.has_right_watches_and_blinks()
     or result is :wrong_arrow(_) | :wrong_habit(_) | :wrong_cross(_, _) | :wrong_blinks(_)
   claim every tent, camper in campers {
     if notes.arrows[tent] is not none and board.watch_of(tent) != camper.watch {
@@ -112,7 +112,7 @@ pub fn next_hint(board: Board) -> Hint? {
   if find_wrong_cross(board) is some((tent, target)) { return :wrong_cross(tent, target) }
   wrong = wrong_blinks(board)
   if not wrong.is_empty() { return :wrong_blinks(wrong) }
-  prove board.is_right_so_far()
+  prove board.has_right_watches_and_blinks()
   if board.can_carry() { return :carry }
   (tent, watch) = try find_only_choice(board)
   find_missing_cross(board, tent, watch) else :only_choice(tent, watch)

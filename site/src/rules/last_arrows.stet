@@ -3,7 +3,6 @@ import ./arrows { is_chain }
 import ./board { Board, Notes, Rejection }
 import ./camp { Tent, sender }
 import ./chart { Evidence }
-import ./ways { has_right_notes }
 
 // Whether the watcher has no arrow, and this is the one neighbor that isn't crossed off.
 spec fn is_last_arrow(board: Board, watcher: Tent, target: Tent) -> Bool {
@@ -54,7 +53,8 @@ spec fn Attempt.is_true_of(self, board: Board) -> Bool {
 // Tries each in the chart's order. A cross may be wrong, so each is judged like any other arrow.
 pub fn draw_last_arrows(edit board: Board) -> List<Attempt> {
   spec before = old board
-  spec is_faultless = has_right_notes(before) and before.puzzle.answer.matches(before.notes.chart)
+  spec is_faultless =
+    before.has_right_arrows_and_crosses() and before.puzzle.answer.matches(before.notes.chart)
 
   // It tries just the last arrows, in order, and truly reports what became of each.
   claim every it in result {
@@ -80,7 +80,7 @@ pub fn draw_last_arrows(edit board: Board) -> List<Attempt> {
   }
 
   // Right arrows and crosses give only right arrows. With right blinks too, none is rejected.
-  claim if has_right_notes(before) { board.has_right_arrows() }
+  claim if before.has_right_arrows_and_crosses() { board.has_right_arrows() }
   claim if is_faultless {
     every it in result { it.rejection is none }
   }
@@ -108,14 +108,14 @@ pub fn draw_last_arrows(edit board: Board) -> List<Attempt> {
       }
     }
 
-    invariant if has_right_notes(before) { board.has_right_arrows() }
+    invariant if before.has_right_arrows_and_crosses() { board.has_right_arrows() }
     invariant if is_faultless {
       every it in attempts { it.rejection is none }
     }
 
     target = last_target(board, watcher) else continue
     prove is_last_arrow(before, watcher, target)
-    prove if has_right_notes(before) {
+    prove if before.has_right_arrows_and_crosses() {
       board.puzzle.answer.campers[watcher].watch?.target == target
     }
 

@@ -35,18 +35,6 @@ pub spec fn has_way_back(board: Board, start: Tent, avoided: Tent?) -> Bool {
   any way: List<Tent> { is_way_back(board, way, start, avoided) }
 }
 
-// Whether this tent's arrow isn't the true one, or the true one is crossed off.
-spec fn has_wrong_note(board: Board, tent: Tent) -> Bool {
-  if not board.puzzle.camp.has(tent) { return false }
-  right = board.puzzle.answer.campers[tent].watch else return false
-  (board.notes.arrows[tent] is some(target) and target != right.target)
-    or board.notes.crosses.has((tent, right.target))
-}
-
-pub spec fn has_right_notes(board: Board) -> Bool {
-  every tent in 0..board.notes.arrows.size { not has_wrong_note(board, tent) }
-}
-
 // A shortest way back, for each tent that has one.
 pub fn ways_back(board: Board, avoided: Tent?) -> Map<Tent, List<Tent>> {
   require avoided != sender
@@ -101,13 +89,16 @@ pub fn cut_off_tents(board: Board) -> List<Tent> {
     result.has(tent) == (board.puzzle.camp.has(tent) and not has_way_back(board, tent, none))
   }
 
-  // One of them really has a wrong arrow or cross, so right notes cut nobody off.
-  claim result.is_empty() or any tent in result { has_wrong_note(board, tent) }
-  claim if has_right_notes(board) { result.is_empty() }
+  // One of them really has a wrong arrow or cross, so right ones cut nobody off.
+  claim result.is_empty() or any tent in result { board.has_wrong_arrow_or_cross(tent) }
+  claim if board.has_right_arrows_and_crosses() { result.is_empty() }
 
   ways = ways_back(board, none)
   spec size = board.notes.arrows.size
-  spec is_blameless = every tent in 0..size { ways.has(tent) or not has_wrong_note(board, tent) }
+  spec is_blameless = every tent in 0..size {
+    ways.has(tent) or not board.has_wrong_arrow_or_cross(tent)
+  }
+
   prove every tent in 0..size { ways.has(tent) or not is_blameless } by {
     if is_blameless { true_chain_is_a_way_back(board, ways, none, tent) }
   }
@@ -133,8 +124,10 @@ pub fn trace_back(board: Board, picked: Tent) -> Trace? {
     }
   }
 
-  // The true arrow is never named while the notes are right, or if it's said not to rest on them.
-  claim if result is some(traced) and (has_right_notes(board) or not traced.rests_on_notes) {
+  // The true arrow is never named while the arrows and crosses are right, or if it's said not to
+  // rest on them.
+  claim if result is some(traced)
+      and (board.has_right_arrows_and_crosses() or not traced.rests_on_notes) {
     every tent in traced.neighbors { board.puzzle.answer.campers[picked].watch?.target != tent }
   }
 
@@ -145,7 +138,9 @@ pub fn trace_back(board: Board, picked: Tent) -> Trace? {
   ways_without_notes = ways_back(bare, picked)
   proof if board.puzzle.answer.campers[picked].watch is some(right) {
     true_chain_is_a_way_back(bare, ways_without_notes, picked, right.target)
-    if has_right_notes(board) { true_chain_is_a_way_back(board, ways, picked, right.target) }
+    if board.has_right_arrows_and_crosses() {
+      true_chain_is_a_way_back(board, ways, picked, right.target)
+    }
   }
 
   Trace {

@@ -1,4 +1,4 @@
-// Why no way back is missed, and why the true chains are among them while the notes are right.
+// Why no way back is missed, and why right arrows and crosses leave the true chains open.
 part of ways
 
 // Whether the sender has a way, and so has every tent with an open view of one that has.
@@ -35,7 +35,7 @@ proof fn true_chain_is_a_way_back(
 ) {
   require has_every_way(board, ways, avoided) and board.puzzle.camp.has(tent)
   require every other in 0..board.notes.arrows.size {
-    ways.has(other) or not has_wrong_note(board, other)
+    ways.has(other) or not board.has_wrong_arrow_or_cross(other)
   }
 
   require if avoided is some(far) {
