@@ -6,6 +6,7 @@ import ./places { Place, first_place }
 import ./rules/board { Board, Notes }
 import ./rules/level { Level }
 import ./rules/puzzle { generate }
+import ./unread
 
 // `latest` has the camp that was last open at each level, and ends with the most recent.
 data Progress { notes: Map<Text, Notes> = Map(), latest: List<Place> = [] }
@@ -13,19 +14,20 @@ Progress is Json
 
 const storage_key = "who-watches-which-tent"
 
-live store = storage.slot(
-  storage_key,
-  Progress {},
-  from_text: read_entries,
-  on.outside_change: game.catch_up(),
-)
+live store =
+  storage.slot(storage_key, Progress {}, from_text: read_saved, on.outside_change: game.catch_up())
+
+fn read_saved(text: Str) -> Progress? {
+  if read_whole(text) is some(whole) { whole } else { read_entries(text) }
+}
+
+fn read_whole(text: Str) -> Progress? { json.try_decode<Progress>(text) }
 
 data Entries { notes: Map<Text, RawJson> = Map(), latest: RawJson? = none }
 Entries is Json
 
 // Leaves out each entry that can't be read, such as a level from another version of the page.
 fn read_entries(text: Str) -> Progress? {
-  if json.try_decode<Progress>(text) is some(whole) { return whole }
   entries = try json.try_decode<Entries>(text)
   var notes = Map<Text, Notes>()
   for camp, entry in entries.notes {
@@ -36,20 +38,16 @@ fn read_entries(text: Str) -> Progress? {
   Progress { notes, latest: places.filter_map(entry => json.try_decode<Place>(entry.text())) }
 }
 
-// The text that this tab last saved, which needn't be read again to know that it's whole.
-var own_text: Text? = none
-
-// A save drops the entries that were left out. So this keeps a copy of their text, where the slot
-// keeps one that can't be read at all.
+// Every save goes through here, so that one that drops an entry leaves a copy of it.
 fn save(change: pure fn(edit Progress)) {
-  replaced = Storage.get(:local, storage_key)
-  @store.change(change)
-  if @store.has_failed { return }
-  if replaced is some(text) and text != @own_text and json.try_decode<Progress>(text) is none {
-    _ = Storage.set(:local, "{storage_key}.unread", text)
-  }
-
-  @own_text = Storage.get(:local, storage_key)
+  unread.keep_copy(
+    storage_key,
+    text => read_whole(text) is not none,
+    () => {
+      @store.change(change)
+      not @store.has_failed
+    },
+  )
 }
 
 fn key_of(place: Place) -> Text { "{place.level.name} {place.number}" }

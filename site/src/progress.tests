@@ -183,3 +183,28 @@ test "a tab takes up another's move in its own camp, from a save with an entry t
   wait(1s)
   expect tally_on(tab) == ["2 of 9", "1 of 3", "26 of 80"]
 }
+
+test "the copy is of the latest text that couldn't be read, and outlasts saves of whole ones" {
+  tab = open_tab("/")
+  for damaged in [Text("oops"), saved_long_ago.replace(`"scout"`, `"guide"`), Text("oops again")] {
+    save_elsewhere(tab, damaged)
+    tab.click("Next camp")
+    expect unread_text(tab) == damaged
+  }
+
+  save_elsewhere(tab, saved_long_ago)
+  for _ in 0..2 { tab.click("Next camp") }
+
+  expect unread_text(tab) == "oops again"
+}
+
+test "while the storage is full a damaged text stays, and it's copied once a save replaces it" {
+  (tab, damaged) = (open_tab("/"), saved_long_ago.replace(`"scout"`, `"guide"`))
+  save_elsewhere(tab, damaged)
+  tab.set_storage_full(true)
+  watch(tab, "Dev", "Ada")
+  expect saved_text(tab) == damaged and unread_text(tab) is none
+  tab.set_storage_full(false)
+  watch(tab, "Finn", "Ada")
+  expect saved_text(tab) != damaged and unread_text(tab) == damaged
+}
