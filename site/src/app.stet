@@ -5,7 +5,7 @@ import widgets/toasts
 import widgets/tooltips
 import ./commands
 import ./game
-import ./presses
+import ./solving_press
 import ./travel
 import ./views/blink_chart { BlinkChart }
 import ./views/camp_map { CampMap }
@@ -22,7 +22,7 @@ const config = site.Config { base: "./" }
 view Page() {
   live most_in_view = game.camp.views.map(view => view.size).max() else 0
 
-  <div class="page dark" on.mount={presses.screen(element)} on.keydown={commands.press(event)}>
+  <div class="page dark" on.mount={solving_press.guard(element)} on.keydown={commands.press(event)}>
     <header>
       <h1>"Who Watches Which Tent"</h1>
       <div class="picker"><CampPicker/></div>

@@ -1,9 +1,9 @@
 // Plays the chart on the map, beat by beat. Once the camp is solved, the message sets out afresh
 // from the sender, and ripples through it.
 import ./game
-import ./presses
 import ./rules/camp { Tent }
 import ./rules/chart { Beat, Blink, beat_after }
+import ./solving_press
 
 pub const beat_ms = 800
 
@@ -42,7 +42,7 @@ task celebrate {
 
   // On a phone, the last move is made well below the map.
   if game.has_moved {
-    presses.note_solve()
+    solving_press.note_solve()
     Window.scroll_into_view("scene")
   }
 }

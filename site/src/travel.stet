@@ -2,7 +2,7 @@
 import router
 import widgets/toasts
 import ./game
-import ./places { Place }
+import ./places { Place, last_number }
 import ./progress
 
 fn named_place() -> Place? {
@@ -41,6 +41,28 @@ action report_damaged_link(opened: Place) {
 
 pub fn go_to(place: Place?) {
   if place is some(next) and next != game.place { router.push(next.address()) }
+}
+
+// A camp's number that's been typed, and will be opened on Enter or when its field loses the focus.
+pub var typed_number: Text? = none
+
+pub fn type_number(text: Str) { @typed_number = text }
+
+pub fn drop_typed_number() { @typed_number = none }
+
+task drop_on_leaving {
+  restart on game.place
+
+  drop_typed_number()
+}
+
+pub fn go_to_typed_number() {
+  number = @typed_number.take() else return
+  if Place.read(game.place.level.name, number.trim()) is some(place) {
+    go_to(place)
+  } else {
+    toasts.show("Camps are numbered from 1 to {last_number.with_commas()}.", kind: :warning)
+  }
 }
 
 pub action share() {

@@ -5,8 +5,8 @@ import ../playback
 import ../rules/camp { Tent, sender }
 import ../rules/geometry { Point }
 import ../rules/pitching { field_height, field_width }
+import ../travel
 import ./arrow { Arrow, Kind }
-import ./camp_picker { drop_typed_number }
 import ./cross { Cross }
 import ./dragging
 import ./mask { Mask }
@@ -121,8 +121,8 @@ view TentButton(tent: Tent, at: Point) {
     aria-pressed={game.selected == tent}
     on.click={game.select(tent)}
     on.pointerdown={
-      // This press takes the focus, which would otherwise open that camp.
-      drop_typed_number()
+      // This press takes the focus, which would open a camp whose number has been typed.
+      travel.drop_typed_number()
       dragging.start(event, tent)
     }
     // Having this handler makes the button keep the pointer, even outside the map.

@@ -1,7 +1,5 @@
 import icons { Icon }
-import widgets/toasts
 import ../game
-import ../places { Place, last_number }
 import ../progress
 import ../rules/level { Level }
 import ../travel
@@ -39,36 +37,16 @@ view Step(camps: Int, label: Str) {
   </button>
 }
 
-// A number that's been typed, and will be opened on Enter or when its field loses the focus.
-var typed: Text? = none
-
-pub fn drop_typed_number() { @typed = none }
-
-task drop_on_leaving {
-  restart on game.place
-
-  drop_typed_number()
-}
-
 view NumberField() {
-  fn go() {
-    number = @typed.take() else return
-    if Place.read(game.place.level.name, number.trim()) is some(place) {
-      travel.go_to(place)
-    } else {
-      toasts.show("Camps are numbered from 1 to {last_number.with_commas()}.", kind: :warning)
-    }
-  }
-
   <label>
     <span>"Camp"</span>
     <input
       inputmode="numeric"
       autocomplete="off"
       aria-label="Camp number"
-      value={@typed else "{game.place.number}"}
-      on.input={@typed = value}
-      on.change={go()}
+      value={travel.typed_number else "{game.place.number}"}
+      on.input={travel.type_number(value)}
+      on.change={travel.go_to_typed_number()}
     />
   </label>
 }

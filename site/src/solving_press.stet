@@ -25,8 +25,9 @@ fn Press.strays_from(self, first: Press) -> Bool {
     and (@scroll - first.scroll).abs() >= 1.0
 }
 
-// These listeners hear each press before the controls in the page do.
-pub fn screen(page: HTMLElement) {
+// Any press may turn out to be the solving one or its repeat, so these listeners hear them all, and
+// before the controls in the page do.
+pub fn guard(page: HTMLElement) {
   page.on_pointerdown(begin, capture: true)
   page.on_mousedown(event => ignore_if_stray(event), capture: true)
   page.on_pointerup(event => if not @is_ignoring { @latest = press_of(event) }, capture: true)
