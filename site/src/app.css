@@ -1,7 +1,6 @@
 .page {
   --name-width: 4rem;
   --arrow-width: 7rem;
-  --number-height: 1.125rem;
 
   display: grid;
   grid-template: auto 1fr / minmax(0, 1fr);
@@ -28,9 +27,8 @@ main {
 .scene { padding: 0; overflow: hidden }
 
 /* A scrolled page that got shorter would drop under the pointer. So its height mustn't depend on
-   what's picked or said. There's always room for the tallest lookout, and the counselor has
+   what's picked or said. The lookout keeps its own room, in lookout.css, and the counselor has
    whatever is left below the map. */
-.study { --strips: calc(var(--number-height) + var(--most-in-view) * (1.75rem + var(--number-height) + 3px)); min-height: calc(7.25rem + var(--strips)) }
 .speech { min-height: 12rem; contain: size }
 
 /* On a narrow screen it's one column, with the lookout near the map that it belongs to. */
@@ -40,8 +38,7 @@ main {
   .notebook { display: flex; flex-direction: column-reverse }
   .picker { order: 1; flex-basis: 100% }
 
-  /* The chart is below these, and mustn't move. So each has a fixed height. */
-  .study { display: grid; height: calc(8.75rem + var(--strips)); overflow-y: auto }
+  /* Here the counselor has a fixed height of her own, in counselor.css. */
   .speech { min-height: 0; contain: none }
 }
 

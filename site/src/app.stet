@@ -12,7 +12,7 @@ import ./views/camp_map { CampMap }
 import ./views/camp_picker { CampPicker }
 import ./views/counselor { Counselor }
 import ./views/help { HelpButton }
-import ./views/lookout { Lookout }
+import ./views/lookout { Lookout, LookoutRoom }
 import ./views/player { Player }
 import ./views/route { Route }
 
@@ -20,8 +20,6 @@ import ./views/route { Route }
 const config = site.Config { base: "./" }
 
 view Page() {
-  live most_in_view = game.camp.views.map(view => view.size).max() else 0
-
   <div class="page dark" on.mount={solving_press.guard(element)} on.keydown={commands.press(event)}>
     <header>
       <h1>"Who Watches Which Tent"</h1>
@@ -45,9 +43,9 @@ view Page() {
       </div>
       <div class="notebook">
         <BlinkChart/>
-        <div class="study" style.--most-in-view={@most_in_view}>
+        <LookoutRoom>
           if game.is_solved { <Route/> } else { <Lookout/> }
-        </div>
+        </LookoutRoom>
       </div>
     </main>
     <tooltips.Tooltips/>

@@ -1,4 +1,30 @@
-.panel { display: grid; gap: 3px; align-content: start; --row-height: 1.75rem; --cross-width: 2rem }
+/* A strip is a line of beat numbers above a row of squares. Change its sizes here, and the lookout's
+   room and the notice's place will follow. `notice_height` in lookout.stet has to be kept in step. */
+.study {
+  --row-height: 1.75rem;
+  --number-height: 1.125rem;
+  --strip-gap: 3px;
+
+  --strip-height: calc(var(--number-height) + var(--row-height));
+  --digit-height: calc(var(--number-height) - 2px);
+
+  /* The rest of the panel: its border, padding, heading and caption, and the gaps beside those.
+     They measure up to 5.2rem, so measure again after changing one. */
+  --frame-height: 5.5rem;
+
+  /* That, the picked tent's strip, and a strip for each neighbor of the tent that has the most. */
+  --room: calc(var(--frame-height) + var(--strip-height) + var(--most-in-view) * (var(--strip-gap) + var(--strip-height)));
+
+  min-height: var(--room);
+}
+
+/* In one column the chart is below, and mustn't move, so the room never grows. On a small phone the
+   heading takes two lines, and the frame measures 6.9rem. */
+@media (max-width: 60rem) {
+  .study { --frame-height: 7rem; display: grid; height: var(--room); overflow-y: auto }
+}
+
+.panel { display: grid; gap: var(--strip-gap); align-content: start; --cross-width: 2rem }
 
 .prompt { display: flex; gap: 0.7rem; align-items: center; margin: 0.5rem 0; color: var(--faint) }
 .prompt :global(svg) { flex: none; font-size: 1.4rem; color: var(--chosen) }
@@ -25,7 +51,7 @@ input { --primary: var(--mischief) }
 
 /* A phone's square has no room for a number as well as a blink and a sign, so it goes above. */
 .blip { display: grid; justify-items: center }
-.blip small { margin-top: 2px; color: var(--faint); font-size: 0.875rem; line-height: calc(var(--number-height) - 2px) }
+.blip small { margin-top: calc(var(--number-height) - var(--digit-height)); color: var(--faint); font-size: 0.875rem; line-height: var(--digit-height) }
 .blip:has(:global([data-ring])) small { color: var(--ink); font-weight: 700 }
 
 button { height: var(--row-height); min-width: 0; min-height: 0; padding: 0 }
@@ -53,23 +79,25 @@ button { height: var(--row-height); min-width: 0; min-height: 0; padding: 0 }
   color: var(--night);
   font-size: 0.8rem;
   font-weight: 700;
-  line-height: calc(var(--number-height) - 2px);
+  line-height: var(--digit-height);
   text-align: center;
   white-space: nowrap;
 }
 
-[data-line="next"] { top: calc(100% + 3px) }
+/* It's at the top of the next strip, its own or the one before, and 100% is one strip's height. */
+[data-line="next"] { top: calc(100% + var(--strip-gap)) }
 [data-line="own"] { top: 0 }
-[data-line="previous"] { bottom: calc(200% - var(--number-height) + 5px) }
-.caption + .strip [data-line="previous"] { bottom: calc(100% + 3px) }
+[data-line="previous"] { bottom: calc(200% + var(--strip-gap) - var(--digit-height)) }
+.caption + .strip [data-line="previous"] { bottom: calc(100% + var(--strip-gap)) }
 
 @media (max-width: 60rem), (any-pointer: coarse) {
-  .panel { padding-block: 0.5rem calc(var(--number-height) + 3px) }
+  /* The last strip has no next one, so the padding makes a line for its notice. */
+  .panel { padding-block: 0.5rem calc(var(--number-height) + var(--strip-gap)) }
   .rejection { display: block }
   .strip:has(.rejection) .watch { border-color: var(--trouble); color: var(--trouble) }
 }
 
-/* Each button is as large as a fingertip. */
+/* Each button is as large as a fingertip, which mustn't be more than --strip-height. */
 @media (max-width: 60rem) {
   .panel { --cross-width: 2.75rem }
   button { height: 2.75rem }

@@ -7,6 +7,13 @@ import ../rules/camp { Tent, sender }
 import ../rules/chart { Beat, Blink, beat_before, beats }
 import ./bulb { Bulb }
 
+// Room for the camp's tallest lookout, so that the page's height doesn't depend on what's in it.
+pub view LookoutRoom(children: view()) {
+  live most_in_view = game.camp.views.map(view => view.size).max() else 0
+
+  <div class="study" style.--most-in-view={@most_in_view}>children()</div>
+}
+
 pub view Lookout() {
   <section class="panel" aria-label="Lookout">
     match game.selected {
@@ -62,6 +69,8 @@ view Comparison(watcher: Tent) {
 // A notice takes the place of a line of beat numbers: the next row's, its own or the one before.
 type Line = next | own | previous
 
+// The pixels that a notice needs: lookout.css's --number-height and --strip-gap at the usual text
+// size, and one to spare. Change it along with those. A test fails if it's too small.
 const notice_height = 22.0
 
 // The lowest of those that's in the window, for the Watch that was pressed.

@@ -1,8 +1,8 @@
 import random
 import test_tabs { BrowserTab, css, open_tab }
 import ../playing {
-  Device, chart_on, cross_off, cross_off_all, first_clues, layout_on, offers_on, open_on, phone,
-  remark_on, ringed, tally_on, watch, watches_on,
+  Device, chart_on, cross_off, cross_off_all, first_clues, layout_on, level_tablet, offers_on,
+  open_on, phone, remark_on, ringed, scroll_until, tally_on, watch, watches_on,
 }
 import ../rules/level { Level }
 
@@ -280,4 +280,18 @@ test "whatever is played, every = and ≠ in a lookout is true of the two square
   }
 
   expect signed_lookouts >= 5
+}
+
+test "the room that's kept for the tallest lookout and for a notice is enough for the styles" {
+  tab = open_on(each(Device { ..phone, width: 320 }, level_tablet), "/?level=ranger&camp=7")
+  room = tab.bounding_box(css(".study"))
+  watch(tab, "Juno", "Ivo")
+  tab.click("Ivo's tent")
+  scroll_until(tab, css(".study"), 0.0)
+  tab.click("Watch Juno")
+  expect tab.count(css(".strip .watch")) == 5
+  expect tab.bounding_box(css(".study > section")).height <= room.height
+  (button, notice) = (tab.bounding_box("Watch Juno"), tab.bounding_box(css(".rejection")))
+  expect notice.y > button.y + button.height
+  expect notice.y + notice.height <= button.y + button.height + notice_height
 }
